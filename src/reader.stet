@@ -1,7 +1,7 @@
 // Reads story files into a World. README.md describes the format.
 import unicode
 import ./date { Date }
-import ./story { Place, Scene, World }
+import ./story { Act, Event, Fact, Person, Place, Scene, World }
 
 pub data StoryFile { name: Text, contents: List<u8> }
 
@@ -12,16 +12,46 @@ pub Mistake is Shown {
   fn text(self) -> Text { "{@place}: {@message}" }
 }
 
+// Some text, and the first place where it was written.
+data Written { text: Text, place: Place }
+
+// A scene whose lines are still being read.
+data Draft {
+  date: Date,
+  title: Text,
+  place: Place,
+  present: Set<Person> = Set(),
+  events: List<Event> = [],
+}
+
 type Reader {
   scenes: List<Scene> = [],
+  statements: Map<Fact, Written> = Map(),
+  names: Map<Text, Written> = Map(),  // by unicode.name_key
   place: Place = Place { file: "", line: 0 },
   book: Text = "",
+  draft: Draft? = none,
 }
 
 pub fn read(files: [StoryFile]) -> World {
   var reader = Reader {}
   for file in files { reader.read_file(file) }
-  World.new(reader.scenes)
+  reader.check_facts_are_stated()
+  statements = Map.of_pairs(reader.statements.map((fact, written) => (fact, written.text)))
+  cast = reader.names.map((_, written) => Person(written.text))
+  World.new(reader.scenes, statements, cast)
+}
+
+// This waits for the last file, since one author may use a fact that another has stated.
+fn Reader.check_facts_are_stated(self) {
+  for scene in @scenes {
+    if scene.events.first_where(event => not @statements.has(event.fact)) is some(event) {
+      fail Mistake {
+        place: Place { ..scene.place, line: event.line },
+        message: "no file has a line \"fact {event.fact}, STATEMENT\"",
+      }
+    }
+  }
 }
 
 fn Reader.mistake(self, message: Str) -> Mistake { Mistake { place: @place, message } }
@@ -34,6 +64,8 @@ fn Reader.read_file(edit self, file: StoryFile) {
     line = tidy(bytes.utf8() else fail @mistake("this line isn't UTF-8"))
     if not line.is_empty() and not line.starts_with("#") { @read_line(line) }
   }
+
+  @finish_scene()
 }
 
 // Removes differences that an author can't see: a byte-order mark, the kind and amount of
@@ -47,23 +79,138 @@ fn Reader.read_line(edit self, line: Str) {
   rest = after else ""
   match keyword {
     "book" => @read_book(rest)
+    "fact" => @read_fact(rest)
     "scene" => @read_scene(rest)
-    else => fail @mistake("a line begins with book or scene, not \"{keyword}\"")
+    "present" => @read_present(rest)
+    "witnessed" => @read_witnessed(rest)
+    "told" => @read_told(rest)
+    "sent" => @read_sent(rest)
+    "used" => @read_used(rest)
+    else => fail @mistake(
+      "a line begins with book, fact, scene, present, witnessed, told, sent or used, not \"{keyword}\""
+    )
   }
 }
 
 fn Reader.read_book(edit self, title: Str) {
   if title.is_empty() { fail @mistake("write: book TITLE") }
+  @finish_scene()
   @book = title
 }
 
+fn Reader.read_fact(edit self, text: Str) {
+  (label, statement) = cut_at_comma(text)
+  if label.is_empty() or label.has(' ') or statement.is_empty() {
+    fail @mistake("write: fact LABEL, STATEMENT (a label is one word)")
+  }
+
+  // If two authors chose one label for two secrets, learning either would pass for both.
+  first = @statements.get_or_insert(Fact(label), Written { text: statement, place: @place })
+  if first.text != statement {
+    fail @mistake("\"{label}\" says something else at {first.place}")
+  }
+}
+
 fn Reader.read_scene(edit self, text: Str) {
-  (date_text, after) = text.cut(',')
-  title = (after else "").trim()
+  (date_text, title) = cut_at_comma(text)
   if title.is_empty() { fail @mistake("write: scene DATE, TITLE") }
-  @scenes.push(Scene { date: @read_date(date_text.trim()), title, book: @book, place: @place })
+  @finish_scene()
+  @draft = Draft { date: @read_date(date_text), title, place: @place }
+}
+
+fn Reader.finish_scene(edit self) {
+  Draft { date, title, place, present, events } = @draft.take() else return
+  @scenes.push(Scene { date, title, book: @book, place, present: present.keys(), events })
+}
+
+fn Reader.scene(self) -> edit Draft fails Mistake {
+  @draft else fail @mistake("this line isn't in a scene")
+}
+
+fn Reader.read_present(edit self, names: Str) {
+  if not @scene().events.is_empty() {
+    fail @mistake("say who is present before anything happens, or begin another scene")
+  }
+
+  for name in names.split(',') {
+    person = @read_name(name)
+    @scene().present.add(person)
+  }
+}
+
+fn Reader.read_witnessed(edit self, text: Str) {
+  if not text.is_empty() and not text.has(' ') {
+    if @scene().present.is_empty() { fail @mistake("nobody is present to witness this") }
+    return @add_event(Fact(text), :witnessed(@scene().present.keys()))
+  }
+
+  (fact, names) =
+    cut_at_by(text) else fail @mistake("write: witnessed FACT, or witnessed FACT by NAME, NAME")
+  witnesses = names.split(',').map(name => @read_present_name(name))
+  @add_event(fact, :witnessed(Set.of(witnesses).keys()))
+}
+
+fn Reader.read_told(edit self, text: Str) {
+  (fact, name) = cut_at_by(text) else fail @mistake("write: told FACT by NAME")
+  @add_event(fact, :told(@read_present_name(name)))
+}
+
+fn Reader.read_used(edit self, text: Str) {
+  (fact, name) = cut_at_by(text) else fail @mistake("write: used FACT by NAME")
+  @add_event(fact, :used(@read_present_name(name)))
+}
+
+fn Reader.read_sent(edit self, text: Str) {
+  usage = @mistake("write: sent FACT by NAME, to NAME, arrives DATE (or: never arrives)")
+  (fact, rest) = cut_at_by(text) else fail usage
+  [writer_name, address, arrival] = rest.split(',').map(part => part.trim()) else fail usage
+  writer = @read_present_name(writer_name)
+  recipient = @read_name(address.strip_prefix("to ") else fail usage)
+  if arrival == "never arrives" { return @add_event(fact, :sent(writer, recipient, none)) }
+
+  arrives = @read_date(arrival.strip_prefix("arrives ") else fail usage)
+  if arrives.is_before(@scene().date) {
+    fail @mistake("this letter arrives before it's sent, on {@scene().date}")
+  }
+
+  @add_event(fact, :sent(writer, recipient, arrives))
+}
+
+fn Reader.add_event(edit self, take fact: Fact, take act: Act) {
+  event = Event { fact, act, line: @place.line }
+  @scene().events.push(event)
 }
 
 fn Reader.read_date(self, text: Str) -> Date {
   date.parse(text) else fail @mistake("\"{text}\" isn't a date like 412-03-14 or 412-03-14 09:30")
+}
+
+// Adds a new name to the cast. One that differs from another only in case is taken for a slip.
+fn Reader.read_name(edit self, text: Str) -> Person {
+  name = text.trim()
+  if name.is_empty() { fail @mistake("a name is missing") }
+  first = @names.get_or_insert(unicode.name_key(name), Written { text: name, place: @place })
+  if first.text != name {
+    fail @mistake("\"{name}\" is spelled \"{first.text}\" at {first.place}")
+  }
+
+  Person(name)
+}
+
+fn Reader.read_present_name(self, text: Str) -> Person {
+  person = Person(text.trim())
+  if not @scene().present.has(person) { fail @mistake("\"{person}\" isn't present in this scene") }
+  person
+}
+
+// Without a comma, the second part is empty.
+fn cut_at_comma(text: Str) -> (Str, Str) {
+  (before, after) = text.cut(',')
+  (before.trim(), (after else "").trim())
+}
+
+// Splits "FACT by REST".
+fn cut_at_by(text: Str) -> (Fact, Str)? {
+  (label, rest) = text.cut(' ')
+  (Fact(label), try (try rest).strip_prefix("by "))
 }

@@ -29,3 +29,80 @@ test "a mistake is reported with its file and line" {
     message: "this line isn't UTF-8",
   }
 }
+
+const opening = "fact heir, Pip is the heir\nscene 412-3-14, The wreck\npresent Oda, Heir to Ash\n"
+
+test "each kind of event is read, in the order written" {
+  world = world_of([
+    opening + """
+      present Oda, Pip
+      witnessed heir
+      witnessed heir by Pip, Oda, Pip
+      told heir by Heir to Ash
+      sent heir by Heir to Ash, to bram, arrives 412-3-14 18:00
+      sent heir by Oda, to Pip, never arrives
+      used heir by Pip
+      """,
+  ])
+  (oda, ash, pip, bram) = (Person("Oda"), Person("Heir to Ash"), Person("Pip"), Person("bram"))
+  expect world.cast == [bram, ash, oda, pip] and world.scenes[0].present == [oda, ash, pip]
+  expect world.statements.get(Fact("heir")) == "Pip is the heir"
+  expect world.scenes[0].events.map(event => event.act) == [
+    :witnessed([oda, ash, pip]),
+    :witnessed([pip, oda]),
+    :told(ash),
+    :sent(ash, bram, Date { year: 412, month: 3, day: 14, time: 18 * 60 }),
+    :sent(oda, pip, none),
+    :used(pip),
+  ]
+}
+
+test "a fact may be stated in any file, and again in the same words" {
+  expect mistake_in(["scene 1-1-1, A\npresent Oda\nused heir by Oda", opening, opening])
+    == "no mistake"
+  expect mistake_in([opening, "fact heir, Oda is"])
+    == `2.story:1: "heir" says something else at 1.story:1`
+}
+
+test "an accent is the same however it was typed" {
+  expect world_of(["scene 1-1-1, A\npresent Zo\u{eb}, Zoe\u{308}"]).cast.size == 1
+}
+
+test "a line that can't be right is refused, and not skipped" {
+  (line, message) = each(
+    ("used hair by Oda", `no file has a line "fact hair, STATEMENT"`),
+    ("told heir by Pip", `"Pip" isn't present in this scene`),
+    ("witnessed heir by Oda, Pip", `"Pip" isn't present in this scene`),
+    ("sent heir by Pip, to Oda, never arrives", `"Pip" isn't present in this scene`),
+    (
+      "sent heir by Oda, to Pip, arrives 412-3-13",
+      "this letter arrives before it's sent, on 412-03-14",
+    ),
+    (
+      "sent heir by Oda, to Pip",
+      "write: sent FACT by NAME, to NAME, arrives DATE (or: never arrives)",
+    ),
+    ("present ODA", `"ODA" is spelled "Oda" at 1.story:3`),
+    ("present Pip,", "a name is missing"),
+    ("told heir", "write: told FACT by NAME"),
+    ("used heir Oda", "write: used FACT by NAME"),
+    ("witnessed", "write: witnessed FACT, or witnessed FACT by NAME, NAME"),
+    ("fact the heir, Pip", "write: fact LABEL, STATEMENT (a label is one word)"),
+  )
+  expect mistake_in([opening + line]) == "1.story:4: {message}"
+}
+
+test "an event needs a scene, and its cast first" {
+  expect mistake_in([opening, "told heir by Oda"]) == "2.story:1: this line isn't in a scene"
+  expect mistake_in([opening + "book Two\npresent Pip"]) == "1.story:5: this line isn't in a scene"
+  expect mistake_in(["scene 1-1-1, A\nwitnessed heir"])
+    == "1.story:2: nobody is present to witness this"
+  expect mistake_in([opening + "witnessed heir\npresent Pip"])
+    .starts_with("1.story:5: say who is present")
+}
+
+test "a damaged line is read or refused, and never crashes the reader" (at: u8, damage: Text) {
+  line = "sent heir by Oda, to Pip, arrives 412-3-15 09:30"
+  cut = at % line.size
+  _ = mistake_in([opening + line[..cut] + damage + line[cut + 1..]])
+}

@@ -1,5 +1,12 @@
 // What the authors wrote: the scenes of all their books, in one timeline.
+import unicode
 import ./date { Date }
+
+// A character's name.
+pub type Person = distinct Text
+
+// The one-word label by which scenes refer to a fact.
+pub type Fact = distinct Text
 
 // Where something was written.
 pub data Place { file: Text, line: Int }
@@ -8,13 +15,41 @@ pub Place is Shown {
   fn text(self) -> Text { "{@file}:{@line}" }
 }
 
-pub data Scene { date: Date, title: Text, book: Text, place: Place }
+pub type Act =
+  | witnessed(by: List<Person>)
+  | told(by: Person)  // Everyone who is present hears it.
+  | sent(by: Person, to: Person, arrives: Date?)  // A lost letter has no date.
+  | used(by: Person)  // They mention it or act on it, and nobody learns it from that.
 
-pub type World { pub readonly scenes: List<Scene> }
+pub data Event { fact: Fact, act: Act, line: Int }
 
-pub fn World.new(take scenes: List<Scene>) -> World {
+// The events are in the order that they happen.
+pub data Scene {
+  date: Date,
+  title: Text,
+  book: Text,
+  place: Place,
+  present: List<Person>,
+  events: List<Event>,
+}
+  where every event in events {
+    if event.act is :sent(_, _, some(arrives)) { not arrives.is_before(date) }
+  }
+
+pub type World {
+  pub readonly scenes: List<Scene>,
+  pub readonly statements: Map<Fact, Text>,  // what each fact says
+  pub readonly cast: List<Person>,           // everyone who is in a scene or is written to, by name
+}
+
+pub fn World.new(
+  take scenes: List<Scene>,
+  take statements: Map<Fact, Text>,
+  take cast: List<Person>,
+) -> World {
   // The second sort is stable, so the first settles its ties, whatever order the files came in.
   scenes.sort_by(scene => (scene.book[..], scene.place.file[..], scene.place.line))
   scenes.sort_by(scene => scene.date.earliest())
-  World { scenes }
+  cast.sort_by(person => unicode.name_key(Text(person)))
+  World { scenes, statements, cast }
 }
