@@ -53,3 +53,42 @@ pub fn World.new(
   cast.sort_by(person => unicode.name_key(Text(person)))
   World { scenes, statements, cast }
 }
+
+// The instant just before one of a scene's events. It also stands for that event.
+pub data Point { scene: Size, step: Size }
+
+pub fn Point.entering(scene: Size) -> Point { Point { scene, step: 0 } }
+
+pub fn World.event(self, point: Point) -> read Event { @scenes[point.scene].events[point.step] }
+
+// The person who has to know the fact already. A witness needs no source.
+pub fn Act.speaker(self) -> Person? {
+  match self {
+    :witnessed(_) => none
+    :told(by) | :sent(by, _, _) | :used(by) => by
+  }
+}
+
+// The people whom an event is meant to inform.
+pub fn World.audience(self, point: Point) -> List<Person> {
+  match @event(point).act {
+    :witnessed(witnesses) => witnesses
+    :told(teller) => @scenes[point.scene].present.filter(person => person != teller)
+    :sent(_, to, _) => [to]
+    :used(_) => []
+  }
+}
+
+// When an event's news gets to its audience, if it ever does.
+pub fn World.arrival(self, point: Point) -> Date? {
+  if @event(point).act is :sent(_, _, arrives) { arrives } else { @scenes[point.scene].date }
+}
+
+// Whether the news of the event at `source` is certain to have arrived by `point`.
+pub fn World.arrives_by(self, source: Point, point: Point) -> Bool {
+  if source.scene == point.scene and @event(source).act is not :sent(_, _, _) {
+    return source.step < point.step
+  }
+
+  @arrival(source) is some(date) and date.is_before(@scenes[point.scene].date)
+}
