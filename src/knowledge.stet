@@ -1,4 +1,7 @@
 // Works out who could know what, and when.
+import ./rules {
+  addresses, informs, is_chain, is_event, is_grounded, is_in_future, is_listed_before, knows,
+}
 import ./story { Fact, Person, Point, World }
 
 // For each person and fact, the events that pass it to them from a witness, in story order. A
@@ -11,20 +14,49 @@ pub type Knowledge {
   // The events in which someone tells, sends or uses a fact with no source, in story order.
   pub readonly unsourced: List<Point>,
 }
+  claim has_sources_before(@world, @sources, Point.entering(@world.scenes.size))
+  claim has_unsourced_before(@world, @unsourced, Point.entering(@world.scenes.size))
+
+spec fn is_listed(sources: Sources, person: Person, fact: Fact, link: Point) -> Bool {
+  sources.get((person, fact)) is some(links) and links.has(link)
+}
+
+// Whether `sources` is right for all the events before `end`, and has no others.
+spec fn has_sources_before(world: World, sources: Sources, end: Point) -> Bool {
+  every person: Person, fact: Fact, link: Point {
+    is_listed(sources, person, fact, link)
+      == (is_listed_before(link, end)
+        and addresses(world, link, person, fact)
+        and is_grounded(world, link))
+  }
+}
+
+// The same for `unsourced`.
+spec fn has_unsourced_before(world: World, unsourced: [Point], end: Point) -> Bool {
+  every link: Point {
+    unsourced.has(link)
+      == (is_listed_before(link, end) and is_event(world, link) and not is_grounded(world, link))
+  }
+}
 
 // One pass is enough, because news can only arrive by a point that's later in the timeline.
 pub fn Knowledge.new(take world: World) -> Knowledge {
+  claim identical(result.world, old world)
+
   var sources: Sources = Map(), unsourced = List<Point>()
   for index, scene in world.scenes {
+    invariant has_sources_before(world, sources, Point.entering(index))
+    invariant has_unsourced_before(world, unsourced, Point.entering(index))
+
     for step, event in scene.events {
+      invariant has_sources_before(world, sources, Point { scene: index, step })
+      invariant has_unsourced_before(world, unsourced, Point { scene: index, step })
+
       point = Point { scene: index, step }
-      if event.act.speaker() is some(speaker)
-          and not has_source(world, sources, speaker, event.fact, point) {
-        unsourced.push(point)
+      if is_sourced(world, sources, point) {
+        add_source(edit sources, world.audience(point), event.fact, point)
       } else {
-        for person in world.audience(point) {
-          sources.get_or_insert((person, event.fact), []).push(point)
-        }
+        unsourced.push(point)
       }
     }
   }
@@ -32,13 +64,57 @@ pub fn Knowledge.new(take world: World) -> Knowledge {
   Knowledge { world, sources, unsourced }
 }
 
-fn has_source(world: World, sources: Sources, person: Person, fact: Fact, point: Point) -> Bool {
-  sources.get((person, fact)) is some(events)
-    and events.any(source => world.arrives_by(source, point))
+fn is_sourced(world: World, sources: Sources, point: Point) -> Bool {
+  proved require is_event(world, point), has_sources_before(world, sources, point)
+  claim result == is_grounded(world, point)
+
+  event = world.event(point)
+  speaker = event.act.speaker() else return true
+  prove every link: Point {
+    rules.supplies(world, link, point) == informs(world, link, speaker, event.fact, point)
+  }
+
+  prove every link: Point {
+    if informs(world, link, speaker, event.fact, point)
+        and is_grounded(world, link)
+        and is_listed_before(link, point) {
+      is_listed(sources, speaker, event.fact, link)
+    }
+  }
+
+  spec person = speaker
+  links = sources.get((speaker, event.fact)) else return false
+  prove every link in links { is_listed(sources, person, event.fact, link) }
+  links.any(link => world.arrives_by(link, point))
+}
+
+fn add_source(edit sources: Sources, audience: [Person], fact: Fact, point: Point) {
+  claim every person: Person, other: Fact, link: Point {
+    is_listed(sources, person, other, link)
+      == (is_listed(old sources, person, other, link)
+        or (audience.has(person) and other == fact and link == point))
+  }
+
+  for at, listener in audience {
+    invariant every person: Person, other: Fact, link: Point {
+      is_listed(sources, person, other, link)
+        == (is_listed(old sources, person, other, link)
+          or (audience[..at].has(person) and other == fact and link == point))
+    }
+
+    sources.get_or_insert((listener, fact), []).push(point)
+  }
 }
 
 // The event from which the person first learned the fact, if they know it by `point`.
 pub fn Knowledge.source(self, person: Person, fact: Fact, point: Point) -> Point? {
+  require point.scene < @world.scenes.size
+  claim if result is some(link) {
+    informs(@world, link, person, fact, point) and is_grounded(@world, link)
+  }
+
+  claim (result is not none) == knows(@world, person, fact, point)
+
   arrived = (try @sources.get((person, fact))).filter(source => @world.arrives_by(source, point))
   arrived.min_by(source => (@world.arrival(source) else panic("it has arrived")).latest())
 }
@@ -46,12 +122,59 @@ pub fn Knowledge.source(self, person: Person, fact: Fact, point: Point) -> Point
 // The events by which the fact reached the person, from the last back to the witness. It's empty
 // if they don't know the fact by `point`.
 pub fn Knowledge.chain(self, person: Person, fact: Fact, point: Point) -> List<Point> {
-  var links = List<Point>(), next = @source(person, fact, point)
-  while next is some(link) {
+  require point.scene < @world.scenes.size
+  claim result.is_empty() or is_chain(@world, result, person, fact, point)
+  claim every links: List<Point> {
+    if is_chain(@world, links, person, fact, point) { not result.is_empty() }
+  }
+
+  claim result.is_empty() != knows(@world, person, fact, point)
+
+  // The harm: nobody is shown knowing a secret because of something that hasn't happened yet.
+  claim every link in result {
+    not is_in_future(@world, link, @world.scenes[point.scene].date)
+  }
+
+  claim terminates
+
+  prove every links: List<Point> {
+    if is_chain(@world, links, person, fact, point) { is_grounded(@world, links[0]) }
+  } by {
+    if is_chain(@world, links, person, fact, point) { rules.chains_are_grounded(@world, links) }
+  }
+
+  var link = @source(person, fact, point) else return []
+  var links: List<Point> = [link]
+  while @world.event(link).act.speaker() is some(teller) {
+    invariant links.size > 0
+      and links[links.size - 1] == link
+      and is_grounded(@world, link)
+      and is_event(@world, link)
+    invariant informs(@world, links[0], person, fact, point) and @world.event(link).fact == fact
+    invariant every i in 1..links.size { rules.supplies(@world, links[i], links[i - 1]) }
+    invariant link.scene <= point.scene
+    invariant every done in links {
+      not is_in_future(@world, done, @world.scenes[point.scene].date)
+    }
+
+    decreases (link.scene, link.step)
+
+    earlier = @source(teller, fact, link) else panic("a source's teller has a source")
+    proof rules.news_moves_forward(@world, earlier, link)
+    link = earlier
     links.push(link)
-    teller = @world.event(link).act.speaker() else break
-    next = @source(teller, fact, link)
   }
 
   links
+}
+
+// A use is listed exactly when there's no chain that brings its speaker the fact in time.
+pub proof fn unsourced_is_exact(known: Knowledge, link: Point, person: Person, fact: Fact) {
+  claim if known.unsourced.has(link) {
+    is_event(known.world, link) and not rules.is_witnessing(known.world, link)
+  }
+
+  claim if rules.relies_on(known.world, link, person, fact) {
+    known.unsourced.has(link) != knows(known.world, person, fact, link)
+  }
 }

@@ -1,6 +1,7 @@
 // What the authors wrote: the scenes of all their books, in one timeline.
 import unicode
 import ./date { Date }
+import ./rules
 
 // A character's name.
 pub type Person = distinct Text
@@ -41,12 +42,18 @@ pub type World {
   pub readonly statements: Map<Fact, Text>,  // what each fact says
   pub readonly cast: List<Person>,           // everyone who is in a scene or is written to, by name
 }
+  // The scenes are in story order.
+  claim every j in 0..@scenes.size {
+    every i in 0..j { @scenes[i].date.earliest() <= @scenes[j].date.earliest() }
+  }
 
 pub fn World.new(
   take scenes: List<Scene>,
   take statements: Map<Fact, Text>,
   take cast: List<Person>,
 ) -> World {
+  claim is_permutation(result.scenes, old scenes)
+
   // The second sort is stable, so the first settles its ties, whatever order the files came in.
   scenes.sort_by(scene => (scene.book[..], scene.place.file[..], scene.place.line))
   scenes.sort_by(scene => scene.date.earliest())
@@ -71,6 +78,10 @@ pub fn Act.speaker(self) -> Person? {
 
 // The people whom an event is meant to inform.
 pub fn World.audience(self, point: Point) -> List<Person> {
+  claim every person: Person {
+    result.has(person) == rules.addresses(self, point, person, @event(point).fact)
+  }
+
   match @event(point).act {
     :witnessed(witnesses) => witnesses
     :told(teller) => @scenes[point.scene].present.filter(person => person != teller)
@@ -86,6 +97,8 @@ pub fn World.arrival(self, point: Point) -> Date? {
 
 // Whether the news of the event at `source` is certain to have arrived by `point`.
 pub fn World.arrives_by(self, source: Point, point: Point) -> Bool {
+  claim if point.scene < @scenes.size { result == rules.is_in_time(self, source, point) }
+
   if source.scene == point.scene and @event(source).act is not :sent(_, _, _) {
     return source.step < point.step
   }

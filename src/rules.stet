@@ -1,0 +1,131 @@
+// The rules of who can know what, as the claims use them. They're stated apart from the code, and
+// call none of it, so that one slip can't change both.
+import ./date { Date }
+import ./story { Event, Fact, Person, Point, World }
+
+pub spec fn precedes(a: Date, b: Date) -> Bool {
+  if a.year != b.year { return a.year < b.year }
+  if a.month != b.month { return a.month < b.month }
+  if a.day != b.day { return a.day < b.day }
+  a.time is some(first) and b.time is some(second) and first < second
+}
+
+pub spec fn is_event(world: World, point: Point) -> Bool {
+  point.scene < world.scenes.size and point.step < world.scenes[point.scene].events.size
+}
+
+pub spec fn is_witnessing(world: World, link: Point) -> Bool {
+  is_event(world, link) and world.scenes[link.scene].events[link.step].act is :witnessed(_)
+}
+
+// Whether this person tells, sends or uses the fact at `link`.
+pub spec fn relies_on(world: World, link: Point, person: Person, fact: Fact) -> Bool {
+  if not is_event(world, link) { return false }
+  event = world.scenes[link.scene].events[link.step]
+  event.fact == fact and match event.act {
+    :witnessed(_) => false
+    :told(by) | :sent(by, _, _) | :used(by) => by == person
+  }
+}
+
+// Whether the event at `link` is meant to pass the fact to this person.
+pub spec fn addresses(world: World, link: Point, person: Person, fact: Fact) -> Bool {
+  if not is_event(world, link) { return false }
+  event = world.scenes[link.scene].events[link.step]
+  event.fact == fact and match event.act {
+    :witnessed(witnesses) => witnesses.has(person)
+    :told(teller) => person != teller and world.scenes[link.scene].present.has(person)
+    :sent(_, to, _) => person == to
+    :used(_) => false
+  }
+}
+
+// Whether the news at `link` gets there before `point`. This goes by dates, and by the order of
+// lines within a scene. It never looks at books, or at the order of the scenes in the list.
+pub spec fn is_in_time(world: World, link: Point, point: Point) -> Bool {
+  if not is_event(world, link) or point.scene >= world.scenes.size { return false }
+  now = world.scenes[point.scene].date
+  if world.scenes[link.scene].events[link.step].act is :sent(_, _, arrives) {
+    return arrives is some(date) and precedes(date, now)
+  }
+
+  precedes(world.scenes[link.scene].date, now)
+    or (link.scene == point.scene and link.step < point.step)
+}
+
+pub spec fn informs(world: World, link: Point, person: Person, fact: Fact, point: Point) -> Bool {
+  addresses(world, link, person, fact) and is_in_time(world, link, point)
+}
+
+// Whether `earlier` informs the person who passes the fact on at `link`, before they do.
+pub spec fn supplies(world: World, earlier: Point, link: Point) -> Bool {
+  if not is_event(world, link) { return false }
+  event = world.scenes[link.scene].events[link.step]
+  match event.act {
+    :witnessed(_) => false
+    :told(by) | :sent(by, _, _) | :used(by) => informs(world, earlier, by, event.fact, link)
+  }
+}
+
+// Whether these events lead back from teller to teller, and end at a witness.
+pub spec fn leads_to_witness(world: World, links: [Point]) -> Bool {
+  links.size > 0
+    and is_witnessing(world, links[links.size - 1])
+    and every i in 1..links.size { supplies(world, links[i], links[i - 1]) }
+}
+
+// Whether these events bring the fact from a witness to this person by `point`.
+pub spec fn is_chain(
+  world: World,
+  links: [Point],
+  person: Person,
+  fact: Fact,
+  point: Point,
+) -> Bool {
+  leads_to_witness(world, links) and informs(world, links[0], person, fact, point)
+}
+
+pub spec fn is_listed_before(a: Point, b: Point) -> Bool {
+  a.scene < b.scene or (a.scene == b.scene and a.step < b.step)
+}
+
+// Whether some chain leads back from this event to a witness, as `chains_are_grounded` shows.
+pub spec fn is_grounded(world: World, link: Point) -> Bool {
+  decreases (link.scene, link.step)
+
+  is_witnessing(world, link) or any earlier: Point {
+    is_listed_before(earlier, link)
+      and supplies(world, earlier, link)
+      and is_grounded(world, earlier)
+  }
+}
+
+pub spec fn knows(world: World, person: Person, fact: Fact, point: Point) -> Bool {
+  any link: Point {
+    informs(world, link, person, fact, point) and is_grounded(world, link)
+  }
+}
+
+// Whether the event, or its letter's arrival, is still to come at `now`.
+pub spec fn is_in_future(world: World, link: Point, now: Date) -> Bool {
+  if not is_event(world, link) { return true }
+  if precedes(now, world.scenes[link.scene].date) { return true }
+  :sent(_, _, arrives) = world.scenes[link.scene].events[link.step].act else return false
+  date = arrives else return true
+  precedes(now, date)
+}
+
+// News only travels forward through the timeline.
+pub proof fn news_moves_forward(world: World, link: Point, point: Point) {
+  claim if is_in_time(world, link, point) { is_listed_before(link, point) }
+}
+
+pub proof fn chains_are_grounded(world: World, links: [Point]) {
+  require leads_to_witness(world, links)
+  claim is_grounded(world, links[0])
+
+  if links.size > 1 {
+    chains_are_grounded(world, links[1..])
+    news_moves_forward(world, links[1], links[0])
+  }
+}
