@@ -1,7 +1,64 @@
 // What the editor is looking at. This module knows nothing about the screen or its keys.
-import ./story { World }
+import unicode
+import ./knowledge { Knowledge }
+import ./story { Person, World }
 
-// The world is frozen because the App is copied for each key.
-pub data App { world: Frozen<World>, row: Size = 0 }
+pub type App {
+  pub readonly known: Frozen<Knowledge>,  // This is frozen because the App is copied for each key.
+  pub readonly character: Person? = none,  // the filter
+  pub readonly shows_every_scene: Bool = false,  // even those that the character isn't in
+  pub readonly scenes: List<Size> = [],  // those that pass the filter
+  pub scene_row: Size = 0,
+  pub picker: Picker? = none,
+}
 
-pub fn App.new(take world: World) -> App { App { world: Frozen.of(world) } }
+// A list of characters to choose from, which narrows as she types.
+pub data Picker { typed: Text = "", row: Size = 0 }
+
+pub fn App.new(take world: World) -> App {
+  var app = App { known: Frozen.of(Knowledge.new(world)) }
+  app.apply_filter()
+  app
+}
+
+pub fn App.selected_scene(self) -> Size? { try @scenes.get(@scene_row) }
+
+// The selection stays on its scene if it can, and otherwise moves to the next one that's listed.
+fn App.apply_filter(edit self) {
+  selected = @selected_scene() else 0
+  @scenes.clear()
+  for index, scene in @known.world.scenes {
+    if @character is some(person) and not @shows_every_scene and not scene.present.has(person) {
+      continue
+    }
+
+    @scenes.push(index)
+  }
+
+  @scene_row = @scenes.find_where(index => index >= selected) else max(@scenes.size - 1, 0)
+}
+
+pub fn App.toggle_every_scene(edit self) {
+  @shows_every_scene = not @shows_every_scene
+  @apply_filter()
+}
+
+// The picker's rows, where none stands for everyone.
+pub fn App.choices(self, typed: Str) -> List<Person?> {
+  key = unicode.name_key(typed)
+  var choices: List<Person?> = if key.is_empty() { [none] } else { [] }
+
+  // A name that's typed in full comes first, so that Enter takes Ann and not Aunt Anna.
+  matches = @known.world.cast.filter(person => unicode.name_key(Text(person)).contains(key))
+  for person in matches.sorted_by(person => unicode.name_key(Text(person)) != key) {
+    choices.push(person)
+  }
+
+  choices
+}
+
+pub fn App.choose(edit self, take character: Person?) {
+  @picker = none
+  @character = character
+  @apply_filter()
+}

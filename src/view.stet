@@ -1,6 +1,10 @@
 // What the screen shows, and what each key does.
 import extra/term_ui as ui
-import ./app { App }
+import extra/tui { Style }
+import ./app { App, Picker }
+import ./story { Scene }
+
+const muted = Style { dim: true }
 
 const timeline_columns = [
   ui.TableColumn { title: "Date", width: :fixed(17) },
@@ -10,23 +14,73 @@ const timeline_columns = [
 
 // This runs again after every key, so change the state only inside a handler.
 pub fn show(edit app: App) {
-  ui.panel("Scenes in story order", () => {
-    app.row = ui.table_list(
-      "scenes",
-      timeline_columns,
-      app.world.scenes.size,
-      app.row,
-      (row, column) => {
-        scene = app.world.scenes[row]
-        ui.label(match column {
-          0 => "{scene.date}"
-          1 => scene.title
-          else => scene.book
-        })
-      },
-    )
-  })
-
+  ui.label(" Who Knows What Yet", style: Style { bold: true })
+  timeline(edit app)
+  if ui.is_pressed(:char('c'), help: "character") { app.picker = Picker {} }
   if ui.is_pressed(:char('q'), help: "quit") { ui.quit() }
   ui.key_help()
+  character_picker(edit app)
+}
+
+fn timeline(edit app: App) {
+  ui.panel(timeline_title(app), padding: (1, 0), () => {
+    if app.scenes.is_empty() { return nothing("There are no scenes to list.") }
+    app.scene_row = ui.table_list(
+      "scenes",
+      timeline_columns,
+      app.scenes.size,
+      app.scene_row,
+      (row, column) => { timeline_cell(app, app.scenes[row], column) },
+    )
+    ui.separator()
+    ui.label(who_is_present(app.known.world.scenes[app.scenes[app.scene_row]]), style: muted)
+  })
+
+  if app.character is not none {
+    help = if app.shows_every_scene { "their scenes" } else { "all scenes" }
+    if ui.is_pressed(:char('a'), help: help) { app.toggle_every_scene() }
+  }
+}
+
+fn timeline_title(app: App) -> Text {
+  person = app.character else return "Scenes in story order"
+  if app.shows_every_scene { "All scenes, following {person}" } else { "Scenes with {person}" }
+}
+
+fn timeline_cell(app: App, index: Size, column: Size) {
+  scene = app.known.world.scenes[index]
+  style = Style { dim: app.character is some(person) and not scene.present.has(person) }
+  match column {
+    0 => ui.label("{scene.date}", style: style)
+    1 => ui.label(scene.title, style: style)
+    else => ui.label(scene.book, style: style)
+  }
+}
+
+fn who_is_present(scene: Scene) -> Text {
+  if scene.present.is_empty() { return "Nobody is present." }
+  "Present: {scene.present.map(person => Text(person)).join(", ")}"
+}
+
+// Takes the place of a list that's empty.
+fn nothing(message: Str) {
+  ui.column(height: :fill, () => ui.text(message, style: muted))
+}
+
+fn character_picker(edit app: App) {
+  var picker = app.picker else return
+  ui.dialog("picker", "Choose a character", width: :fixed(40), height: :percent(70), () => {
+    is_entered = ui.text_input("name", edit picker.typed, placeholder: "Type to narrow the list")
+    if ui.has_changed("typed", picker.typed) { picker.row = 0 }
+    choices = app.choices(picker.typed)
+    ui.separator()
+    if choices.is_empty() { ui.label("Nobody has that name.", style: muted) }
+    picker.row = ui.list("names", choices.size, picker.row, takes_focus: false, item: row => {
+      ui.label(if choices[row] is some(person) { "{person}" } else { "(everyone)" })
+    })
+
+    app.picker = picker
+    if is_entered and not choices.is_empty() { app.choose(choices[picker.row]) }
+    if ui.is_pressed(:escape, help: "cancel") { app.picker = none }
+  })
 }
