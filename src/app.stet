@@ -1,7 +1,8 @@
 // What the editor is looking at. This module knows nothing about the screen or its keys.
 import unicode
 import ./knowledge { Knowledge }
-import ./story { Person, World }
+import ./pages { Page, ScenePage }
+import ./story { Person, Point, World }
 
 pub type App {
   pub readonly known: Frozen<Knowledge>,  // This is frozen because the App is copied for each key.
@@ -9,6 +10,7 @@ pub type App {
   pub readonly shows_every_scene: Bool = false,  // even those that the character isn't in
   pub readonly scenes: List<Size> = [],  // those that pass the filter
   pub scene_row: Size = 0,
+  pub opened: List<Page> = [],  // The last is on the screen, and Esc goes back through the rest.
   pub picker: Picker? = none,
 }
 
@@ -38,6 +40,13 @@ fn App.apply_filter(edit self) {
   @scene_row = @scenes.find_where(index => index >= selected) else max(@scenes.size - 1, 0)
 }
 
+// With no filter, a scene opens on the first person in it.
+pub fn App.open_selected_scene(edit self) {
+  scene = @selected_scene() else return
+  person = @character else @known.world.scenes[scene].present.first()
+  @opened.push(:scene(ScenePage.new(@known, Point.entering(scene), person)))
+}
+
 pub fn App.toggle_every_scene(edit self) {
   @shows_every_scene = not @shows_every_scene
   @apply_filter()
@@ -46,7 +55,7 @@ pub fn App.toggle_every_scene(edit self) {
 // The picker's rows, where none stands for everyone.
 pub fn App.choices(self, typed: Str) -> List<Person?> {
   key = unicode.name_key(typed)
-  var choices: List<Person?> = if key.is_empty() { [none] } else { [] }
+  var choices: List<Person?> = if key.is_empty() and @opened.is_empty() { [none] } else { [] }
 
   // A name that's typed in full comes first, so that Enter takes Ann and not Aunt Anna.
   matches = @known.world.cast.filter(person => unicode.name_key(Text(person)).contains(key))
@@ -57,8 +66,10 @@ pub fn App.choices(self, typed: Str) -> List<Person?> {
   choices
 }
 
+// In an open scene this chooses whose knowledge to show, and otherwise it sets the filter.
 pub fn App.choose(edit self, take character: Person?) {
   @picker = none
+  if edit @opened.last() is some(:scene(page)) { return page.look_at(@known, character) }
   @character = character
   @apply_filter()
 }

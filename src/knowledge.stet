@@ -12,7 +12,7 @@ pub type Knowledge {
   pub readonly world: World,
   sources: Sources,
   // The events in which someone tells, sends or uses a fact with no source, in story order.
-  pub readonly unsourced: List<Point>,
+  pub readonly unsourced: Set<Point>,
 }
   claim has_sources_before(@world, @sources, Point.entering(@world.scenes.size))
   claim has_unsourced_before(@world, @unsourced, Point.entering(@world.scenes.size))
@@ -32,7 +32,7 @@ spec fn has_sources_before(world: World, sources: Sources, end: Point) -> Bool {
 }
 
 // The same for `unsourced`.
-spec fn has_unsourced_before(world: World, unsourced: [Point], end: Point) -> Bool {
+spec fn has_unsourced_before(world: World, unsourced: Set<Point>, end: Point) -> Bool {
   every link: Point {
     unsourced.has(link)
       == (is_listed_before(link, end) and is_event(world, link) and not is_grounded(world, link))
@@ -43,7 +43,7 @@ spec fn has_unsourced_before(world: World, unsourced: [Point], end: Point) -> Bo
 pub fn Knowledge.new(take world: World) -> Knowledge {
   claim identical(result.world, old world)
 
-  var sources: Sources = Map(), unsourced = List<Point>()
+  var sources: Sources = Map(), unsourced = Set<Point>()
   for index, scene in world.scenes {
     invariant has_sources_before(world, sources, Point.entering(index))
     invariant has_unsourced_before(world, unsourced, Point.entering(index))
@@ -56,7 +56,7 @@ pub fn Knowledge.new(take world: World) -> Knowledge {
       if is_sourced(world, sources, point) {
         add_source(edit sources, world.audience(point), event.fact, point)
       } else {
-        unsourced.push(point)
+        unsourced.add(point)
       }
     }
   }
@@ -116,7 +116,35 @@ pub fn Knowledge.source(self, person: Person, fact: Fact, point: Point) -> Point
   claim (result is not none) == knows(@world, person, fact, point)
 
   arrived = (try @sources.get((person, fact))).filter(source => @world.arrives_by(source, point))
-  arrived.min_by(source => (@world.arrival(source) else panic("it has arrived")).latest())
+  arrived.min_by(source => @arrival_key(source))
+}
+
+fn Knowledge.arrival_key(self, link: Point) -> (Int, Int, Int, Int) {
+  (@world.arrival(link) else panic("only news that has arrived is ranked")).latest()
+}
+
+// The source of each fact that the person knows by `point`, with the latest to arrive first.
+pub fn Knowledge.sources_of(self, person: Person, point: Point) -> List<Point> {
+  require point.scene < @world.scenes.size
+  claim every link in result {
+    is_event(@world, link)
+      and knows(@world, person, @world.scenes[link.scene].events[link.step].fact, point)
+  }
+
+  claim every fact: Fact {
+    if knows(@world, person, fact, point) {
+      any link in result { informs(@world, link, person, fact, point) }
+    }
+  }
+
+  var links = List<Point>()
+  for (listener, fact), _ in @sources {
+    if listener == person and @source(person, fact, point) is some(link) { links.push(link) }
+  }
+
+  links.sort_by(link => (@arrival_key(link), link.scene, link.step))
+  links.reverse()
+  links
 }
 
 // The events by which the fact reached the person, from the last back to the witness. It's empty

@@ -125,6 +125,13 @@ fn check_chain(model: Model, known: Knowledge, name: Str, fact: Str, point: Poin
   }
 }
 
+fn check_person(model: Model, known: Knowledge, name: Str, point: Point) {
+  (scene, step) = in_model(known, point)
+  listed = known.sources_of(Person(name), point).map(link => Text(known.world.event(link).fact))
+  expect listed.sorted() == facts.filter(fact => model.known.has((scene, step, name, fact)))
+  for fact in facts { check_chain(model, known, name, fact, point) }
+}
+
 fn check_world(seed: Int) {
   var rng = random.new(seed)
   var model = Model { sketches: List.filled_by(rng.below(10), _ => random_sketch(edit rng)) }
@@ -145,13 +152,11 @@ fn check_world(seed: Int) {
         unsourced.push(point)
       }
 
-      for name in names {
-        for fact in facts { check_chain(model, known, name, fact, point) }
-      }
+      for name in names { check_person(model, known, name, point) }
     }
   }
 
-  expect known.unsourced == unsourced
+  expect known.unsourced.keys() == unsourced
 }
 
 test "knowledge, chains and uses with no source agree with the model" {

@@ -2,9 +2,9 @@
 import extra/term_ui as ui
 import extra/tui { Style }
 import ./app { App, Picker }
-import ./story { Scene }
-
-const muted = Style { dim: true }
+import ./scene_view
+import ./widgets { muted, nothing }
+import ./wording
 
 const timeline_columns = [
   ui.TableColumn { title: "Date", width: :fixed(17) },
@@ -15,11 +15,21 @@ const timeline_columns = [
 // This runs again after every key, so change the state only inside a handler.
 pub fn show(edit app: App) {
   ui.label(" Who Knows What Yet", style: Style { bold: true })
-  timeline(edit app)
+  if app.opened.is_empty() { timeline(edit app) } else { opened_page(edit app) }
   if ui.is_pressed(:char('c'), help: "character") { app.picker = Picker {} }
   if ui.is_pressed(:char('q'), help: "quit") { ui.quit() }
   ui.key_help()
   character_picker(edit app)
+}
+
+fn opened_page(edit app: App) {
+  ui.component("page {app.opened.size}", () => {
+    match edit app.opened[app.opened.size - 1] {
+      :scene(page) => scene_view.show(app.known, edit page)
+    }
+  })
+
+  if ui.is_pressed(:escape, help: "back") or ui.is_pressed(:backspace) { _ = app.opened.pop() }
 }
 
 fn timeline(edit app: App) {
@@ -33,7 +43,11 @@ fn timeline(edit app: App) {
       (row, column) => { timeline_cell(app, app.scenes[row], column) },
     )
     ui.separator()
-    ui.label(who_is_present(app.known.world.scenes[app.scenes[app.scene_row]]), style: muted)
+    ui.label(
+      wording.who_is_present(app.known.world.scenes[app.scenes[app.scene_row]]),
+      style: muted,
+    )
+    if ui.is_pressed(:enter, help: "open") { app.open_selected_scene() }
   })
 
   if app.character is not none {
@@ -55,16 +69,6 @@ fn timeline_cell(app: App, index: Size, column: Size) {
     1 => ui.label(scene.title, style: style)
     else => ui.label(scene.book, style: style)
   }
-}
-
-fn who_is_present(scene: Scene) -> Text {
-  if scene.present.is_empty() { return "Nobody is present." }
-  "Present: {scene.present.map(person => Text(person)).join(", ")}"
-}
-
-// Takes the place of a list that's empty.
-fn nothing(message: Str) {
-  ui.column(height: :fill, () => ui.text(message, style: muted))
 }
 
 fn character_picker(edit app: App) {

@@ -6,6 +6,8 @@ const salt_crown: Str = embed "../sample/salt-crown.story"
 const low_water: Str = embed "../sample/low-water.story"
 
 const down = "\x1b[B"
+const right = "\x1b[C"
+const left = "\x1b[D"
 const end = "\x1b[F"
 const escape = "\x1b"
 
@@ -59,6 +61,43 @@ test "the picker takes arrows, a name in full, and Esc" {
   expect screen(["c", "pip", escape]) == screen([])
   app = App.new(world_of(["scene 1-1-1, A\npresent Aunt Eve, Eve"]))
   expect type_into(app, ["c", "eve\r"]).text().contains("Scenes with Eve")
+}
+
+test "a scene shows what the character knows on entering it, with the latest news first" {
+  crowning = screen(["c", "corvin\r", end, "\r"])
+  expect crowning.contains("What Corvin knows on entering")
+    and not crowning.contains("tunnel runs under the sea gate heard")
+  expect crowning.contains(
+    "The regent's cup was poisoned heard it from Ysolde on 412-04-05 09:00 "
+      + "Pip is the drowned queen's son read it in a letter from Maren that arrived on 412-04-02"
+  )
+}
+
+test "a scene marks a use that comes before the letter" {
+  feast = screen(["c", "corvin\r", "\r"])
+  expect feast.contains("Nothing yet.") and feast.contains("The Salt Crown · 1.story:16")
+  expect feast.contains(
+    "Ysolde witnesses: The regent's cup was poisoned NO SOURCE Corvin uses: Pip"
+  )
+}
+
+test "what's heard in a scene isn't known on entering it" {
+  expect screen([down, "\r"]).contains("Pip is the drowned queen's son witnessed it on 396-13-02")
+  maren = screen([down, "\r", each(left, right)])
+  expect maren.contains("What Maren knows on entering") and maren.contains("Nothing yet.")
+}
+
+test "a scene can show someone who isn't in it, and Esc goes back to the same list" {
+  absent = screen([end, "\r", "c", "tam\r"])
+  expect absent.contains("What Old Tam knows by now (not present)")
+    and absent.contains("witnessed it")
+  expect screen([end, "\r", "c", "tam\r", escape]) == screen([end])
+  expect selection([end, "\r", escape]).contains("The crowning")
+}
+
+test "a scene with nobody in it can be opened" {
+  app = App.new(world_of(["scene 1-1-1, A"]))
+  expect type_into(app, ["\r", right, "\r", "c", "\r"]).text().contains("Nobody is present.")
 }
 
 test "an empty world says so" {

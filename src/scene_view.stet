@@ -1,0 +1,61 @@
+// An open scene: what one person knows on entering it, and what then happens.
+import extra/term_ui as ui
+import extra/tui { Run }
+import ./knowledge { Knowledge }
+import ./pages { ScenePage }
+import ./story { Point }
+import ./widgets { alarm, muted, nothing, strong }
+import ./wording
+
+pub fn show(known: Knowledge, edit page: ScenePage) {
+  scene = known.world.scenes[page.scene]
+  ui.column(padding: (2, 0), () => {
+    ui.label("{scene.date}  {scene.title}", style: strong)
+    ui.label("{scene.book} · {scene.place}", style: muted)
+    ui.label(wording.who_is_present(scene))
+  })
+
+  known_facts(known, edit page)
+  events(known, edit page)
+  if not scene.present.is_empty() {
+    if ui.is_pressed(:right, help: "next person") { page.cycle_person(known, 1) }
+    if ui.is_pressed(:left) { page.cycle_person(known, -1) }
+  }
+}
+
+fn known_facts(known: Knowledge, edit page: ScenePage) {
+  person = page.person else return
+  is_present = known.world.scenes[page.scene].present.has(person)
+  title = if is_present {
+    "What {person} knows on entering"
+  } else {
+    "What {person} knows by now (not present)"
+  }
+
+  ui.panel(title, padding: (1, 0), () => {
+    if page.sources.is_empty() { return nothing("Nothing yet.") }
+    page.fact_row = ui.list("facts", page.sources.size, page.fact_row, row => {
+      link = page.sources[row]
+      ui.text(wording.statement(known.world, known.world.event(link).fact))
+      ui.text("  {wording.how_learned(known.world, link)}", style: muted)
+    })
+  })
+}
+
+fn events(known: Knowledge, edit page: ScenePage) {
+  count = known.world.scenes[page.scene].events.size
+  ui.panel("What happens", padding: (1, 0), () => {
+    if count == 0 { return nothing("No facts come up.") }
+    page.event_row = ui.list("events", count, page.event_row, step => {
+      event_line(known, Point { scene: page.scene, step })
+    })
+  })
+}
+
+fn event_line(known: Knowledge, point: Point) {
+  event = known.world.event(point)
+  ui.styled_text([
+    Run { text: if known.unsourced.has(point) { "NO SOURCE " } else { "" }, style: alarm },
+    Run { text: "{wording.action(event.act)}: {wording.statement(known.world, event.fact)}" },
+  ])
+}

@@ -1,0 +1,34 @@
+// Puts scenes and events into the editor's words.
+import ./story { Act, Fact, Person, Point, Scene, World }
+
+pub fn statement(world: World, fact: Fact) -> Str {
+  world.statements.get(fact) else panic("the reader checks that every fact is stated")
+}
+
+fn names(people: [Person]) -> Text { people.map(person => Text(person)).join(", ") }
+
+pub fn who_is_present(scene: Scene) -> Text {
+  if scene.present.is_empty() { "Nobody is present." } else { "Present: {names(scene.present)}" }
+}
+
+pub fn action(act: Act) -> Text {
+  match act {
+    :witnessed([witness]) => "{witness} witnesses"
+    :witnessed(witnesses) => "{names(witnesses)} witness"
+    :told(by) => "{by} says aloud"
+    :sent(by, to, some(arrives)) => "{by} writes to {to} (arrives {arrives})"
+    :sent(by, to, none) => "{by} writes to {to} (never arrives)"
+    :used(by) => "{by} uses"
+  }
+}
+
+// How and when an event informed someone, as in "heard it from Oda on 412-03-14".
+pub fn how_learned(world: World, link: Point) -> Text {
+  date = world.arrival(link) else panic("a lost letter informs nobody")
+  match world.event(link).act {
+    :witnessed(_) => "witnessed it on {date}"
+    :told(by) => "heard it from {by} on {date}"
+    :sent(by, _, _) => "read it in a letter from {by} that arrived on {date}"
+    :used(_) => panic("a use informs nobody")
+  }
+}
