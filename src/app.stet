@@ -2,7 +2,7 @@
 import unicode
 import ./knowledge { Knowledge }
 import ./pages { Page, ScenePage }
-import ./story { Person, Point, World }
+import ./story { Person, World }
 
 pub type App {
   pub readonly known: Frozen<Knowledge>,  // This is frozen because the App is copied for each key.
@@ -44,7 +44,7 @@ fn App.apply_filter(edit self) {
 pub fn App.open_selected_scene(edit self) {
   scene = @selected_scene() else return
   person = @character else @known.world.scenes[scene].present.first()
-  @opened.push(:scene(ScenePage.new(@known, Point.entering(scene), person)))
+  @opened.push(:scene(ScenePage.new(@known, scene, person)))
 }
 
 pub fn App.toggle_every_scene(edit self) {

@@ -1,8 +1,8 @@
 // The pages that the editor opens from a list. Each works out its rows once, when it's opened.
 import ./knowledge { Knowledge }
-import ./story { Person, Point }
+import ./story { Fact, Person, Point }
 
-pub type Page = scene(ScenePage)
+pub type Page = scene(ScenePage) | fact(FactPage)
 
 // A scene, and what one person knows on entering it. They needn't be present.
 pub type ScenePage {
@@ -10,13 +10,20 @@ pub type ScenePage {
   pub readonly person: Person? = none,
   pub readonly sources: List<Point> = [],  // one for each fact that they know
   pub fact_row: Size = 0,
-  pub event_row: Size,
+  pub event_row: Size = 0,
+  pub is_on_events: Bool = false,  // which list has the focus when the page appears
 }
 
-pub fn ScenePage.new(known: Knowledge, point: Point, take person: Person?) -> ScenePage {
-  var page = ScenePage { scene: point.scene, event_row: point.step }
+pub fn ScenePage.new(known: Knowledge, scene: Size, take person: Person?) -> ScenePage {
+  var page = ScenePage { scene }
   page.look_at(known, person)
   page
+}
+
+// Opens a scene with one event selected, on whoever speaks or writes there, or else on a witness.
+pub fn ScenePage.at_event(known: Knowledge, point: Point, witness: Person?) -> ScenePage {
+  page = ScenePage.new(known, point.scene, known.world.event(point).act.speaker() else witness)
+  ScenePage { ..page, event_row: point.step, is_on_events: true }
 }
 
 pub fn ScenePage.look_at(edit self, known: Knowledge, take person: Person?) {
@@ -39,4 +46,30 @@ pub fn ScenePage.cycle_person(edit self, known: Knowledge, step: Int) {
     known,
     present[if current is some(at) { (at + step).floor_mod(present.size) } else { 0 }],
   )
+}
+
+// How a fact reached one person by some point.
+pub type FactPage {
+  pub readonly person: Person,
+  pub readonly fact: Fact,
+  pub readonly point: Point,
+  pub readonly links: List<Point>,
+  pub row: Size = 0,
+}
+
+pub fn FactPage.new(
+  known: Knowledge,
+  take person: Person,
+  take fact: Fact,
+  point: Point,
+) -> FactPage {
+  links = known.chain(person, fact, point)
+  FactPage { person, fact, point, links }
+}
+
+// The person whom a link informed, who is the teller in the link above it.
+pub fn FactPage.listener(self, known: Knowledge, row: Size) -> Person {
+  if row == 0 { return @person }
+  known.world.event(@links[row - 1]).act.speaker()
+    else panic("only a chain's last link is a witness's")
 }

@@ -2,12 +2,13 @@
 import extra/term_ui as ui
 import extra/tui { Run }
 import ./knowledge { Knowledge }
-import ./pages { ScenePage }
+import ./pages { FactPage, Page, ScenePage }
 import ./story { Point }
 import ./widgets { alarm, muted, nothing, strong }
 import ./wording
 
-pub fn show(known: Knowledge, edit page: ScenePage) {
+// Sets `next` if the editor opens another page.
+pub fn show(known: Knowledge, edit page: ScenePage, edit next: Page?) {
   scene = known.world.scenes[page.scene]
   ui.column(padding: (2, 0), () => {
     ui.label("{scene.date}  {scene.title}", style: strong)
@@ -15,15 +16,16 @@ pub fn show(known: Knowledge, edit page: ScenePage) {
     ui.label(wording.who_is_present(scene))
   })
 
-  known_facts(known, edit page)
-  events(known, edit page)
+  known_facts(known, edit page, edit next)
+  events(known, edit page, edit next)
+  ui.autofocus(if page.is_on_events or page.sources.is_empty() { "events" } else { "facts" })
   if not scene.present.is_empty() {
     if ui.is_pressed(:right, help: "next person") { page.cycle_person(known, 1) }
     if ui.is_pressed(:left) { page.cycle_person(known, -1) }
   }
 }
 
-fn known_facts(known: Knowledge, edit page: ScenePage) {
+fn known_facts(known: Knowledge, edit page: ScenePage, edit next: Page?) {
   person = page.person else return
   is_present = known.world.scenes[page.scene].present.has(person)
   title = if is_present {
@@ -39,16 +41,29 @@ fn known_facts(known: Knowledge, edit page: ScenePage) {
       ui.text(wording.statement(known.world, known.world.event(link).fact))
       ui.text("  {wording.how_learned(known.world, link)}", style: muted)
     })
+
+    if ui.is_pressed(:enter, help: "trace") {
+      fact = known.world.event(page.sources[page.fact_row]).fact
+      next = :fact(FactPage.new(known, person, fact, Point.entering(page.scene)))
+      page.is_on_events = false
+    }
   })
 }
 
-fn events(known: Knowledge, edit page: ScenePage) {
+fn events(known: Knowledge, edit page: ScenePage, edit next: Page?) {
   count = known.world.scenes[page.scene].events.size
   ui.panel("What happens", padding: (1, 0), () => {
     if count == 0 { return nothing("No facts come up.") }
     page.event_row = ui.list("events", count, page.event_row, step => {
       event_line(known, Point { scene: page.scene, step })
     })
+
+    point = Point { scene: page.scene, step: page.event_row }
+    event = known.world.event(point)
+    if event.act.speaker() is some(speaker) and ui.is_pressed(:enter, help: "trace") {
+      next = :fact(FactPage.new(known, speaker, event.fact, point))
+      page.is_on_events = true
+    }
   })
 }
 

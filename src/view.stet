@@ -2,8 +2,10 @@
 import extra/term_ui as ui
 import extra/tui { Style }
 import ./app { App, Picker }
+import ./fact_view
+import ./pages { Page }
 import ./scene_view
-import ./widgets { muted, nothing }
+import ./widgets { muted, nothing, strong }
 import ./wording
 
 const timeline_columns = [
@@ -14,21 +16,27 @@ const timeline_columns = [
 
 // This runs again after every key, so change the state only inside a handler.
 pub fn show(edit app: App) {
-  ui.label(" Who Knows What Yet", style: Style { bold: true })
+  ui.label(" Who Knows What Yet", style: strong)
   if app.opened.is_empty() { timeline(edit app) } else { opened_page(edit app) }
-  if ui.is_pressed(:char('c'), help: "character") { app.picker = Picker {} }
+  if app.opened.last() is not some(:fact(_)) and ui.is_pressed(:char('c'), help: "character") {
+    app.picker = Picker {}
+  }
+
   if ui.is_pressed(:char('q'), help: "quit") { ui.quit() }
   ui.key_help()
   character_picker(edit app)
 }
 
 fn opened_page(edit app: App) {
+  var next: Page? = none
   ui.component("page {app.opened.size}", () => {
     match edit app.opened[app.opened.size - 1] {
-      :scene(page) => scene_view.show(app.known, edit page)
+      :scene(page) => scene_view.show(app.known, edit page, edit next)
+      :fact(page) => fact_view.show(app.known, edit page, edit next)
     }
   })
 
+  if next is some(page) { app.opened.push(page) }
   if ui.is_pressed(:escape, help: "back") or ui.is_pressed(:backspace) { _ = app.opened.pop() }
 }
 

@@ -95,6 +95,37 @@ test "a scene can show someone who isn't in it, and Esc goes back to the same li
   expect selection([end, "\r", escape]).contains("The crowning")
 }
 
+test "a fact is followed back from teller to teller, to its witness" {
+  chain = screen(["c", "ysolde\r", end, "\r", "\r"])
+  expect chain.contains("How it reached Ysolde")
+  expect chain.contains(
+    "● Ysolde heard it from Corvin on 412-04-05 09:00 "
+      + "┊ 412-04-05 09:00 Council of the tides · The Salt Crown · 1.story:24 "
+      + "● Corvin read it in a letter from Maren that arrived on 412-04-02 "
+      + "┊ 412-03-20 A letter by candlelight · The Salt Crown · 1.story:13 "
+      + "● Maren heard it from Oda on 412-03-14 21:00 "
+      + "┊ 412-03-14 21:00 The midwife's confession · The Salt Crown · 1.story:9 "
+      + "◆ Oda witnessed it on 396-13-02 "
+      + "396-13-02 The night of the wreck · Low Water · 2.story:6"
+  )
+}
+
+test "a link opens its scene on the teller, and Esc retraces each step" {
+  letter = ["c", "ysolde\r", end, "\r", "\r", down, "\r"]
+  expect screen(letter).contains("What Maren knows on entering")
+  expect selection(letter).starts_with("Maren writes to Corvin (arrives 412-04-02)")
+  expect selection(["c", "ysolde\r", end, "\r", "\r", down, "\r", escape])
+    .contains("Corvin read it")
+  expect screen(["c", "ysolde\r", end, "\r", "\r", end, "\r"])
+    .contains("What Oda knows on entering")
+}
+
+test "an event traces its speaker's source, and keeps the focus on the way back" {
+  expect screen([end, "\r", "\t", "\r"]).contains("How it reached Ysolde")
+  expect selection([end, "\r", "\t", down, "\r", escape]).starts_with("Pip uses")
+  expect screen(["c", "corvin\r", "\r", down, "\r"]).contains("Corvin has no source")
+}
+
 test "a scene with nobody in it can be opened" {
   app = App.new(world_of(["scene 1-1-1, A"]))
   expect type_into(app, ["\r", right, "\r", "c", "\r"]).text().contains("Nobody is present.")

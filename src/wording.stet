@@ -1,5 +1,5 @@
 // Puts scenes and events into the editor's words.
-import ./story { Act, Fact, Person, Point, Scene, World }
+import ./story { Act, Fact, Person, Place, Point, Scene, World }
 
 pub fn statement(world: World, fact: Fact) -> Str {
   world.statements.get(fact) else panic("the reader checks that every fact is stated")
@@ -31,4 +31,11 @@ pub fn how_learned(world: World, link: Point) -> Text {
     :sent(by, _, _) => "read it in a letter from {by} that arrived on {date}"
     :used(_) => panic("a use informs nobody")
   }
+}
+
+// The scene of an event, and where to find it in the files.
+pub fn citation(world: World, point: Point) -> Text {
+  scene = world.scenes[point.scene]
+  place = Place { ..scene.place, line: world.event(point).line }
+  "{scene.date} {scene.title} · {scene.book} · {place}"
 }

@@ -1,0 +1,36 @@
+// An open fact: the chain by which it reached one person.
+import extra/term_ui as ui
+import extra/tui { Style }
+import ./knowledge { Knowledge }
+import ./pages { FactPage, Page, ScenePage }
+import ./widgets { muted, nothing, strong }
+import ./wording
+
+// Sets `next` if the editor opens another page.
+pub fn show(known: Knowledge, edit page: FactPage, edit next: Page?) {
+  scene = known.world.scenes[page.point.scene]
+  ui.column(padding: (2, 0), () => {
+    ui.text(wording.statement(known.world, page.fact), style: strong)
+    ui.label("As of {scene.date} {scene.title}", style: muted)
+  })
+
+  if page.links.is_empty() { return nothing("{page.person} has no source.") }
+  ui.panel("How it reached {page.person}", padding: (1, 0), () => {
+    page.row = ui.list("links", page.links.size, page.row, row => link(known, page, row))
+    if ui.is_pressed(:enter, help: "open its scene") {
+      next = :scene(ScenePage.at_event(known, page.links[page.row], page.listener(known, page.row)))
+    }
+  })
+}
+
+fn link(known: Knowledge, page: FactPage, row: Size) {
+  point = page.links[row]
+  is_witness = known.world.event(point).act is :witnessed(_)
+  (mark, thread) = if is_witness { ("◆", " ") } else { ("●", "┊") }
+  style = Style { color: if is_witness { :green } else { :usual } }
+  ui.text(
+    "{mark} {page.listener(known, row)} {wording.how_learned(known.world, point)}",
+    style: style,
+  )
+  ui.text("{thread} {wording.citation(known.world, point)}", style: muted)
+}
