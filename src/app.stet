@@ -2,7 +2,10 @@
 import unicode
 import ./knowledge { Knowledge }
 import ./pages { Page, ScenePage }
-import ./story { Person, World }
+import ./story { Person, Point, World }
+
+// The two lists from which pages are opened.
+pub type Home = timeline | unsourced
 
 pub type App {
   pub readonly known: Frozen<Knowledge>,  // This is frozen because the App is copied for each key.
@@ -10,6 +13,9 @@ pub type App {
   pub readonly shows_every_scene: Bool = false,  // even those that the character isn't in
   pub readonly scenes: List<Size> = [],  // those that pass the filter
   pub scene_row: Size = 0,
+  pub readonly unsourced: List<Point> = [],  // those that pass the filter, in story order
+  pub unsourced_row: Size = 0,
+  pub home: Home = :timeline,
   pub opened: List<Page> = [],  // The last is on the screen, and Esc goes back through the rest.
   pub picker: Picker? = none,
 }
@@ -38,6 +44,9 @@ fn App.apply_filter(edit self) {
   }
 
   @scene_row = @scenes.find_where(index => index >= selected) else max(@scenes.size - 1, 0)
+  @unsourced = @known.unsourced.keys()
+    .filter(point => @character is none or @known.world.event(point).act.speaker() == @character)
+  @unsourced_row = 0
 }
 
 // With no filter, a scene opens on the first person in it.
@@ -45,6 +54,27 @@ pub fn App.open_selected_scene(edit self) {
   scene = @selected_scene() else return
   person = @character else @known.world.scenes[scene].present.first()
   @opened.push(:scene(ScenePage.new(@known, scene, person)))
+}
+
+pub fn App.unsourced_count(self, scene: Size) -> Int {
+  @unsourced.partition_point(point => point.scene <= scene)
+    - @unsourced.partition_point(point => point.scene < scene)
+}
+
+pub fn App.show_unsourced(edit self) {
+  @home = :unsourced
+  @opened.clear()
+}
+
+pub fn App.open_selected_use(edit self) {
+  point = @unsourced.get(@unsourced_row) else return
+  @opened.push(:scene(ScenePage.at_event(@known, point, none)))
+}
+
+pub fn App.is_on(self, home: Home) -> Bool { @opened.is_empty() and @home == home }
+
+pub fn App.go_back(edit self) {
+  if @opened.pop() is none { @home = :timeline }
 }
 
 pub fn App.toggle_every_scene(edit self) {

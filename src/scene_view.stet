@@ -68,9 +68,8 @@ fn events(known: Knowledge, edit page: ScenePage, edit next: Page?) {
 }
 
 fn event_line(known: Knowledge, point: Point) {
-  event = known.world.event(point)
   ui.styled_text([
     Run { text: if known.unsourced.has(point) { "NO SOURCE " } else { "" }, style: alarm },
-    Run { text: "{wording.action(event.act)}: {wording.statement(known.world, event.fact)}" },
+    Run { text: wording.event(known.world, point) },
   ])
 }

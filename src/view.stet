@@ -5,26 +5,60 @@ import ./app { App, Picker }
 import ./fact_view
 import ./pages { Page }
 import ./scene_view
-import ./widgets { muted, nothing, strong }
+import ./unsourced_view
+import ./widgets { alarm, muted, nothing, strong }
 import ./wording
 
 const timeline_columns = [
-  ui.TableColumn { title: "Date", width: :fixed(17) },
+  ui.TableColumn { title: "Date", width: :fixed(16) },
   ui.TableColumn { title: "Scene" },
-  ui.TableColumn { title: "Book", width: :percent(25) },
+  ui.TableColumn { title: "Book", width: :percent(22) },
+  ui.TableColumn { title: "No source", width: :fixed(9), align: :right },
 ]
 
 // This runs again after every key, so change the state only inside a handler.
 pub fn show(edit app: App) {
-  ui.label(" Who Knows What Yet", style: strong)
-  if app.opened.is_empty() { timeline(edit app) } else { opened_page(edit app) }
+  title_bar(app)
+  match app.home {
+    _ if not app.opened.is_empty() => opened_page(edit app)
+    :timeline => timeline(edit app)
+    :unsourced => unsourced_view.show(edit app)
+  }
+
+  shortcuts(edit app)
+  ui.key_help()
+  character_picker(edit app)
+}
+
+// The count is for the whole world, so that a filter can't make it look clean.
+fn title_bar(app: App) {
+  count = app.known.unsourced.size
+  ui.row(padding: (1, 0), () => {
+    ui.label("Who Knows What Yet", style: strong)
+    ui.spacer()
+    if count == 0 {
+      ui.label("Every use has a source", style: Style { color: :green })
+    } else {
+      ui.label("{count.with_noun("use", "uses")} with no source", style: alarm)
+    }
+  })
+}
+
+fn shortcuts(edit app: App) {
   if app.opened.last() is not some(:fact(_)) and ui.is_pressed(:char('c'), help: "character") {
     app.picker = Picker {}
   }
 
+  if not app.is_on(:unsourced) and ui.is_pressed(:char('u'), help: "no source") {
+    app.show_unsourced()
+  }
+
+  if not app.is_on(:timeline)
+      and (ui.is_pressed(:escape, help: "back") or ui.is_pressed(:backspace)) {
+    app.go_back()
+  }
+
   if ui.is_pressed(:char('q'), help: "quit") { ui.quit() }
-  ui.key_help()
-  character_picker(edit app)
 }
 
 fn opened_page(edit app: App) {
@@ -37,7 +71,6 @@ fn opened_page(edit app: App) {
   })
 
   if next is some(page) { app.opened.push(page) }
-  if ui.is_pressed(:escape, help: "back") or ui.is_pressed(:backspace) { _ = app.opened.pop() }
 }
 
 fn timeline(edit app: App) {
@@ -75,7 +108,11 @@ fn timeline_cell(app: App, index: Size, column: Size) {
   match column {
     0 => ui.label("{scene.date}", style: style)
     1 => ui.label(scene.title, style: style)
-    else => ui.label(scene.book, style: style)
+    2 => ui.label(scene.book, style: style)
+    else => {
+      count = app.unsourced_count(index)
+      ui.label(if count == 0 { "" } else { count.with_commas() }, style: alarm, align: :right)
+    }
   }
 }
 

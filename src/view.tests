@@ -126,6 +126,31 @@ test "an event traces its speaker's source, and keeps the focus on the way back"
   expect screen(["c", "corvin\r", "\r", down, "\r"]).contains("Corvin has no source")
 }
 
+test "a separate list gathers the uses with no source, in story order" {
+  expect screen([]).contains("4 uses with no source")
+  expect screen(["u"]).contains(
+    "412-03-28 Corvin uses: Pip is the drowned queen's son "
+      + "412-04-05 Ysolde says aloud: Pip is the drowned queen's son "
+      + "412-04-11 Old Tam uses: Pip is the drowned queen's son "
+      + "412-04-11 Brannoch uses: Pip is the drowned queen's son"
+  )
+  expect screen(["u", escape]) == screen([]) and screen([end, "\r", "\r", "u"]) == screen(["u"])
+}
+
+test "the list and the timeline's counts follow the filter" {
+  expect screen([]).contains("The smugglers' price Low Water 2")
+  expect screen(["c", "tam\r"]).contains("The smugglers' price Low Water 1")
+  tam = screen(["u", end, "c", "tam\r"])
+  expect tam.contains("Old Tam uses") and not tam.contains("Brannoch uses")
+  expect screen(["c", "oda\r", "u", "\r"]).contains("Oda has a source for every use.")
+}
+
+test "a use opens its scene on the speaker" {
+  expect screen(["u", end, "\r"]).contains("What Brannoch knows on entering")
+  expect selection(["u", end, "\r"]).starts_with("NO SOURCE Brannoch uses")
+  expect screen(["u", end, "\r", escape]) == screen(["u", end])
+}
+
 test "a scene with nobody in it can be opened" {
   app = App.new(world_of(["scene 1-1-1, A"]))
   expect type_into(app, ["\r", right, "\r", "c", "\r"]).text().contains("Nobody is present.")

@@ -11,7 +11,11 @@ pub fn who_is_present(scene: Scene) -> Text {
   if scene.present.is_empty() { "Nobody is present." } else { "Present: {names(scene.present)}" }
 }
 
-pub fn action(act: Act) -> Text {
+pub fn event(world: World, point: Point) -> Text {
+  "{action(world.event(point).act)}: {statement(world, world.event(point).fact)}"
+}
+
+fn action(act: Act) -> Text {
   match act {
     :witnessed([witness]) => "{witness} witnesses"
     :witnessed(witnesses) => "{names(witnesses)} witness"
