@@ -1,7 +1,7 @@
 // What the editor is looking at. This module knows nothing about the screen or its keys.
 import unicode
 import ./knowledge { Knowledge }
-import ./pages { Page, ScenePage }
+import ./pages { FactPage, Page, ScenePage }
 import ./story { Person, Point, World }
 
 // The two lists from which pages are opened.
@@ -14,7 +14,8 @@ pub type App {
   pub readonly scenes: List<Size> = [],  // those that pass the filter
   pub scene_row: Size = 0,
   pub readonly unsourced: List<Point> = [],  // those that pass the filter, in story order
-  pub unsourced_row: Size = 0,
+  pub readonly unsourced_row: Size = 0,
+  pub readonly diagnosis: FactPage? = none,  // of that row, kept since it searches the whole world
   pub home: Home = :timeline,
   pub opened: List<Page> = [],  // The last is on the screen, and Esc goes back through the rest.
   pub picker: Picker? = none,
@@ -46,7 +47,7 @@ fn App.apply_filter(edit self) {
   @scene_row = @scenes.find_where(index => index >= selected) else max(@scenes.size - 1, 0)
   @unsourced = @known.unsourced.keys()
     .filter(point => @character is none or @known.world.event(point).act.speaker() == @character)
-  @unsourced_row = 0
+  @select_use(0)
 }
 
 // With no filter, a scene opens on the first person in it.
@@ -64,6 +65,15 @@ pub fn App.unsourced_count(self, scene: Size) -> Int {
 pub fn App.show_unsourced(edit self) {
   @home = :unsourced
   @opened.clear()
+}
+
+pub fn App.select_use(edit self, row: Size) {
+  @unsourced_row = row
+  @diagnosis = if @unsourced.get(row) is some(point) {
+    FactPage.for_speaker(@known, point)
+  } else {
+    none
+  }
 }
 
 pub fn App.open_selected_use(edit self) {

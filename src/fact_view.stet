@@ -1,9 +1,9 @@
-// An open fact: the chain by which it reached one person.
+// An open fact: the chain by which it reached one person, or why it didn't.
 import extra/term_ui as ui
 import extra/tui { Style }
 import ./knowledge { Knowledge }
 import ./pages { FactPage, Page, ScenePage }
-import ./widgets { muted, nothing, strong }
+import ./widgets { alarm, muted, nothing, strong }
 import ./wording
 
 // Sets `next` if the editor opens another page.
@@ -14,7 +14,29 @@ pub fn show(known: Knowledge, edit page: FactPage, edit next: Page?) {
     ui.label("As of {scene.date} {scene.title}", style: muted)
   })
 
-  if page.links.is_empty() { return nothing("{page.person} has no source.") }
+  if page.links.is_empty() {
+    near_misses(known, edit page, edit next)
+  } else {
+    chain(known, edit page, edit next)
+  }
+}
+
+fn near_misses(known: Knowledge, edit page: FactPage, edit next: Page?) {
+  ui.panel("{page.person} has no source", padding: (1, 0), border_style: alarm, children: () => {
+    if page.near_misses.is_empty() { return nothing(wording.no_leads(page.person)) }
+    page.row = ui.list("leads", page.near_misses.size, page.row, row => {
+      lead = page.near_misses[row]
+      ui.text(wording.near_miss(known.world, page.person, lead))
+      ui.text("  {wording.citation(known.world, lead.link)}", style: muted)
+    })
+
+    if ui.is_pressed(:enter, help: "open its scene") {
+      next = :scene(ScenePage.at_event(known, page.near_misses[page.row].link, page.person))
+    }
+  })
+}
+
+fn chain(known: Knowledge, edit page: FactPage, edit next: Page?) {
   ui.panel("How it reached {page.person}", padding: (1, 0), () => {
     page.row = ui.list("links", page.links.size, page.row, row => link(known, page, row))
     if ui.is_pressed(:enter, help: "open its scene") {

@@ -1,5 +1,6 @@
 // The pages that the editor opens from a list. Each works out its rows once, when it's opened.
 import ./knowledge { Knowledge }
+import ./leads { Lead }
 import ./story { Fact, Person, Point }
 
 pub type Page = scene(ScenePage) | fact(FactPage)
@@ -48,12 +49,13 @@ pub fn ScenePage.cycle_person(edit self, known: Knowledge, step: Int) {
   )
 }
 
-// How a fact reached one person by some point.
+// How a fact reached one person by some point, or why it didn't.
 pub type FactPage {
   pub readonly person: Person,
   pub readonly fact: Fact,
   pub readonly point: Point,
   pub readonly links: List<Point>,
+  pub readonly near_misses: List<Lead>,  // only if there are no links
   pub row: Size = 0,
 }
 
@@ -64,7 +66,14 @@ pub fn FactPage.new(
   point: Point,
 ) -> FactPage {
   links = known.chain(person, fact, point)
-  FactPage { person, fact, point, links }
+  near_misses = if links.is_empty() { leads.find(known, person, fact, point) } else { [] }
+  FactPage { person, fact, point, links, near_misses }
+}
+
+// Traces the source of whoever tells, sends or uses a fact in this event. A witness has none.
+pub fn FactPage.for_speaker(known: Knowledge, point: Point) -> FactPage? {
+  event = known.world.event(point)
+  FactPage.new(known, try event.act.speaker(), event.fact, point)
 }
 
 // The person whom a link informed, who is the teller in the link above it.

@@ -59,9 +59,8 @@ fn events(known: Knowledge, edit page: ScenePage, edit next: Page?) {
     })
 
     point = Point { scene: page.scene, step: page.event_row }
-    event = known.world.event(point)
-    if event.act.speaker() is some(speaker) and ui.is_pressed(:enter, help: "trace") {
-      next = :fact(FactPage.new(known, speaker, event.fact, point))
+    if known.world.event(point).act.speaker() is not none and ui.is_pressed(:enter, help: "trace") {
+      next = FactPage.for_speaker(known, point).map(traced => Page.fact(traced))
       page.is_on_events = true
     }
   })

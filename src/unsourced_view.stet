@@ -1,6 +1,8 @@
 // The list of uses that have no source.
 import extra/term_ui as ui
 import ./app { App }
+import ./pages { FactPage }
+import ./story { World }
 import ./widgets { muted, nothing }
 import ./wording
 
@@ -13,10 +15,10 @@ pub fn show(edit app: App) {
 
   ui.panel(title, padding: (1, 0), () => {
     if app.unsourced.is_empty() { return nothing(all_clear) }
-    app.unsourced_row =
-      ui.list("uses", app.unsourced.size, app.unsourced_row, row => use_row(app, row))
+    selected = ui.list("uses", app.unsourced.size, app.unsourced_row, row => use_row(app, row))
+    if selected != app.unsourced_row { app.select_use(selected) }
     ui.separator()
-    ui.text(wording.citation(app.known.world, app.unsourced[app.unsourced_row]), style: muted)
+    if app.diagnosis is some(diagnosis) { explain(app.known.world, diagnosis) }
     if ui.is_pressed(:enter, help: "open its scene") { app.open_selected_use() }
   })
 }
@@ -27,4 +29,10 @@ fn use_row(app: App, row: Size) {
     ui.label("{app.known.world.scenes[point.scene].date}", width: :fixed(16))
     ui.text(wording.event(app.known.world, point), width: :fill)
   })
+}
+
+fn explain(world: World, diagnosis: FactPage) {
+  ui.text(wording.citation(world, diagnosis.point), style: muted)
+  if diagnosis.near_misses.is_empty() { ui.text(wording.no_leads(diagnosis.person)) }
+  for lead in diagnosis.near_misses { ui.text(wording.near_miss(world, diagnosis.person, lead)) }
 }

@@ -151,6 +151,23 @@ test "a use opens its scene on the speaker" {
   expect screen(["u", end, "\r", escape]) == screen(["u", end])
 }
 
+test "the list says why the selected use has no source" {
+  expect screen(["u"])
+    .contains("1.story:20 The letter from Maren to Corvin doesn't arrive until 412-04-02.")
+  expect screen(["u", down])
+    .contains("Ysolde heard it from Corvin on 412-04-05 09:00, but the dates don't show")
+  expect screen(["u", down, down]).contains("The letter from Maren to Old Tam never arrives.")
+  expect screen(["u", end])
+    .contains("Brannoch heard it from Ysolde on 412-04-05, but Ysolde had no source.")
+  app = App.new(world_of(["fact f, F\nscene 1-1-1, A\npresent Bo\nused f by Bo"]))
+  expect type_into(app, ["u"]).text().contains("Bo never learns it")
+}
+
+test "hearsay can be followed back to the scene where it began" {
+  expect screen(["u", end, "\r", "\r"]).contains("Brannoch has no source")
+  expect selection(["u", end, "\r", "\r", "\r"]).starts_with("NO SOURCE Ysolde says aloud")
+}
+
 test "a scene with nobody in it can be opened" {
   app = App.new(world_of(["scene 1-1-1, A"]))
   expect type_into(app, ["\r", right, "\r", "c", "\r"]).text().contains("Nobody is present.")

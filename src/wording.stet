@@ -1,4 +1,6 @@
 // Puts scenes and events into the editor's words.
+import ./date { Date }
+import ./leads { Lead }
 import ./story { Act, Fact, Person, Place, Point, Scene, World }
 
 pub fn statement(world: World, fact: Fact) -> Str {
@@ -26,9 +28,13 @@ fn action(act: Act) -> Text {
   }
 }
 
+fn arrival(world: World, link: Point) -> Date {
+  world.arrival(link) else panic("a lost letter informs nobody")
+}
+
 // How and when an event informed someone, as in "heard it from Oda on 412-03-14".
 pub fn how_learned(world: World, link: Point) -> Text {
-  date = world.arrival(link) else panic("a lost letter informs nobody")
+  date = arrival(world, link)
   match world.event(link).act {
     :witnessed(_) => "witnessed it on {date}"
     :told(by) => "heard it from {by} on {date}"
@@ -43,3 +49,21 @@ pub fn citation(world: World, point: Point) -> Text {
   place = Place { ..scene.place, line: world.event(point).line }
   "{scene.date} {scene.title} · {scene.book} · {place}"
 }
+
+// Why an event doesn't count as this person's source.
+pub fn near_miss(world: World, person: Person, lead: Lead) -> Text {
+  match lead.reason {
+    :unordered => "{person} {how_learned(world, lead.link)}, but the dates don't show that it came first. Add times that do."
+    :on_the_road => "The letter from {teller(world, lead)} to {person} doesn't arrive until {arrival(world, lead.link)}."
+    :hearsay => "{person} {how_learned(world, lead.link)}, but {teller(world, lead)} had no source."
+    :lost_letter => "The letter from {teller(world, lead)} to {person} never arrives."
+    :later_in_scene => "{person} only learns it later in this scene."
+    :later => "Later news reaches {person} on {arrival(world, lead.link)}."
+  }
+}
+
+fn teller(world: World, lead: Lead) -> Person {
+  world.event(lead.link).act.speaker() else panic("hearsay and letters come from someone")
+}
+
+pub fn no_leads(person: Person) -> Text { "{person} never learns it, in any of these files." }

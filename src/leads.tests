@@ -1,0 +1,51 @@
+import ./helpers { world_of }
+
+// Ann knows the fact, Cy doesn't, and Bo uses it on line 6. Returns each lead's reason and line.
+fn leads_after(more: Str) -> List<(Reason, Int)> {
+  story = """
+    scene 1-1-1, Birth
+    present Ann
+    witnessed heir
+    scene 1-1-5 12:00, Court
+    present Ann, Bo
+    used heir by Bo
+
+    """
+  known = Knowledge.new(world_of(["fact heir, Pip is the heir", story + more]))
+  use = known.unsourced.keys().first_where(point => known.world.event(point).line == 6)
+    else panic("Bo has a source")
+  find(known, Person("Bo"), Fact("heir"), use)
+    .map(lead => (lead.reason, known.world.event(lead.link).line))
+}
+
+fn scene_on(date: Str, line: Str) -> Text { "scene {date}, Other\npresent Ann, Bo, Cy\n{line}\n" }
+
+test "each kind of near miss is told apart" {
+  (date, line, reason) = each(
+    ("1-1-5", "told heir by Ann", Reason.unordered),
+    ("1-1-2", "sent heir by Ann, to Bo, arrives 1-1-5", Reason.unordered),
+    ("1-1-2", "sent heir by Ann, to Bo, arrives 1-1-6", Reason.on_the_road),
+    ("1-1-2", "told heir by Cy", Reason.hearsay),
+    ("1-1-2", "sent heir by Ann, to Bo, never arrives", Reason.lost_letter),
+    ("1-1-6", "witnessed heir", Reason.later),
+    ("1-1-5 15:00", "sent heir by Ann, to Bo, arrives 1-1-5", Reason.later),
+  )
+  expect leads_after(scene_on(date, line)) == [(reason, 9)]
+  expect leads_after("told heir by Ann") == [(:later_in_scene, 7)]
+}
+
+test "what wouldn't have helped isn't a lead" {
+  (date, line) = each(
+    ("1-1-2", "sent heir by Ann, to Cy, arrives 1-1-3"),
+    ("1-1-2", "used heir by Ann"),
+    ("1-1-6", "told heir by Cy"),
+    ("1-1-6", "sent heir by Ann, to Bo, never arrives"),
+  )
+  expect leads_after(scene_on(date, line)).is_empty()
+}
+
+test "only the first news of each kind is given" {
+  slow_letter = scene_on("1-1-6", "sent heir by Ann, to Bo, arrives 1-1-9")
+  more = slow_letter + scene_on("1-1-7", "told heir by Ann") + scene_on("1-1-2", "told heir by Cy")
+  expect leads_after(more) == [(:hearsay, 15), (:later, 12)]
+}
