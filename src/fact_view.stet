@@ -3,7 +3,7 @@ import extra/term_ui as ui
 import extra/tui { Style }
 import ./knowledge { Knowledge }
 import ./pages { FactPage, Page, ScenePage }
-import ./widgets { alarm, muted, nothing, strong }
+import ./widgets { alarm, cite, muted, nothing, strong }
 import ./wording
 
 // Sets `next` if the editor opens another page.
@@ -27,7 +27,7 @@ fn near_misses(known: Knowledge, edit page: FactPage, edit next: Page?) {
     page.row = ui.list("leads", page.near_misses.size, page.row, row => {
       lead = page.near_misses[row]
       ui.text(wording.near_miss(known.world, page.person, lead))
-      ui.text("  {wording.citation(known.world, lead.link)}", style: muted)
+      cite(known.world, lead.link, "  ")
     })
 
     if ui.is_pressed(:enter, help: "open its scene") {
@@ -48,11 +48,11 @@ fn chain(known: Knowledge, edit page: FactPage, edit next: Page?) {
 fn link(known: Knowledge, page: FactPage, row: Size) {
   point = page.links[row]
   is_witness = known.world.event(point).act is :witnessed(_)
-  (mark, thread) = if is_witness { ("◆", " ") } else { ("●", "┊") }
+  (mark, thread) = if is_witness { ("◆", "  ") } else { ("●", "┊ ") }
   style = Style { color: if is_witness { :green } else { :usual } }
   ui.text(
     "{mark} {page.listener(known, row)} {wording.how_learned(known.world, point)}",
     style: style,
   )
-  ui.text("{thread} {wording.citation(known.world, point)}", style: muted)
+  cite(known.world, point, thread)
 }

@@ -13,7 +13,7 @@ pub fn show(known: Knowledge, edit page: ScenePage, edit next: Page?) {
   ui.column(padding: (2, 0), () => {
     ui.label("{scene.date}  {scene.title}", style: strong)
     ui.label("{scene.book} · {scene.place}", style: muted)
-    ui.label(wording.who_is_present(scene))
+    ui.column(height: :at_most(3), () => ui.text(wording.who_is_present(scene)))
   })
 
   known_facts(known, edit page, edit next)

@@ -3,7 +3,7 @@ import extra/term_ui as ui
 import ./app { App }
 import ./pages { FactPage }
 import ./story { World }
-import ./widgets { muted, nothing }
+import ./widgets { cite, nothing }
 import ./wording
 
 pub fn show(edit app: App) {
@@ -32,7 +32,7 @@ fn use_row(app: App, row: Size) {
 }
 
 fn explain(world: World, diagnosis: FactPage) {
-  ui.text(wording.citation(world, diagnosis.point), style: muted)
+  cite(world, diagnosis.point, "")
   if diagnosis.near_misses.is_empty() { ui.text(wording.no_leads(diagnosis.person)) }
   for lead in diagnosis.near_misses { ui.text(wording.near_miss(world, diagnosis.person, lead)) }
 }

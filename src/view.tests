@@ -100,13 +100,13 @@ test "a fact is followed back from teller to teller, to its witness" {
   expect chain.contains("How it reached Ysolde")
   expect chain.contains(
     "● Ysolde heard it from Corvin on 412-04-05 09:00 "
-      + "┊ 412-04-05 09:00 Council of the tides · The Salt Crown · 1.story:24 "
+      + "┊ 412-04-05 09:00 Council of the tides ┊ The Salt Crown · 1.story:24 "
       + "● Corvin read it in a letter from Maren that arrived on 412-04-02 "
-      + "┊ 412-03-20 A letter by candlelight · The Salt Crown · 1.story:13 "
+      + "┊ 412-03-20 A letter by candlelight ┊ The Salt Crown · 1.story:13 "
       + "● Maren heard it from Oda on 412-03-14 21:00 "
-      + "┊ 412-03-14 21:00 The midwife's confession · The Salt Crown · 1.story:9 "
+      + "┊ 412-03-14 21:00 The midwife's confession ┊ The Salt Crown · 1.story:9 "
       + "◆ Oda witnessed it on 396-13-02 "
-      + "396-13-02 The night of the wreck · Low Water · 2.story:6"
+      + "396-13-02 The night of the wreck Low Water · 2.story:6"
   )
 }
 

@@ -1,6 +1,8 @@
 // The styles and small pieces that several screens share.
 import extra/term_ui as ui
 import extra/tui { Style }
+import ./story { Point, World }
+import ./wording
 
 pub const strong = Style { bold: true }
 pub const muted = Style { dim: true }
@@ -9,4 +11,14 @@ pub const alarm = Style { color: :red, bold: true }
 // Takes the place of a list that's empty.
 pub fn nothing(message: Str) {
   ui.column(height: :fill, () => ui.text(message, style: muted))
+}
+
+// Says where an event is, with `margin` before each line.
+pub fn cite(world: World, point: Point, margin: Str) {
+  for line in wording.citation(world, point) {
+    ui.row(() => {
+      ui.label(margin, style: muted)
+      ui.text(line, style: muted, width: :fill)
+    })
+  }
 }

@@ -43,11 +43,11 @@ pub fn how_learned(world: World, link: Point) -> Text {
   }
 }
 
-// The scene of an event, and where to find it in the files.
-pub fn citation(world: World, point: Point) -> Text {
+// The scene of an event, and then where to find it in the files.
+pub fn citation(world: World, point: Point) -> [Text; 2] {
   scene = world.scenes[point.scene]
   place = Place { ..scene.place, line: world.event(point).line }
-  "{scene.date} {scene.title} · {scene.book} · {place}"
+  ["{scene.date} {scene.title}", "{scene.book} · {place}"]
 }
 
 // Why an event doesn't count as this person's source.
