@@ -7,6 +7,9 @@ import ./story { Person, Point, World }
 // The two lists from which pages are opened.
 pub type Home = timeline | unsourced
 
+// The view asks, and main reads the files. After a failure, the old world stays on the screen.
+pub type Reload = not_asked | asked | done | failed(Text)
+
 pub type App {
   pub readonly known: Frozen<Knowledge>,  // This is frozen because the App is copied for each key.
   pub readonly character: Person? = none,  // the filter
@@ -19,6 +22,7 @@ pub type App {
   pub home: Home = :timeline,
   pub opened: List<Page> = [],  // The last is on the screen, and Esc goes back through the rest.
   pub picker: Picker? = none,
+  pub reload: Reload = :not_asked,
 }
 
 // A list of characters to choose from, which narrows as she types.
@@ -28,6 +32,17 @@ pub fn App.new(take world: World) -> App {
   var app = App { known: Frozen.of(Knowledge.new(world)) }
   app.apply_filter()
   app
+}
+
+// Keeps the filter and her place in each list. Open pages close, since their rows are out of date.
+pub fn App.replace_world(edit self, take world: World) {
+  if @character is some(person) and not world.cast.has(person) { @character = none }
+  use_row = @unsourced_row
+  @known = Frozen.of(Knowledge.new(world))
+  @opened.clear()
+  @apply_filter()
+  @select_use(min(use_row, max(@unsourced.size - 1, 0)))
+  @reload = :done
 }
 
 pub fn App.selected_scene(self) -> Size? { try @scenes.get(@scene_row) }

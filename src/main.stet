@@ -8,7 +8,7 @@ import system
 import terminal
 import extra/term_ui as ui
 import ./app { App }
-import ./reader { Mistake, StoryFile }
+import ./reader { StoryFile }
 import ./story { World }
 import ./view
 
@@ -25,24 +25,24 @@ type LoadError { message: Text }
 const time_to_stop = 5s
 
 fn load(files: [cli.File]) -> World {
-  reader.read(files.map(file => StoryFile {
-    name: file.text(),
-    contents: io.read(file.path()),
-  })) catch e {
-    fail LoadError {
-      message: match e {
-        Mistake(mistake) => mistake.text()
-        io.Error(error) => "{error.unquoted()}"
-      },
-    }
-  }
+  stories = files.map(file => StoryFile { name: file.text(), contents: read_file(file) })
+  reader.read(stories) catch mistake { fail LoadError { message: mistake.text() } }
+}
+
+fn read_file(file: cli.File) -> List<u8> {
+  io.read(file.path()) catch e { fail LoadError { message: "{e.unquoted()}" } }
+}
+
+fn reload(edit app: App, files: [cli.File]) {
+  app.replace_world(load(files)) catch e { app.reload = :failed(e.message) }
 }
 
 // Takes over the terminal, runs the view until it ends, and then puts the terminal back.
-fn run_on_screen(edit app: App) -> ui.Ending {
+fn run_on_screen(edit app: App, files: [cli.File]) -> ui.Ending {
   (ending, received) = terminal.full_screen(time_to_stop, screen => with ScreenIo = screen.io() {
     ui.run(edit app, (edit draft, edit provider) => with ui.View = edit provider {
       view.show(edit draft)
+      if draft.reload is :asked { reload(edit draft, files) }
     })
   })
 
@@ -58,7 +58,7 @@ fn main() -> u8 {
   }
 
   var app = App.new(world)
-  ending = run_on_screen(edit app) catch e {
+  ending = run_on_screen(edit app, options.files) catch e {
     return io.report(1, "whoknows: can't use the terminal: {e}")
   }
 

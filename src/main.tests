@@ -1,7 +1,9 @@
 // These tests run the real main on a fake terminal. Time is simulated, so waiting takes no time.
 import sockets { FakeSignals }
 import system { FakeDisk, FakeEnv, FakeLog, FakeStdin, FakeStdout }
+import tasks
 import unix { FakeTerminal }
+import extra/tui
 
 fn disk_with_story() -> FakeDisk {
   var disk = FakeDisk.new()
@@ -55,4 +57,38 @@ test "a missing file is reported" {
   run_as_written()
   _ = Fs.files.swap_remove("b.story")
   expect main() == 1 and Log.lines == ["whoknows: b.story: no such file or folder"]
+}
+
+// Opens a scene, has an author save b.story, and presses r. Returns the screen just after that.
+fn screen_after_reloading(story: Str) -> Text {
+  Stdin.after(1s, "\r")
+  Stdin.after(3s, "r")
+  Stdin.after(5s, "q")
+  var screen = tui.Pane.new(80, 24, 0)
+  (_, exit_code) = tasks.all(
+    () => {
+      _ = tasks.sleep(2s)
+      io.save("b.story", story)
+      _ = tasks.sleep(2s)
+      _ = screen.push(Stdout.out)
+    },
+    () => main(),
+  )
+  expect exit_code == 0
+  screen.frame(0).text()
+}
+
+test "r reads the files again" {
+  run_as_written()
+  screen = screen_after_reloading("scene 1-1-3, The funeral")
+  expect screen.contains("The funeral")
+    and screen.contains("Reloaded.")
+    and not screen.contains("The wake")
+}
+
+test "a reload that fails says why, and keeps the old world" {
+  run_as_written()
+  screen = screen_after_reloading("scene 1-1-3")
+  expect screen.contains("Not reloaded: b.story:1: write: scene DATE, TITLE")
+  expect screen.contains("1-01-01  The wreck")
 }

@@ -9,6 +9,8 @@ import ./unsourced_view
 import ./widgets { alarm, muted, nothing, strong }
 import ./wording
 
+const notice_time = 2s
+
 const timeline_columns = [
   ui.TableColumn { title: "Date", width: :fixed(16) },
   ui.TableColumn { title: "Scene" },
@@ -25,6 +27,7 @@ pub fn show(edit app: App) {
     :unsourced => unsourced_view.show(edit app)
   }
 
+  reload_status(edit app)
   shortcuts(edit app)
   ui.key_help()
   character_picker(edit app)
@@ -44,6 +47,17 @@ fn title_bar(app: App) {
   })
 }
 
+fn reload_status(edit app: App) {
+  match app.reload {
+    :not_asked | :asked => {}
+    :failed(message) => ui.text("Not reloaded: {message}", style: alarm)
+    :done => {
+      ui.label("Reloaded.", style: muted)
+      if ui.after("reloaded", notice_time) { app.reload = :not_asked }
+    }
+  }
+}
+
 fn shortcuts(edit app: App) {
   if app.opened.last() is not some(:fact(_)) and ui.is_pressed(:char('c'), help: "character") {
     app.picker = Picker {}
@@ -56,6 +70,11 @@ fn shortcuts(edit app: App) {
   if not app.is_on(:timeline)
       and (ui.is_pressed(:escape, help: "back") or ui.is_pressed(:backspace)) {
     app.go_back()
+  }
+
+  // An open page has no room to list this key.
+  if ui.is_pressed(:char('r'), help: if app.opened.is_empty() { "reload" } else { "" }) {
+    app.reload = :asked
   }
 
   if ui.is_pressed(:char('q'), help: "quit") { ui.quit() }

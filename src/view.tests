@@ -1,6 +1,7 @@
 // A Session runs the view with no terminal.
 import extra/tui { Frame }
 import ./helpers { world_of }
+import ./story { Person }
 
 const salt_crown: Str = embed "../sample/salt-crown.story"
 const low_water: Str = embed "../sample/low-water.story"
@@ -166,6 +167,19 @@ test "the list says why the selected use has no source" {
 test "hearsay can be followed back to the scene where it began" {
   expect screen(["u", end, "\r", "\r"]).contains("Brannoch has no source")
   expect selection(["u", end, "\r", "\r", "\r"]).starts_with("NO SOURCE Ysolde says aloud")
+}
+
+test "a new world keeps the filter, unless the character has gone" {
+  var app = sample()
+  app.choose(Person("Ysolde"))
+  app.show_unsourced()
+  app.open_selected_use()
+  app.replace_world(world_of([salt_crown, low_water.replace("412-04-05,", "412-04-05 15:00,")]))
+  mended = type_into(app, []).text()
+  expect mended.contains("Ysolde has a source for every use.")
+    and mended.contains("2 uses with no source")
+  app.replace_world(world_of([""]))
+  expect app.character is none and type_into(app, [escape]).text().contains("no scenes")
 }
 
 test "a scene with nobody in it can be opened" {
