@@ -1,6 +1,5 @@
-// Types into the built program, PROGRAM, on a terminal of its own, and checks what it draws.
-//
-// Keep this to starting, a key or two and quitting. Test whole screens with a ui.Session.
+// Types into the built program, PROGRAM, on a terminal of its own, and checks what it draws for a
+// world far larger than any real one.
 import exec
 import io
 import net
@@ -8,15 +7,33 @@ import settings
 import tasks
 import extra/tui
 
+const tellers = 50_000
+
 // Plays the program's output on `screen`, which is a terminal emulator, until that shows `text`.
 fn wait_for(terminal: net.Conn, edit screen: tui.Pane, text: Str) {
   while not screen.frame(0).text().contains(text) {
-    output = tasks.limit_waits(10s, () => terminal.next()) catch _ { none }
+    output = tasks.limit_waits(30s, () => terminal.next()) catch _ { none }
     _ = screen.push(output else panic("it didn't show {text}, but {screen.frame(0).text()}"))
   }
 }
 
+// Each year, one person passes the secret to the next, and the fool uses it with no source. The
+// scenes are written last first.
+fn long_story() -> Text {
+  var story = "fact heir, Pip is the heir\n"
+  for year in reverse 1..=tellers {
+    story.add(
+      "scene {year}-1-1, Whisper {year}\npresent P{year - 1}, P{year}\ntold heir by P{year - 1}\n"
+    )
+    story.add("scene {year}-1-2, Jest {year}\npresent Fool\nused heir by Fool\n")
+  }
+
+  story + "scene {tellers + 1}-1-1, The crowning\npresent P{tellers}\n"
+}
+
 fn main() {
+  io.save("long.story", long_story())
+  io.save("prequel.story", "scene 0-1-1, The wreck\npresent P0\nwitnessed heir\n")
   program = settings.program("PROGRAM") else panic("PROGRAM isn't set")
   options = exec.Start {
     input: :terminal,
@@ -26,11 +43,27 @@ fn main() {
     input_permit: exec.any_input(),
   }
 
-  io.save("tale.story", "scene 1-1-1, The wreck")
-  :started(child) = exec.start("{program} tale.story", options) else panic("it didn't start")
+  :started(child) =
+    exec.start("{program} long.story prequel.story", options) else panic("it didn't start")
   terminal = Exec.stream(child, :input) else panic("it has no terminal")
   var screen = tui.Pane.new(80, 24, 0)
-  wait_for(terminal, edit screen, "The wreck")
+  end = "\x1b[F"
+  steps = [
+    ("", "50,000 uses with no source"),
+    (end, "The crowning"),
+    ("\r", "What P50000 knows on entering"),
+    ("\r", "P49999 heard it from P49998"),
+    (end, "P0 witnessed it"),
+    ("u", "Fool never learns it"),
+    (end, "Jest 50000"),
+    ("cp31416\r", "P31416 has a source for every use."),
+    ("r", "Reloaded."),
+  ]
+  for (keys, expected) in steps {
+    terminal.add(keys.bytes)
+    wait_for(terminal, edit screen, expected)
+  }
+
   terminal.add("q".bytes)
 
   // Read to the end, since it can't end while the terminal's buffer is full.
