@@ -139,6 +139,12 @@ pub fn Knowledge.sources_of(self, person: Person, point: Point) -> List<Point> {
 
   var links = List<Point>()
   for (listener, fact), _ in @sources {
+    invariant every other: Fact {
+      if knows(@world, person, other, point) and not _rest.has((person, other)) {
+        any link in links { informs(@world, link, person, other, point) }
+      }
+    }
+
     if listener == person and @source(person, fact, point) is some(link) { links.push(link) }
   }
 
