@@ -82,6 +82,13 @@ test "a scene marks a use that comes before the letter" {
   )
 }
 
+test "witnesses are named, unless they're everyone in the scene" {
+  expect screen(["\r"])
+    .contains("Oda witnesses: Pip is the drowned queen's son Everyone present witnesses: A tunnel")
+  app = App.new(world_of(["fact f, F\nscene 1-1-1, A\npresent Al, Bo, Cy\nwitnessed f by Al, Cy"]))
+  expect type_into(app, ["\r"]).text().contains("Al, Cy witness: F")
+}
+
 test "what's heard in a scene isn't known on entering it" {
   expect screen([down, "\r"]).contains("Pip is the drowned queen's son witnessed it on 396-13-02")
   maren = screen([down, "\r", each(left, right)])

@@ -14,12 +14,13 @@ pub fn who_is_present(scene: Scene) -> Text {
 }
 
 pub fn event(world: World, point: Point) -> Text {
-  "{action(world.event(point).act)}: {statement(world, world.event(point).fact)}"
+  "{action(world.event(point).act, world.scenes[point.scene])}: {statement(world, world.event(point).fact)}"
 }
 
-fn action(act: Act) -> Text {
+fn action(act: Act, scene: Scene) -> Text {
   match act {
     :witnessed([witness]) => "{witness} witnesses"
+    :witnessed(witnesses) if witnesses.size == scene.present.size => "Everyone present witnesses"
     :witnessed(witnesses) => "{names(witnesses)} witness"
     :told(by) => "{by} says aloud"
     :sent(by, to, some(arrives)) => "{by} writes to {to} (arrives {arrives})"
