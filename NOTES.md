@@ -16,3 +16,21 @@
 5. If the news could have reached someone, they're shown as knowing it.
 6. The list of uses with no source has every such use, and nothing else.
 7. No line of a story is skipped in silence. If one can't be understood, I'm told which.
+
+## Other rules
+- Telling a fact or sending it counts as a use, even if the letter is lost.
+- A scene takes no time, and nobody enters or leaves during one. A letter that arrives at the very
+  minute of a scene is too late for it, and so is one that's sent in that scene.
+- Nobody forgets a fact. Someone who learns one twice is traced to the news that arrived first, and
+  a date with no time counts as the end of its day for that.
+- The timeline puts a scene with no time first in its day, and settles ties by book, file and line.
+  That order passes on no knowledge.
+- A character needs no declaration. Two names that differ only in case are refused as a slip, and
+  a name can't have a comma.
+- A fact may be stated again in the same words. One label with two statements is refused.
+- Whoever witnesses, tells, sends or uses a fact has to be present. A letter's recipient needn't be.
+- The first mistake in the files stops the load, with its file and line, and exit code 1. If that
+  happens at a reload, the old world stays on the screen with the message.
+- The filter also narrows the list of uses with no source, and the timeline's counts. The count in
+  the title bar is always for the whole world.
+- A reload closes any open pages. It keeps the filter, unless that character has gone.
