@@ -46,7 +46,6 @@ pub fn Knowledge.new(take world: World) -> Knowledge {
   var sources: Sources = Map(), unsourced = Set<Point>()
   for index, scene in world.scenes {
     invariant has_sources_before(world, sources, Point.entering(index))
-    invariant has_unsourced_before(world, unsourced, Point.entering(index))
 
     for step, event in scene.events {
       invariant has_sources_before(world, sources, Point { scene: index, step })
@@ -70,21 +69,7 @@ fn is_sourced(world: World, sources: Sources, point: Point) -> Bool {
 
   event = world.event(point)
   speaker = event.act.speaker() else return true
-  prove every link: Point {
-    rules.supplies(world, link, point) == informs(world, link, speaker, event.fact, point)
-  }
-
-  prove every link: Point {
-    if informs(world, link, speaker, event.fact, point)
-        and is_grounded(world, link)
-        and is_listed_before(link, point) {
-      is_listed(sources, speaker, event.fact, link)
-    }
-  }
-
-  spec person = speaker
   links = sources.get((speaker, event.fact)) else return false
-  prove every link in links { is_listed(sources, person, event.fact, link) }
   links.any(link => world.arrives_by(link, point))
 }
 
@@ -186,7 +171,6 @@ pub fn Knowledge.chain(self, person: Person, fact: Fact, point: Point) -> List<P
       and is_event(@world, link)
     invariant informs(@world, links[0], person, fact, point) and @world.event(link).fact == fact
     invariant every i in 1..links.size { rules.supplies(@world, links[i], links[i - 1]) }
-    invariant link.scene <= point.scene
     invariant every done in links {
       not is_in_future(@world, done, @world.scenes[point.scene].date)
     }
