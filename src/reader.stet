@@ -60,12 +60,25 @@ fn Reader.read_file(edit self, file: StoryFile) {
   @book = file.name
   @place = Place { file: file.name, line: 0 }
   for bytes in file.contents.split('\n') {
-    @place.line += 1
-    line = tidy(bytes.utf8() else fail @mistake("this line isn't UTF-8"))
-    if not line.is_empty() and not line.starts_with("#") { @read_line(line) }
+    text = bytes.utf8() else {
+      @place.line += 1
+      fail @mistake("this line isn't UTF-8")
+    }
+
+    for part in unicode.split_where(text.trim_suffix("\r"), is_line_break) {
+      @place.line += 1
+      line = tidy(part)
+      if not line.is_empty() and not line.starts_with("#") { @read_line(line) }
+    }
   }
 
   @finish_scene()
+}
+
+// Word processors end lines in these ways too. If they passed for spaces, a comment or a title
+// would swallow the lines after it.
+fn is_line_break(char: Char) -> Bool {
+  char is '\r' | '\u{b}' | '\u{c}' | '\u{85}' | '\u{2028}' | '\u{2029}'
 }
 
 // Removes differences that an author can't see: a byte-order mark, the kind and amount of

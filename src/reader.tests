@@ -19,6 +19,12 @@ test "comments, blank lines, odd spaces, CR LF and a byte-order mark are allowed
     == ["1.story, 1.story:3, The end"]
 }
 
+test "no kind of line break lets a comment swallow the next line" {
+  break_text = each("\n", "\r\n", "\r", "\u{b}", "\u{c}", "\u{85}", "\u{2028}", "\u{2029}")
+  world = world_of([["# Draft", "", "scene 1-1-1, A"].join(break_text)])
+  expect world.scenes.map(scene => scene.place.line) == [3]
+}
+
 test "a mistake is reported with its file and line" {
   expect mistake_in(["", "\nscene 1-1-1"]) == "2.story:2: write: scene DATE, TITLE"
   expect mistake_in(["book"]) == "1.story:1: write: book TITLE"
