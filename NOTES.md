@@ -13,7 +13,7 @@
 2. Nobody passes on a fact before learning it.
 3. A letter informs no one until it arrives.
 4. Every chain shown ends at a witness.
-5. If the news could have reached someone, they're shown as knowing it.
+5. If the dates show that the news reached someone in time, they're shown as knowing it.
 6. The list of uses with no source has every such use, and nothing else.
 7. No line of a story is skipped in silence. If one can't be understood, I'm told which.
 

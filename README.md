@@ -54,7 +54,7 @@ followed by a 24-hour time. **News passes from one scene to another only if the 
 came first.** So for two scenes on one day, or a scene and a letter's arrival, give both a time.
 
 ## What's proved
-These hold for any scenes that have been read. src/rules.stet says what their words mean.
+These hold for every answer, on any scenes. src/rules.stet says what their words mean.
 - A chain that's found ends at a witness. Each teller in it learned the fact before passing it on,
   and each letter in it arrived before it was relied on. Tracing never goes round in circles.
 - If any such chain exists, one is found. Whether one exists depends on the story's dates and the
