@@ -1,6 +1,7 @@
 // Works out who could know what, and when.
 import ./rules {
-  addresses, informs, is_chain, is_event, is_grounded, is_in_future, is_listed_before, knows,
+  addresses, fact_at, informs, is_chain, is_event, is_first_source, is_grounded, is_in_future,
+  is_listed_before, knows,
 }
 import ./story { Fact, Person, Point, World }
 
@@ -94,23 +95,26 @@ fn add_source(edit sources: Sources, audience: [Person], fact: Fact, point: Poin
 // The event from which the person first learned the fact, if they know it by `point`.
 pub fn Knowledge.source(self, person: Person, fact: Fact, point: Point) -> Point? {
   require point.scene < @world.scenes.size
-  claim if result is some(link) {
-    informs(@world, link, person, fact, point) and is_grounded(@world, link)
-  }
-
+  claim if result is some(link) { is_first_source(@world, link, person, fact, point) }
   claim (result is not none) == knows(@world, person, fact, point)
 
   arrived = (try @sources.get((person, fact))).filter(source => @world.arrives_by(source, point))
+  prove every link: Point {
+    arrived.has(link) == (informs(@world, link, person, fact, point) and is_grounded(@world, link))
+  }
+
   arrived.min_by(source => @arrival_key(source))
 }
 
-fn Knowledge.arrival_key(self, link: Point) -> (Int, Int, Int, Int) {
-  (@world.arrival(link) else panic("only news that has arrived is ranked")).latest()
+fn Knowledge.arrival_key(self, link: Point) -> ((Int, Int, Int, Int), Size, Size) {
+  arrival = @world.arrival(link) else panic("only news that has arrived is ranked")
+  (arrival.latest(), link.scene, link.step)
 }
 
 // The source of each fact that the person knows by `point`, with the latest to arrive first.
 pub fn Knowledge.sources_of(self, person: Person, point: Point) -> List<Point> {
   require point.scene < @world.scenes.size
+  claim rules.lists_knowledge(@world, result, person, point)
   claim every link in result {
     is_event(@world, link)
       and knows(@world, person, @world.scenes[link.scene].events[link.step].fact, point)
@@ -130,10 +134,18 @@ pub fn Knowledge.sources_of(self, person: Person, point: Point) -> List<Point> {
       }
     }
 
+    invariant every link in links {
+      fact_at(@world, link) is some(done)
+        and is_first_source(@world, link, person, done, point)
+        and not _rest.has((person, done))
+    }
+
+    invariant links.all_distinct(link => fact_at(@world, link))
+
     if listener == person and @source(person, fact, point) is some(link) { links.push(link) }
   }
 
-  links.sort_by(link => (@arrival_key(link), link.scene, link.step))
+  links.sort_by(link => @arrival_key(link))
   links.reverse()
   links
 }
@@ -142,6 +154,7 @@ pub fn Knowledge.sources_of(self, person: Person, point: Point) -> List<Point> {
 // if they don't know the fact by `point`.
 pub fn Knowledge.chain(self, person: Person, fact: Fact, point: Point) -> List<Point> {
   require point.scene < @world.scenes.size
+  claim rules.is_trace(@world, result, person, fact, point)
   claim result.is_empty() or is_chain(@world, result, person, fact, point)
   claim every links: List<Point> {
     if is_chain(@world, links, person, fact, point) { not result.is_empty() }
@@ -171,6 +184,8 @@ pub fn Knowledge.chain(self, person: Person, fact: Fact, point: Point) -> List<P
       and is_event(@world, link)
     invariant informs(@world, links[0], person, fact, point) and @world.event(link).fact == fact
     invariant every i in 1..links.size { rules.supplies(@world, links[i], links[i - 1]) }
+    invariant is_first_source(@world, links[0], person, fact, point)
+    invariant every i in 1..links.size { rules.supplies_first(@world, links[i], links[i - 1]) }
     invariant every done in links {
       not is_in_future(@world, done, @world.scenes[point.scene].date)
     }
@@ -194,5 +209,15 @@ pub proof fn unsourced_is_exact(known: Knowledge, link: Point, person: Person, f
 
   claim if rules.relies_on(known.world, link, person, fact) {
     known.unsourced.has(link) != knows(known.world, person, fact, link)
+  }
+}
+
+// The source that a scene gives for a fact is where that fact's chain begins.
+pub proof fn chain_begins_at_source(known: Knowledge, person: Person, point: Point) {
+  require point.scene < known.world.scenes.size
+  claim every link in known.sources_of(person, point) {
+    if fact_at(known.world, link) is some(fact) and known.chain(person, fact, point) returns links {
+      links.first() == link
+    }
   }
 }

@@ -3,6 +3,8 @@
 import ./date { Date }
 import ./story { Event, Fact, Person, Point, World }
 
+const last_minute = 23 * 60 + 59
+
 pub spec fn precedes(a: Date, b: Date) -> Bool {
   if a.year != b.year { return a.year < b.year }
   if a.month != b.month { return a.month < b.month }
@@ -104,6 +106,88 @@ pub spec fn knows(world: World, person: Person, fact: Fact, point: Point) -> Boo
   any link: Point {
     informs(world, link, person, fact, point) and is_grounded(world, link)
   }
+}
+
+// When the news at `link` gets to those whom it addresses. A lost letter has no such date.
+pub spec fn arrival_of(world: World, link: Point) -> Date? {
+  if not is_event(world, link) { return none }
+  scene = world.scenes[link.scene]
+  if scene.events[link.step].act is :sent(_, _, arrives) { arrives } else { scene.date }
+}
+
+// Whether the news at `a` ranks as having arrived before that at `b`. A date with no time counts
+// as the end of its day, and the timeline settles a tie.
+pub spec fn arrives_sooner(world: World, a: Point, b: Point) -> Bool {
+  first = arrival_of(world, a) else return false
+  second = arrival_of(world, b) else return false
+  if first.year != second.year { return first.year < second.year }
+  if first.month != second.month { return first.month < second.month }
+  if first.day != second.day { return first.day < second.day }
+  (first_time, second_time) = (first.time else last_minute, second.time else last_minute)
+  if first_time != second_time { first_time < second_time } else { is_listed_before(a, b) }
+}
+
+// Whether `link` brings this person the fact from a witness by `point`, and nothing does so sooner.
+pub spec fn is_first_source(
+  world: World,
+  link: Point,
+  person: Person,
+  fact: Fact,
+  point: Point,
+) -> Bool {
+  informs(world, link, person, fact, point) and is_grounded(world, link) and every other: Point {
+    if other != link and informs(world, other, person, fact, point) and is_grounded(world, other) {
+      arrives_sooner(world, link, other)
+    }
+  }
+}
+
+// Whether `earlier` is the first source of the person who passes the fact on at `link`.
+pub spec fn supplies_first(world: World, earlier: Point, link: Point) -> Bool {
+  if not is_event(world, link) { return false }
+  event = world.scenes[link.scene].events[link.step]
+  match event.act {
+    :witnessed(_) => false
+    :told(by) | :sent(by, _, _) | :used(by) => is_first_source(world, earlier, by, event.fact, link)
+  }
+}
+
+// Whether this is the chain to show: the one that follows the first source at every step, or an
+// empty one if the person doesn't know the fact.
+pub spec fn is_trace(
+  world: World,
+  links: [Point],
+  person: Person,
+  fact: Fact,
+  point: Point,
+) -> Bool {
+  if links.size == 0 { return not knows(world, person, fact, point) }
+  is_chain(world, links, person, fact, point)
+    and is_first_source(world, links[0], person, fact, point)
+    and every i in 1..links.size { supplies_first(world, links[i], links[i - 1]) }
+}
+
+pub spec fn fact_at(world: World, link: Point) -> Fact? {
+  if is_event(world, link) { world.scenes[link.scene].events[link.step].fact } else { none }
+}
+
+// Whether this is the list to show of what the person knows by `point`: the first source of each
+// such fact, once, with the latest to arrive at the top.
+pub spec fn lists_knowledge(world: World, links: [Point], person: Person, point: Point) -> Bool {
+  every link in links {
+    fact_at(world, link) is some(fact) and is_first_source(world, link, person, fact, point)
+  }
+    and every fact: Fact {
+      if knows(world, person, fact, point) {
+        any link in links { fact_at(world, link) == fact }
+      }
+    }
+    and every j in 0..links.size {
+      every i in 0..j {
+        fact_at(world, links[i]) != fact_at(world, links[j])
+          and arrives_sooner(world, links[j], links[i])
+      }
+    }
 }
 
 // Whether the event, or its letter's arrival, is still to come at `now`.
