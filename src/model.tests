@@ -1,58 +1,89 @@
 // Checks the program against a slow model, on small random worlds. The model is written from the
-// rules in NOTES.md. It never sorts, and just applies each event again until nothing changes.
+// rules in NOTES.md. To find who knows what, it ignores the timeline, and just applies each event
+// again until nothing changes.
 import random
 import ./helpers { world_of }
 import ./knowledge { Knowledge }
-import ./story { Fact, Person, Point }
+import ./story { Fact, Person, Point, World }
 
 const names: List<Text> = ["Ann", "Bo", "Cy", "Di"]
-const facts: List<Text> = ["heir", "poison"]
+const facts: List<Text> = ["heir", "poison", "tunnel"]
 
-// Hour 0 means that no time is given.
-data When { day: Int, hour: Int }
+// These put the numbers in a different order from their digits, and take in both ends of a day.
+const years = [-20, -3, 0, 9, 10, 412]
+const months_and_days = [0, 1, 2, 9, 10, 13, 40]
+const minutes = [0, 1, 9 * 60 + 5, 9 * 60 + 59, 10 * 60, 23 * 60 + 58, 23 * 60 + 59]
 
-type Deed = sees | says | uses | writes(to: Text, arrives: When?)
+data When { year: Int, month: Int, day: Int, minute: Int? = none }
+
+// With no witnesses named, everyone present sees it.
+type Deed = sees(witnesses: List<Text>) | says | uses | writes(to: Text, arrives: When?)
 
 data Line { who: Text, deed: Deed, fact: Text }
-data Sketch { when: When, present: List<Text>, lines: List<Line> }
+data Sketch { when: When, book: Int, file: Int, present: List<Text>, lines: List<Line> }
+
+// A scene's position in the model, and a line's in that scene.
+type Spot = (Int, Int)
+
+fn When.day_number(self) -> Int { @year * 10_000 + @month * 100 + @day }
 
 fn When.precedes(self, other: When) -> Bool {
-  @day < other.day or (@day == other.day and 0 < @hour < other.hour)
+  if @day_number() != other.day_number() { return @day_number() < other.day_number() }
+  @minute is some(mine) and other.minute is some(theirs) and mine < theirs
 }
 
 fn When.written(self) -> Text {
-  if @hour == 0 { "1-1-{@day}" } else { "1-1-{@day} {@hour}:00" }
+  minute = @minute else return "{@year}-{@month}-{@day}"
+  "{@year}-{@month}-{@day} {minute / 60}:{(minute % 60).zero_pad(2)}"
 }
 
-fn pick(edit rng: random.Rng, words: [Text]) -> Text { words[rng.below(words.size)] }
+fn pick<T: Copy>(edit rng: random.Rng, items: [T]) -> T { items[rng.below(items.size)] }
 
-fn random_when(edit rng: random.Rng) -> When { When { day: rng.below(5), hour: rng.below(4) } }
+// One world's dates. It has only a few days, so that scenes and letters often share one, and each
+// day is the last with one number changed, so that any of the three can decide their order.
+fn random_calendar(edit rng: random.Rng) -> List<When> {
+  var calendar = List<When>(), day = When { year: pick(edit rng, years), month: 2, day: 9 }
+  times = rng.sample(minutes, 3)
+  for _ in 0..rng.between(1, 6) {
+    match rng.below(3) {
+      0 => day.year = pick(edit rng, years)
+      1 => day.month = pick(edit rng, months_and_days)
+      else => day.day = pick(edit rng, months_and_days)
+    }
 
-fn random_sketch(edit rng: random.Rng) -> Sketch {
-  when = random_when(edit rng)
-  present = Set.of([pick(edit rng, names), pick(edit rng, names), pick(edit rng, names)]).keys()
+    calendar.push(day)
+    for minute in times { calendar.push(When { ..day, minute }) }
+  }
+
+  calendar
+}
+
+fn random_sketch(edit rng: random.Rng, calendar: [When], topics: [Text]) -> Sketch {
+  when = pick(edit rng, calendar)
+  present = rng.sample(names, 1 + rng.below(names.size))
   var lines = List<Line>()
   for _ in 0..rng.below(5) {
-    arrives = random_when(edit rng)
+    arrives = pick(edit rng, calendar)
     deed: Deed = match rng.below(8) {
-      0 => :sees
+      0 => :sees(rng.sample(present, rng.below(present.size + 1)))
       1 => :uses
       2..=4 => :says
       else => :writes(pick(edit rng, names), if arrives.precedes(when) { none } else { arrives })
     }
 
-    lines.push(Line { who: pick(edit rng, present), deed, fact: pick(edit rng, facts) })
+    lines.push(Line { who: pick(edit rng, present), deed, fact: pick(edit rng, topics) })
   }
 
-  Sketch { when, present, lines }
+  Sketch { when, book: rng.below(3), file: rng.below(3), present, lines }
 }
 
 // A scene's title is its position in the model.
 fn Sketch.written(self, index: Int) -> Text {
-  var text = "scene {@when.written()}, {index}\npresent {@present.join(", ")}\n"
+  var text = "book B{@book}\nscene {@when.written()}, {index}\npresent {@present.join(", ")}\n"
   for Line { who, deed, fact } in @lines {
     text.add(match deed {
-      :sees => "witnessed {fact} by {who}\n"
+      :sees([]) => "witnessed {fact}\n"
+      :sees(witnesses) => "witnessed {fact} by {witnesses.join(", ")}\n"
       :says => "told {fact} by {who}\n"
       :uses => "used {fact} by {who}\n"
       :writes(to, some(arrives)) => "sent {fact} by {who}, to {to}, arrives {arrives.written()}\n"
@@ -66,20 +97,41 @@ fn Sketch.written(self, index: Int) -> Text {
 // `known` has a scene, a line, a person and a fact, if they know it just before that line.
 data Model { sketches: List<Sketch>, known: Set<(Int, Int, Text, Text)> = Set() }
 
+fn random_model(seed: Int) -> Model {
+  var rng = random.new(seed)
+  calendar = random_calendar(edit rng)
+  topics = rng.sample(facts, 1 + rng.below(facts.size))
+  var model = Model {
+    sketches: List.filled_by(rng.below(10), _ => random_sketch(edit rng, calendar, topics)),
+  }
+
+  model.spread()
+  model
+}
+
+// What the program makes of the model's scenes, once they're written out in three files.
+fn Model.world(self) -> World {
+  statements = facts.map(fact => "fact {fact}, Secret of the {fact}\n").join("")
+  var files = List.filled(3, statements)
+  for index, sketch in @sketches { files[sketch.file].add(sketch.written(index)) }
+  world_of(files.map(file => file[..]))
+}
+
 fn Model.is_sound(self, scene: Int, step: Int) -> Bool {
   line = @sketches[scene].lines[step]
-  line.deed is :sees or @known.has((scene, step, line.who, line.fact))
+  line.deed is :sees(_) or @known.has((scene, step, line.who, line.fact))
 }
 
 // Whether the line at `from` would have informed this person before the line at `to`.
-fn Model.informs(self, from: (Int, Int), person: Str, to: (Int, Int)) -> Bool {
+fn Model.informs(self, from: Spot, person: Str, to: Spot) -> Bool {
   sketch = @sketches[from.0]
   line = sketch.lines[from.1]
   then = @sketches[to.0].when
   is_past = sketch.when.precedes(then) or (from.0 == to.0 and from.1 < to.1)
   match line.deed {
-    :sees => person == line.who and is_past
-    :says => sketch.present.has(person) and is_past
+    :sees([]) => sketch.present.has(person) and is_past
+    :sees(witnesses) => witnesses.has(person) and is_past
+    :says => sketch.present.has(person) and person != line.who and is_past
     :uses => false
     :writes(recipient, arrives) =>
       person == recipient and arrives is some(when) and when.precedes(then)
@@ -87,7 +139,7 @@ fn Model.informs(self, from: (Int, Int), person: Str, to: (Int, Int)) -> Bool {
 }
 
 fn Model.spread(edit self) {
-  var points = List<(Int, Int)>()
+  var points = List<Spot>()
   for scene, sketch in @sketches {
     for step in 0..=sketch.lines.size { points.push((scene, step)) }
   }
@@ -108,7 +160,15 @@ fn Model.spread(edit self) {
   }
 }
 
-fn in_model(known: Knowledge, point: Point) -> (Int, Int) {
+// The scenes in the order that the editor sees them.
+fn Model.timeline(self) -> List<Int> {
+  List.filled_by(@sketches.size, index => index).sorted_by(index => {
+    sketch = @sketches[index]
+    (sketch.when.day_number(), sketch.when.minute else -1, sketch.book, sketch.file, index)
+  })
+}
+
+fn in_model(known: Knowledge, point: Point) -> Spot {
   (known.world.scenes[point.scene].title.to_int() else panic("a title is a number"), point.step)
 }
 
@@ -120,7 +180,7 @@ fn check_chain(model: Model, known: Knowledge, name: Str, fact: Str, point: Poin
   for index, link in chain {
     line = model.sketches[link.0].lines[link.1]
     expect line.fact == fact and model.informs(link, person, to)
-    expect (line.deed is :sees) == (index == chain.size - 1)
+    expect (line.deed is :sees(_)) == (index == chain.size - 1)
     (to, person) = (link, line.who)
   }
 }
@@ -133,15 +193,9 @@ fn check_person(model: Model, known: Knowledge, name: Str, point: Point) {
 }
 
 fn check_world(seed: Int) {
-  var rng = random.new(seed)
-  var model = Model { sketches: List.filled_by(rng.below(10), _ => random_sketch(edit rng)) }
-  model.spread()
-
-  // The scenes are dealt at random into three books.
-  var books: List<Text> =
-    List.filled(3, "fact heir, Pip is the heir\nfact poison, The cup was poisoned\n")
-  for index, sketch in model.sketches { books[rng.below(3)].add(sketch.written(index)) }
-  known = Knowledge.new(world_of(books.map(book => book[..])))
+  model = random_model(seed)
+  known = Knowledge.new(model.world())
+  expect known.world.scenes.map(scene => scene.title) == model.timeline().map(index => "{index}")
 
   var unsourced = List<Point>()
   for scene in 0..model.sketches.size {

@@ -13,6 +13,11 @@ test "the scenes of all the books are put in story order" {
     == ["Sequel: Flashback", "Debut: Eve", "Debut: Dawn", "Sequel: Noon, at last"]
 }
 
+test "a scene with no time is first in its day, even before one at midnight" {
+  world = world_of(["scene 1-1-1 0:00, Midnight\nscene 1-1-1, Sometime"])
+  expect world.scenes.map(scene => scene.title) == ["Sometime", "Midnight"]
+}
+
 test "comments, blank lines, odd spaces, CR LF and a byte-order mark are allowed" {
   world = world_of(["\u{feff}# Draft\r\n\r\n\tscene  1-1-1 ,  The\u{a0}end \r\n"])
   expect world.scenes.map(scene => "{scene.book}, {scene.place}, {scene.title}")

@@ -56,7 +56,7 @@ pub fn World.new(
 
   // The second sort is stable, so the first settles its ties, whatever order the files came in.
   scenes.sort_by(scene => (scene.book[..], scene.place.file[..], scene.place.line))
-  scenes.sort_by(scene => scene.date.earliest())
+  scenes.sort_by(scene => (scene.date.earliest(), scene.date.time is not none))
   cast.sort_by(person => unicode.name_key(Text(person)))
   World { scenes, statements, cast }
 }
