@@ -6,7 +6,7 @@ import ./helpers { world_of }
 import ./knowledge { Knowledge }
 import ./story { Fact, Person, Point, World }
 
-const names: List<Text> = ["Ann", "Bo", "Cy", "Di"]
+const names: List<Text> = ["Ann", "Bo", "Cy", "Di", "Ed"]
 const facts: List<Text> = ["heir", "poison", "tunnel"]
 
 // These put the numbers in a different order from their digits, and take in both ends of a day.
@@ -44,7 +44,7 @@ fn pick<T: Copy>(edit rng: random.Rng, items: [T]) -> T { items[rng.below(items.
 fn random_calendar(edit rng: random.Rng) -> List<When> {
   var calendar = List<When>(), day = When { year: pick(edit rng, years), month: 2, day: 9 }
   times = rng.sample(minutes, 3)
-  for _ in 0..rng.between(1, 6) {
+  for _ in 0..rng.between(1, 8) {
     match rng.below(3) {
       0 => day.year = pick(edit rng, years)
       1 => day.month = pick(edit rng, months_and_days)
@@ -60,15 +60,16 @@ fn random_calendar(edit rng: random.Rng) -> List<When> {
 
 fn random_sketch(edit rng: random.Rng, calendar: [When], topics: [Text]) -> Sketch {
   when = pick(edit rng, calendar)
-  present = rng.sample(names, 1 + rng.below(names.size))
+  present = rng.sample(names, pick(edit rng, [1, 1, 2, 2, 2, 2, 3, 4]))
+  arrivals = calendar.filter(date => not date.precedes(when))
   var lines = List<Line>()
   for _ in 0..rng.below(5) {
-    arrives = pick(edit rng, calendar)
+    arrives: When? = if rng.below(5) == 0 { none } else { pick(edit rng, arrivals) }
     deed: Deed = match rng.below(8) {
       0 => :sees(rng.sample(present, rng.below(present.size + 1)))
       1 => :uses
       2..=4 => :says
-      else => :writes(pick(edit rng, names), if arrives.precedes(when) { none } else { arrives })
+      else => :writes(pick(edit rng, names), arrives)
     }
 
     lines.push(Line { who: pick(edit rng, present), deed, fact: pick(edit rng, topics) })
@@ -102,7 +103,7 @@ fn random_model(seed: Int) -> Model {
   calendar = random_calendar(edit rng)
   topics = rng.sample(facts, 1 + rng.below(facts.size))
   var model = Model {
-    sketches: List.filled_by(rng.below(10), _ => random_sketch(edit rng, calendar, topics)),
+    sketches: List.filled_by(rng.below(16), _ => random_sketch(edit rng, calendar, topics)),
   }
 
   model.spread()
@@ -168,6 +169,42 @@ fn Model.timeline(self) -> List<Int> {
   })
 }
 
+fn Model.line(self, spot: Spot) -> read Line { @sketches[spot.0].lines[spot.1] }
+
+// Every line, in the order of the timeline.
+fn Model.spots(self) -> List<Spot> {
+  @timeline().flat_map(scene => List.filled_by(@sketches[scene].lines.size, step => (scene, step)))
+}
+
+// When a line's news arrives, or for a lost letter when it's sent. No time means the end of the
+// day.
+fn Model.rank(self, spot: Spot) -> (Int, Int) {
+  when = if @line(spot).deed is :writes(_, some(arrives)) {
+    arrives
+  } else {
+    @sketches[spot.0].when
+  }
+
+  (when.day_number(), when.minute else 1439)
+}
+
+// The first source of each fact that the person knows, with the latest to arrive at the top.
+fn Model.sources(self, person: Str, to: Spot) -> List<Spot> {
+  news = @spots().filter(spot => @is_sound(spot.0, spot.1) and @informs(spot, person, to))
+  var firsts = List<Spot>()
+  for spot in news.sorted_by(spot => @rank(spot)) {
+    if not firsts.any(first => @line(first).fact == @line(spot).fact) { firsts.push(spot) }
+  }
+
+  firsts.reversed()
+}
+
+fn Model.chain(self, person: Str, fact: Str, to: Spot) -> List<Spot> {
+  first = @sources(person, to).first_where(spot => @line(spot).fact == fact) else return []
+  if @line(first).deed is :sees(_) { return [first] }
+  List.filled(1, first) + @chain(@line(first).who, fact, first)
+}
+
 fn in_model(known: Knowledge, point: Point) -> Spot {
   (known.world.scenes[point.scene].title.to_int() else panic("a title is a number"), point.step)
 }
@@ -177,6 +214,7 @@ fn check_chain(model: Model, known: Knowledge, name: Str, fact: Str, point: Poin
   chain = known.chain(Person(name), Fact(fact), point).map(link => in_model(known, link))
   var to = in_model(known, point), person = Text(name)
   expect chain.is_empty() != model.known.has((to.0, to.1, name, fact))
+  expect chain == model.chain(name, fact, to)
   for index, link in chain {
     line = model.sketches[link.0].lines[link.1]
     expect line.fact == fact and model.informs(link, person, to)
@@ -187,7 +225,9 @@ fn check_chain(model: Model, known: Knowledge, name: Str, fact: Str, point: Poin
 
 fn check_person(model: Model, known: Knowledge, name: Str, point: Point) {
   (scene, step) = in_model(known, point)
-  listed = known.sources_of(Person(name), point).map(link => Text(known.world.event(link).fact))
+  sources = known.sources_of(Person(name), point)
+  expect sources.map(link => in_model(known, link)) == model.sources(name, (scene, step))
+  listed = sources.map(link => Text(known.world.event(link).fact))
   expect listed.sorted() == facts.filter(fact => model.known.has((scene, step, name, fact)))
   for fact in facts { check_chain(model, known, name, fact, point) }
 }
@@ -218,3 +258,25 @@ test "knowledge, chains and uses with no source agree with the model" {
 }
 
 test "so do other random worlds" (seed: u32) { check_world(seed) }
+
+test "the random worlds have long chains, and news that overtakes other news" {
+  var long_chains = 0, overtaken = 0
+  for seed in 0..1000 {
+    model = random_model(seed)
+    spots = model.spots()
+    for to in spots {
+      Line { who, fact, .. } = model.line(to)
+      chain = model.chain(who, fact, to)
+      sent_first = spots.first_where(spot => {
+        model.line(spot).fact == fact
+          and model.is_sound(spot.0, spot.1)
+          and model.informs(spot, who, to)
+      })
+
+      if chain.size >= 3 { long_chains += 1 }
+      if chain.first() != sent_first { overtaken += 1 }
+    }
+  }
+
+  expect long_chains >= 20 and overtaken >= 20
+}
