@@ -9,6 +9,7 @@ pub type Reason =
   | hearsay  // The teller had no source either.
   | lost_letter
   | later_in_scene
+  | sent_in_scene  // No times could make this letter arrive first.
   | later
 
 pub data Lead { reason: Reason, link: Point }
@@ -54,5 +55,6 @@ fn reason_for(known: Knowledge, link: Point, point: Point) -> Reason? {
     return :later_in_scene
   }
 
-  if now.is_before(arrives) { :on_the_road } else { :unordered }
+  if now.is_before(arrives) { return :on_the_road }
+  if link.scene == point.scene { :sent_in_scene } else { :unordered }
 }

@@ -34,6 +34,11 @@ test "each kind of near miss is told apart" {
   expect leads_after("told heir by Ann") == [(:later_in_scene, 7)]
 }
 
+test "a letter that's sent in the same scene isn't blamed on missing times" {
+  letter = "sent heir by Ann, to Bo, arrives {each("1-1-5", "1-1-5 12:00")}"
+  expect leads_after(letter) == [(:sent_in_scene, 7)]
+}
+
 test "what wouldn't have helped isn't a lead" {
   (date, line) = each(
     ("1-1-2", "sent heir by Ann, to Cy, arrives 1-1-3"),

@@ -4,6 +4,7 @@
 import random
 import ./helpers { world_of }
 import ./knowledge { Knowledge }
+import ./leads { Reason }
 import ./story { Fact, Person, Point, World }
 
 const names: List<Text> = ["Ann", "Bo", "Cy", "Di", "Ed"]
@@ -123,19 +124,24 @@ fn Model.is_sound(self, scene: Int, step: Int) -> Bool {
   line.deed is :sees(_) or @known.has((scene, step, line.who, line.fact))
 }
 
+// Whether the line at `from` is meant to inform this person.
+fn Model.addresses(self, from: Spot, person: Str) -> Bool {
+  present = @sketches[from.0].present
+  match @line(from).deed {
+    :sees([]) => present.has(person)
+    :sees(witnesses) => witnesses.has(person)
+    :says => present.has(person) and person != @line(from).who
+    :uses => false
+    :writes(recipient, _) => person == recipient
+  }
+}
+
 // Whether the line at `from` would have informed this person before the line at `to`.
 fn Model.informs(self, from: Spot, person: Str, to: Spot) -> Bool {
-  sketch = @sketches[from.0]
-  line = sketch.lines[from.1]
   then = @sketches[to.0].when
-  is_past = sketch.when.precedes(then) or (from.0 == to.0 and from.1 < to.1)
-  match line.deed {
-    :sees([]) => sketch.present.has(person) and is_past
-    :sees(witnesses) => witnesses.has(person) and is_past
-    :says => sketch.present.has(person) and person != line.who and is_past
-    :uses => false
-    :writes(recipient, arrives) =>
-      person == recipient and arrives is some(when) and when.precedes(then)
+  @addresses(from, person) and match @line(from).deed {
+    :writes(_, arrives) => arrives is some(when) and when.precedes(then)
+    else => @sketches[from.0].when.precedes(then) or (from.0 == to.0 and from.1 < to.1)
   }
 }
 
@@ -205,6 +211,34 @@ fn Model.chain(self, person: Str, fact: Str, to: Spot) -> List<Spot> {
   List.filled(1, first) + @chain(@line(first).who, fact, first)
 }
 
+// Whether what the editor is told for this reason is true of the line at `from`.
+fn Model.fits(self, reason: Reason, from: Spot, person: Str, to: Spot) -> Bool {
+  if not @is_sound(from.0, from.1) { return reason is :hearsay and @informs(from, person, to) }
+  (now, happens) = (@sketches[to.0].when, @sketches[from.0].when)
+  deed = @line(from).deed
+  arrives: When? = if deed is :writes(_, date) { date } else { happens }
+  is_unordered = arrives is some(when) and not when.precedes(now) and not now.precedes(when)
+  has_happened = not now.precedes(happens)
+  @addresses(from, person) and match reason {
+    // Times can put two scenes in order, but not a scene and what happens in it.
+    :unordered => is_unordered and has_happened and from.0 != to.0
+    :on_the_road => has_happened and arrives is some(when) and now.precedes(when)
+    :hearsay => false
+    :lost_letter => has_happened and arrives is none
+    :later_in_scene => from.0 == to.0 and from.1 > to.1 and deed is not :writes(_, _)
+    :sent_in_scene => from.0 == to.0 and is_unordered and deed is :writes(_, _)
+    :later => not has_happened and arrives is not none
+  }
+}
+
+// For each reason, the first news that it's true of.
+fn Model.leads(self, person: Str, fact: Str, to: Spot) -> List<(Reason, Spot)> {
+  news = @spots().filter(spot => @line(spot).fact == fact).sorted_by(spot => @rank(spot))
+  Reason.all.filter_map(reason => {
+    (reason, try news.first_where(spot => @fits(reason, spot, person, to)))
+  })
+}
+
 fn in_model(known: Knowledge, point: Point) -> Spot {
   (known.world.scenes[point.scene].title.to_int() else panic("a title is a number"), point.step)
 }
@@ -232,6 +266,23 @@ fn check_person(model: Model, known: Knowledge, name: Str, point: Point) {
   for fact in facts { check_chain(model, known, name, fact, point) }
 }
 
+fn check_leads(model: Model, known: Knowledge, point: Point) {
+  to = in_model(known, point)
+  Line { who, fact, .. } = model.line(to)
+  found = leads.find(known, Person(who), Fact(fact), point)
+  expect found.map(lead => (lead.reason, in_model(known, lead.link))) == model.leads(who, fact, to)
+
+  // With no leads, the editor is told that they never learn it.
+  if found.is_empty() {
+    expect not model.spots().any(spot => {
+      model.line(spot).fact == fact
+        and model.is_sound(spot.0, spot.1)
+        and model.addresses(spot, who)
+        and model.line(spot).deed is not :writes(_, none)
+    })
+  }
+}
+
 fn check_world(seed: Int) {
   model = random_model(seed)
   known = Knowledge.new(model.world())
@@ -244,6 +295,7 @@ fn check_world(seed: Int) {
       point = Point { scene, step }
       if step < size and not model.is_sound(in_model(known, point).0, step) {
         unsourced.push(point)
+        check_leads(model, known, point)
       }
 
       for name in names { check_person(model, known, name, point) }
@@ -253,14 +305,14 @@ fn check_world(seed: Int) {
   expect known.unsourced.keys() == unsourced
 }
 
-test "knowledge, chains and uses with no source agree with the model" {
+test "knowledge, chains, uses with no source and their reasons agree with the model" {
   for seed in 0..1000 { check_world(seed) }
 }
 
 test "so do other random worlds" (seed: u32) { check_world(seed) }
 
-test "the random worlds have long chains, and news that overtakes other news" {
-  var long_chains = 0, overtaken = 0
+test "the random worlds have long chains, news that overtakes other news, and every reason" {
+  var long_chains = 0, overtaken = 0, reasons = Set<Reason>()
   for seed in 0..1000 {
     model = random_model(seed)
     spots = model.spots()
@@ -275,8 +327,11 @@ test "the random worlds have long chains, and news that overtakes other news" {
 
       if chain.size >= 3 { long_chains += 1 }
       if chain.first() != sent_first { overtaken += 1 }
+      if not model.is_sound(to.0, to.1) {
+        reasons.extend(model.leads(who, fact, to).map(lead => lead.0))
+      }
     }
   }
 
-  expect long_chains >= 20 and overtaken >= 20
+  expect long_chains >= 20 and overtaken >= 20 and reasons.size == Reason.all.size
 }

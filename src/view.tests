@@ -171,6 +171,16 @@ test "the list says why the selected use has no source" {
   expect type_into(app, ["u"]).text().contains("Bo never learns it")
 }
 
+test "the list says so if the news only comes during the scene, or after it" {
+  (more, sentence) = each(
+    ("told f by Al", "Bo only learns it later in this scene."),
+    ("sent f by Al, to Bo, arrives 1-1-1", "The letter from Al to Bo is only sent in this scene."),
+    ("scene 1-1-2, B\npresent Al\nsent f by Al, to Bo, arrives 1-1-7", "reaches Bo on 1-01-07."),
+  )
+  story = "fact f, F\nscene 1-1-1, A\npresent Al, Bo\nwitnessed f by Al\nused f by Bo\n{more}"
+  expect type_into(App.new(world_of([story])), ["u"]).text().contains(sentence)
+}
+
 test "hearsay can be followed back to the scene where it began" {
   expect screen(["u", end, "\r", "\r"]).contains("Brannoch has no source")
   expect selection(["u", end, "\r", "\r", "\r"]).starts_with("NO SOURCE Ysolde says aloud")

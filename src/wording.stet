@@ -59,6 +59,8 @@ pub fn near_miss(world: World, person: Person, lead: Lead) -> Text {
     :hearsay => "{person} {how_learned(world, lead.link)}, but {teller(world, lead)} had no source."
     :lost_letter => "The letter from {teller(world, lead)} to {person} never arrives."
     :later_in_scene => "{person} only learns it later in this scene."
+    :sent_in_scene =>
+      "The letter from {teller(world, lead)} to {person} is only sent in this scene."
     :later => "Later news reaches {person} on {arrival(world, lead.link)}."
   }
 }
