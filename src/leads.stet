@@ -1,6 +1,7 @@
 // Explains why a use has no source, by finding the events that nearly gave it one.
 import ./knowledge { Knowledge }
-import ./story { Fact, Person, Point }
+import ./rules { addresses, is_event, is_listed_before, is_true_reason }
+import ./story { Fact, Person, Point, World }
 
 // These are in order of how likely each is to be the author's slip.
 pub type Reason =
@@ -16,9 +17,21 @@ pub data Lead { reason: Reason, link: Point }
 
 // For each reason, the first event that would have informed the person by `point` but for that.
 pub fn find(known: Knowledge, person: Person, fact: Fact, point: Point) -> List<Lead> {
+  require point.scene < known.world.scenes.size
+  claim if not rules.knows(known.world, person, fact, point) {
+    rules.explains(known.world, result, person, fact, point)
+  }
+
   var leads = List<Lead>()
   for index, scene in known.world.scenes {
+    invariant has_leads_before(known.world, leads, person, fact, point, Point.entering(index))
+
     for step, event in scene.events {
+      invariant has_leads_before(known.world, leads, person, fact, point, Point {
+        scene: index,
+        step,
+      })
+
       link = Point { scene: index, step }
       if event.fact == fact
           and known.world.audience(link).has(person)
@@ -37,8 +50,42 @@ pub fn find(known: Knowledge, person: Person, fact: Fact, point: Point) -> List<
   leads
 }
 
+// Whether each lead is true, and there's at least one if any event before `end` is a near miss.
+spec fn has_leads_before(
+  world: World,
+  leads: [Lead],
+  person: Person,
+  fact: Fact,
+  point: Point,
+  end: Point,
+) -> Bool {
+  if leads.size == 0 {
+    return every link: Point {
+      if is_listed_before(link, end) and addresses(world, link, person, fact) {
+        not is_late(world, link, point)
+      }
+    }
+  }
+
+  rules.explains(world, leads, person, fact, point)
+}
+
+// Whether this news comes from a witness and does arrive, but not by `point`.
+spec fn is_late(world: World, link: Point, point: Point) -> Bool {
+  rules.is_grounded(world, link)
+    and rules.arrival_of(world, link) is not none
+    and not rules.is_in_time(world, link, point)
+}
+
 // None if the event did inform them, or if it's wrong in too many ways to be a near miss.
 fn reason_for(known: Knowledge, link: Point, point: Point) -> Reason? {
+  proved require is_event(known.world, link), point.scene < known.world.scenes.size
+  claim every reason: Reason {
+    (result == reason) == is_true_reason(known.world, reason, link, point)
+  }
+
+  claim if is_late(known.world, link, point) { result is not none }
+
   is_in_time = known.world.arrives_by(link, point)
   if known.unsourced.has(link) {
     return if is_in_time { :hearsay } else { none }

@@ -1,6 +1,7 @@
 // The rules of who can know what, as the claims use them. They're stated apart from the code, and
 // call none of it, so that one slip can't change both.
 import ./date { Date }
+import ./leads { Lead, Reason }
 import ./story { Event, Fact, Person, Point, World }
 
 const last_minute = 23 * 60 + 59
@@ -197,6 +198,48 @@ pub spec fn is_in_future(world: World, link: Point, now: Date) -> Bool {
   :sent(_, _, arrives) = world.scenes[link.scene].events[link.step].act else return false
   date = arrives else return true
   precedes(now, date)
+}
+
+// Whether this is truly why the event at `link` hasn't informed its audience by `point`.
+pub spec fn is_true_reason(world: World, reason: Reason, link: Point, point: Point) -> Bool {
+  if not is_event(world, link) or point.scene >= world.scenes.size { return false }
+  if not is_grounded(world, link) { return reason is :hearsay and is_in_time(world, link, point) }
+  now = world.scenes[point.scene].date
+  is_future = precedes(now, world.scenes[link.scene].date)
+  arrival = arrival_of(world, link) else return reason is :lost_letter and not is_future
+  is_letter = world.scenes[link.scene].events[link.step].act is :sent(_, _, _)
+  is_unordered = not precedes(arrival, now) and not precedes(now, arrival)
+  match reason {
+    :hearsay | :lost_letter => false
+    :unordered => link.scene != point.scene and not is_future and is_unordered
+    :on_the_road => is_letter and not is_future and precedes(now, arrival)
+    :later_in_scene => link.scene == point.scene and not is_letter and link.step >= point.step
+    :sent_in_scene => link.scene == point.scene and is_letter and is_unordered
+    :later => is_future
+  }
+}
+
+// Whether each lead is about this person and fact, and gives a true reason. If there are none, the
+// editor is told that the person never learns it, so then no news from a witness may ever arrive.
+pub spec fn explains(
+  world: World,
+  leads: [Lead],
+  person: Person,
+  fact: Fact,
+  point: Point,
+) -> Bool {
+  if leads.size == 0 {
+    return every link: Point {
+      if addresses(world, link, person, fact) and is_grounded(world, link) {
+        arrival_of(world, link) is none
+      }
+    }
+  }
+
+  every lead in leads {
+    addresses(world, lead.link, person, fact)
+      and is_true_reason(world, lead.reason, lead.link, point)
+  }
 }
 
 // News only travels forward through the timeline.
