@@ -1,9 +1,18 @@
 // The pages that the editor opens from a list. Each works out its rows once, when it's opened.
 import ./knowledge { Knowledge }
 import ./leads { Lead }
-import ./story { Fact, Person, Point }
+import ./rules
+import ./story { Fact, Person, Point, World }
 
 pub type Page = scene(ScenePage) | fact(FactPage)
+
+// Whether the page has this world's answers for the person, scene and fact that it names.
+pub spec fn Page.is_right(self, world: World) -> Bool {
+  match self {
+    :scene(page) => page.is_right(world)
+    :fact(page) => page.is_right(world)
+  }
+}
 
 // A scene, and what one person knows on entering it. They needn't be present.
 pub type ScenePage {
@@ -15,7 +24,16 @@ pub type ScenePage {
   pub is_on_events: Bool = false,  // which list has the focus when the page appears
 }
 
+pub spec fn ScenePage.is_right(self, world: World) -> Bool {
+  if @scene >= world.scenes.size { return false }
+  person = @person else return @sources.size == 0
+  rules.lists_knowledge(world, @sources, person, Point { scene: @scene, step: 0 })
+}
+
 pub fn ScenePage.new(known: Knowledge, scene: Size, take person: Person?) -> ScenePage {
+  require scene < known.world.scenes.size
+  claim result.is_right(known.world) and result.scene == scene and result.person == old person
+
   var page = ScenePage { scene }
   page.look_at(known, person)
   page
@@ -23,11 +41,19 @@ pub fn ScenePage.new(known: Knowledge, scene: Size, take person: Person?) -> Sce
 
 // Opens a scene with one event selected, on whoever speaks or writes there, or else on a witness.
 pub fn ScenePage.at_event(known: Knowledge, point: Point, witness: Person?) -> ScenePage {
+  claim result.is_right(known.world)
+    and result.scene == point.scene
+    and result.event_row == point.step
+  claim result.person == (known.world.event(point).act.speaker() else witness)
+
   page = ScenePage.new(known, point.scene, known.world.event(point).act.speaker() else witness)
   ScenePage { ..page, event_row: point.step, is_on_events: true }
 }
 
 pub fn ScenePage.look_at(edit self, known: Knowledge, take person: Person?) {
+  require @scene < known.world.scenes.size
+  claim @is_right(known.world) and @scene == old @scene and @person == old person
+
   @sources = if person is some(chosen) {
     known.sources_of(chosen, Point.entering(@scene))
   } else {
@@ -40,6 +66,8 @@ pub fn ScenePage.look_at(edit self, known: Knowledge, take person: Person?) {
 
 // Moves to the next person who is present if `step` is 1, or to the previous one if it's -1.
 pub fn ScenePage.cycle_person(edit self, known: Knowledge, step: Int) {
+  claim if (old self).is_right(known.world) { @is_right(known.world) and @scene == old @scene }
+
   present = known.world.scenes[@scene].present
   if present.is_empty() { return }
   current = present.find_where(person => person == @person)
@@ -59,12 +87,20 @@ pub type FactPage {
   pub row: Size = 0,
 }
 
+pub spec fn FactPage.is_right(self, world: World) -> Bool {
+  rules.is_trace(world, @links, @person, @fact, @point)
+    and (@links.size > 0 or rules.explains(world, @near_misses, @person, @fact, @point))
+}
+
 pub fn FactPage.new(
   known: Knowledge,
   take person: Person,
   take fact: Fact,
   point: Point,
 ) -> FactPage {
+  claim result.is_right(known.world)
+  claim result.person == old person and result.fact == old fact and result.point == point
+
   links = known.chain(person, fact, point)
   near_misses = if links.is_empty() { leads.find(known, person, fact, point) } else { [] }
   FactPage { person, fact, point, links, near_misses }
@@ -72,12 +108,23 @@ pub fn FactPage.new(
 
 // Traces the source of whoever tells, sends or uses a fact in this event. A witness has none.
 pub fn FactPage.for_speaker(known: Knowledge, point: Point) -> FactPage? {
+  claim (result is none) == rules.is_witnessing(known.world, point)
+  claim if result is some(page) {
+    page.is_right(known.world)
+      and page.point == point
+      and rules.relies_on(known.world, point, page.person, page.fact)
+  }
+
   event = known.world.event(point)
   FactPage.new(known, try event.act.speaker(), event.fact, point)
 }
 
 // The person whom a link informed, who is the teller in the link above it.
 pub fn FactPage.listener(self, known: Knowledge, row: Size) -> Person {
+  claim if @is_right(known.world) and row < @links.size {
+    rules.addresses(known.world, @links[row], result, @fact)
+  }
+
   if row == 0 { return @person }
   known.world.event(@links[row - 1]).act.speaker()
     else panic("only a chain's last link is a witness's")
