@@ -2,6 +2,7 @@
 import unicode
 import ./knowledge { Knowledge }
 import ./pages { FactPage, Page, ScenePage }
+import ./rules
 import ./story { Person, Point, World }
 
 // The two lists from which pages are opened.
@@ -24,45 +25,98 @@ pub type App {
   pub picker: Picker? = none,
   pub reload: Reload = :not_asked,
 }
+  // No list is ever out of step with the world, the filter or the selected use.
+  claim rules.lists_scenes(
+    @known.world,
+    @scenes,
+    if @shows_every_scene { none } else { @character },
+  )
+  claim rules.lists_unsourced(@known.world, @unsourced, @character)
+  claim is_diagnosis(@known.world, @diagnosis, @unsourced.get(@unsourced_row))
+
+// Whether this page says why the selected use has no source, if one is selected.
+spec fn is_diagnosis(world: World, diagnosis: FactPage?, selected: Point?) -> Bool {
+  page = diagnosis else return selected is none
+  selected == page.point
+    and rules.relies_on(world, page.point, page.person, page.fact)
+    and page.is_right(world)
+    and page.links.size == 0
+}
 
 // A list of characters to choose from, which narrows as she types.
 pub data Picker { typed: Text = "", row: Size = 0 }
 
 pub fn App.new(take world: World) -> App {
-  var app = App { known: Frozen.of(Knowledge.new(world)) }
-  app.apply_filter()
-  app
+  claim identical(result.known.world, old world) and result.character is none
+
+  known = Frozen.of(Knowledge.new(world))
+  unsourced = unsourced_by(known, none)
+  diagnosis = diagnose(known, unsourced.first())
+  App { scenes: scenes_with(known.world, none), unsourced, diagnosis, known }
 }
 
 // Keeps the filter and her place in each list. Open pages close, since their rows are out of date.
 pub fn App.replace_world(edit self, take world: World) {
-  if @character is some(person) and not world.cast.has(person) { @character = none }
+  claim identical(@known.world, old world) and @opened.is_empty()
+  claim @character
+    == if old @character is some(person) and @known.world.cast.has(person) { person } else { none }
+
+  character = if @character is some(person) and world.cast.has(person) { @character } else { none }
   use_row = @unsourced_row
-  @known = Frozen.of(Knowledge.new(world))
   @opened.clear()
-  @apply_filter()
+  @relist(Frozen.of(Knowledge.new(world)), character, @shows_every_scene)
   @select_use(min(use_row, max(@unsourced.size - 1, 0)))
   @reload = :done
 }
 
 pub fn App.selected_scene(self) -> Size? { try @scenes.get(@scene_row) }
 
-// The selection stays on its scene if it can, and otherwise moves to the next one that's listed.
-fn App.apply_filter(edit self) {
+// Changes the world or the filter, along with the lists that follow from them. The selection stays
+// on its scene if it can, and otherwise moves to the next one that's listed.
+fn App.relist(
+  edit self,
+  take known: Frozen<Knowledge>,
+  take character: Person?,
+  shows_every_scene: Bool,
+) {
   selected = @selected_scene() else 0
-  @scenes.clear()
-  for index, scene in @known.world.scenes {
-    if @character is some(person) and not @shows_every_scene and not scene.present.has(person) {
-      continue
+  @scenes = scenes_with(known.world, if shows_every_scene { none } else { character })
+  @scene_row = @scenes.find_where(index => index >= selected) else max(@scenes.size - 1, 0)
+  @unsourced = unsourced_by(known, character)
+  @unsourced_row = 0
+  @diagnosis = diagnose(known, @unsourced.first())
+  (@known, @character, @shows_every_scene) = (known, character, shows_every_scene)
+}
+
+fn scenes_with(world: World, character: Person?) -> List<Size> {
+  claim rules.lists_scenes(world, result, character)
+
+  var scenes = List<Size>()
+  for index, scene in world.scenes {
+    invariant every i in 1..scenes.size { scenes[i - 1] < scenes[i] }
+    invariant every done: Size {
+      scenes.has(done) == (done < index and rules.features(world, done, character))
     }
 
-    @scenes.push(index)
+    if character is some(person) and not scene.present.has(person) { continue }
+    scenes.push(index)
   }
 
-  @scene_row = @scenes.find_where(index => index >= selected) else max(@scenes.size - 1, 0)
-  @unsourced = @known.unsourced.keys()
-    .filter(point => @character is none or @known.world.event(point).act.speaker() == @character)
-  @select_use(0)
+  scenes
+}
+
+fn unsourced_by(known: Knowledge, character: Person?) -> List<Point> {
+  claim rules.lists_unsourced(known.world, result, character)
+
+  known.unsourced.keys()
+    .filter(point => character is none or known.world.event(point).act.speaker() == character)
+}
+
+fn diagnose(known: Knowledge, selected: Point?) -> FactPage? {
+  proved require if selected is some(point) { known.unsourced.has(point) }
+  claim is_diagnosis(known.world, result, selected)
+
+  FactPage.for_speaker(known, try selected)
 }
 
 // With no filter, a scene opens on the first person in it.
@@ -73,6 +127,8 @@ pub fn App.open_selected_scene(edit self) {
 }
 
 pub fn App.unsourced_count(self, scene: Size) -> Int {
+  claim result == @unsourced.count(point => point.scene == scene)
+
   @unsourced.partition_point(point => point.scene <= scene)
     - @unsourced.partition_point(point => point.scene < scene)
 }
@@ -84,11 +140,7 @@ pub fn App.show_unsourced(edit self) {
 
 pub fn App.select_use(edit self, row: Size) {
   @unsourced_row = row
-  @diagnosis = if @unsourced.get(row) is some(point) {
-    FactPage.for_speaker(@known, point)
-  } else {
-    none
-  }
+  @diagnosis = diagnose(@known, @unsourced.get(row))
 }
 
 pub fn App.open_selected_use(edit self) {
@@ -102,10 +154,7 @@ pub fn App.go_back(edit self) {
   if @opened.pop() is none { @home = :timeline }
 }
 
-pub fn App.toggle_every_scene(edit self) {
-  @shows_every_scene = not @shows_every_scene
-  @apply_filter()
-}
+pub fn App.toggle_every_scene(edit self) { @relist(@known, @character, not @shows_every_scene) }
 
 // The picker's rows, where none stands for everyone.
 pub fn App.choices(self, typed: Str) -> List<Person?> {
@@ -123,8 +172,9 @@ pub fn App.choices(self, typed: Str) -> List<Person?> {
 
 // In an open scene this chooses whose knowledge to show, and otherwise it sets the filter.
 pub fn App.choose(edit self, take character: Person?) {
+  claim if (old @opened).is_empty() { @character == old character }
+
   @picker = none
   if edit @opened.last() is some(:scene(page)) { return page.look_at(@known, character) }
-  @character = character
-  @apply_filter()
+  @relist(@known, character, @shows_every_scene)
 }

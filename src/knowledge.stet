@@ -17,6 +17,7 @@ pub type Knowledge {
 }
   claim has_sources_before(@world, @sources, Point.entering(@world.scenes.size))
   claim has_unsourced_before(@world, @unsourced, Point.entering(@world.scenes.size))
+  claim rules.is_in_story_order(@unsourced.keys())
 
 spec fn is_listed(sources: Sources, person: Person, fact: Fact, link: Point) -> Bool {
   sources.get((person, fact)) is some(links) and links.has(link)
@@ -51,6 +52,7 @@ pub fn Knowledge.new(take world: World) -> Knowledge {
     for step, event in scene.events {
       invariant has_sources_before(world, sources, Point { scene: index, step })
       invariant has_unsourced_before(world, unsourced, Point { scene: index, step })
+      invariant rules.is_in_story_order(unsourced.keys())
 
       point = Point { scene: index, step }
       if is_sourced(world, sources, point) {

@@ -92,6 +92,13 @@ pub spec fn is_listed_before(a: Point, b: Point) -> Bool {
   a.scene < b.scene or (a.scene == b.scene and a.step < b.step)
 }
 
+// Whether these events are in the timeline's order, with none repeated.
+pub spec fn is_in_story_order(points: [Point]) -> Bool {
+  every j in 0..points.size {
+    every i in 0..j { is_listed_before(points[i], points[j]) }
+  }
+}
+
 // Whether some chain leads back from this event to a witness, as `chains_are_grounded` shows.
 pub spec fn is_grounded(world: World, link: Point) -> Bool {
   decreases (link.scene, link.step)
@@ -239,6 +246,30 @@ pub spec fn explains(
   every lead in leads {
     addresses(world, lead.link, person, fact)
       and is_true_reason(world, lead.reason, lead.link, point)
+  }
+}
+
+// Whether the character is in this scene. With no character, any scene will do.
+pub spec fn features(world: World, scene: Size, character: Person?) -> Bool {
+  if scene >= world.scenes.size { return false }
+  person = character else return true
+  world.scenes[scene].present.has(person)
+}
+
+// Whether these are all the scenes that feature the character, once each and in order.
+pub spec fn lists_scenes(world: World, scenes: [Size], character: Person?) -> Bool {
+  every i in 1..scenes.size { scenes[i - 1] < scenes[i] }
+    and every scene: Size { scenes.has(scene) == features(world, scene, character) }
+}
+
+// Whether these are all the character's uses with no source, once each and in order. With no
+// character, that's everyone's.
+pub spec fn lists_unsourced(world: World, points: [Point], character: Person?) -> Bool {
+  is_in_story_order(points) and every point: Point {
+    points.has(point)
+      == (fact_at(world, point) is some(fact)
+        and not is_grounded(world, point)
+        and if character is some(person) { relies_on(world, point, person, fact) } else { true })
   }
 }
 
