@@ -21,7 +21,8 @@ pub type App {
   pub readonly unsourced_row: Size = 0,
   pub readonly diagnosis: FactPage? = none,  // of that row, kept since it searches the whole world
   pub home: Home = :timeline,
-  pub opened: List<Page> = [],  // The last is on the screen, and Esc goes back through the rest.
+  // The last is on the screen, and Esc goes back through them.
+  pub readonly opened: List<Page> = [],
   pub picker: Picker? = none,
   pub reload: Reload = :not_asked,
 }
@@ -33,6 +34,9 @@ pub type App {
   )
   claim rules.lists_unsourced(@known.world, @unsourced, @character)
   claim is_diagnosis(@known.world, @diagnosis, @unsourced.get(@unsourced_row))
+
+  // Nor is any page, even one that she only sees on going back.
+  claim every page in @opened { page.is_right(@known.world) }
 
 // Whether this page says why the selected use has no source, if one is selected.
 spec fn is_diagnosis(world: World, diagnosis: FactPage?, selected: Point?) -> Bool {
@@ -79,6 +83,8 @@ fn App.relist(
   take character: Person?,
   shows_every_scene: Bool,
 ) {
+  proved require every page in @opened { page.is_right(known.world) }
+
   selected = @selected_scene() else 0
   @scenes = scenes_with(known.world, if shows_every_scene { none } else { character })
   @scene_row = @scenes.find_where(index => index >= selected) else max(@scenes.size - 1, 0)
@@ -119,8 +125,23 @@ fn diagnose(known: Knowledge, selected: Point?) -> FactPage? {
   FactPage.for_speaker(known, try selected)
 }
 
+pub fn App.open(edit self, take page: Page) {
+  proved require page.is_right(@known.world)
+
+  @opened.push(page)
+}
+
+// Hands the page that's on the screen to the view, which has to open it again.
+pub fn App.take_page(edit self) -> Page? { @opened.pop() }
+
 // With no filter, a scene opens on the first person in it.
 pub fn App.open_selected_scene(edit self) {
+  claim if (old self).selected_scene() is some(scene) {
+    @opened.last() is some(:scene(page))
+      and page.scene == scene
+      and (@character is none or page.person == @character)
+  }
+
   scene = @selected_scene() else return
   person = @character else @known.world.scenes[scene].present.first()
   @opened.push(:scene(ScenePage.new(@known, scene, person)))
@@ -144,6 +165,12 @@ pub fn App.select_use(edit self, row: Size) {
 }
 
 pub fn App.open_selected_use(edit self) {
+  claim if @diagnosis is some(use) {
+    @opened.last() is some(:scene(page))
+      and page.scene == use.point.scene
+      and page.person == use.person
+  }
+
   point = @unsourced.get(@unsourced_row) else return
   @opened.push(:scene(ScenePage.at_event(@known, point, none)))
 }
@@ -173,6 +200,11 @@ pub fn App.choices(self, typed: Str) -> List<Person?> {
 // In an open scene this chooses whose knowledge to show, and otherwise it sets the filter.
 pub fn App.choose(edit self, take character: Person?) {
   claim if (old @opened).is_empty() { @character == old character }
+  claim if (old @opened).last() is some(:scene(before)) {
+    @opened.last() is some(:scene(page))
+      and page.scene == before.scene
+      and page.person == old character
+  }
 
   @picker = none
   if edit @opened.last() is some(:scene(page)) { return page.look_at(@known, character) }

@@ -81,15 +81,17 @@ fn shortcuts(edit app: App) {
 }
 
 fn opened_page(edit app: App) {
+  var shown = app.take_page() else return
   var next: Page? = none
   ui.component("page {app.opened.size}", () => {
-    match edit app.opened[app.opened.size - 1] {
+    match edit shown {
       :scene(page) => scene_view.show(app.known, edit page, edit next)
       :fact(page) => fact_view.show(app.known, edit page, edit next)
     }
   })
 
-  if next is some(page) { app.opened.push(page) }
+  app.open(shown)
+  if next is some(page) { app.open(page) }
 }
 
 fn timeline(edit app: App) {
