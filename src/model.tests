@@ -7,7 +7,7 @@ import ./knowledge { Knowledge }
 import ./leads { Reason }
 import ./story { Fact, Person, Point, World }
 
-const names: List<Text> = ["Ann", "Bo", "Cy", "Di", "Ed"]
+pub const names: List<Text> = ["Ann", "Bo", "Cy", "Di", "Ed"]
 const facts: List<Text> = ["heir", "poison", "tunnel"]
 
 // These put the numbers in a different order from their digits, and take in both ends of a day.
@@ -15,16 +15,16 @@ const years = [-20, -3, 0, 9, 10, 412]
 const months_and_days = [0, 1, 2, 9, 10, 13, 40]
 const minutes = [0, 1, 9 * 60 + 5, 9 * 60 + 59, 10 * 60, 23 * 60 + 58, 23 * 60 + 59]
 
-data When { year: Int, month: Int, day: Int, minute: Int? = none }
+pub data When { year: Int, month: Int, day: Int, minute: Int? = none }
 
 // With no witnesses named, everyone present sees it.
-type Deed = sees(witnesses: List<Text>) | says | uses | writes(to: Text, arrives: When?)
+pub type Deed = sees(witnesses: List<Text>) | says | uses | writes(to: Text, arrives: When?)
 
-data Line { who: Text, deed: Deed, fact: Text }
-data Sketch { when: When, book: Int, file: Int, present: List<Text>, lines: List<Line> }
+pub data Line { who: Text, deed: Deed, fact: Text }
+pub data Sketch { when: When, book: Int, file: Int, present: List<Text>, lines: List<Line> }
 
 // A scene's position in the model, and a line's in that scene.
-type Spot = (Int, Int)
+pub type Spot = (Int, Int)
 
 fn When.day_number(self) -> Int { @year * 10_000 + @month * 100 + @day }
 
@@ -97,9 +97,9 @@ fn Sketch.written(self, index: Int) -> Text {
 }
 
 // `known` has a scene, a line, a person and a fact, if they know it just before that line.
-data Model { sketches: List<Sketch>, known: Set<(Int, Int, Text, Text)> = Set() }
+pub data Model { sketches: List<Sketch>, known: Set<(Int, Int, Text, Text)> = Set() }
 
-fn random_model(seed: Int) -> Model {
+pub fn random_model(seed: Int) -> Model {
   var rng = random.new(seed)
   calendar = random_calendar(edit rng)
   topics = rng.sample(facts, 1 + rng.below(facts.size))
@@ -112,14 +112,14 @@ fn random_model(seed: Int) -> Model {
 }
 
 // What the program makes of the model's scenes, once they're written out in three files.
-fn Model.world(self) -> World {
+pub fn Model.world(self) -> World {
   statements = facts.map(fact => "fact {fact}, Secret of the {fact}\n").join("")
   var files = List.filled(3, statements)
   for index, sketch in @sketches { files[sketch.file].add(sketch.written(index)) }
   world_of(files.map(file => file[..]))
 }
 
-fn Model.is_sound(self, scene: Int, step: Int) -> Bool {
+pub fn Model.is_sound(self, scene: Int, step: Int) -> Bool {
   line = @sketches[scene].lines[step]
   line.deed is :sees(_) or @known.has((scene, step, line.who, line.fact))
 }
@@ -168,17 +168,17 @@ fn Model.spread(edit self) {
 }
 
 // The scenes in the order that the editor sees them.
-fn Model.timeline(self) -> List<Int> {
+pub fn Model.timeline(self) -> List<Int> {
   List.filled_by(@sketches.size, index => index).sorted_by(index => {
     sketch = @sketches[index]
     (sketch.when.day_number(), sketch.when.minute else -1, sketch.book, sketch.file, index)
   })
 }
 
-fn Model.line(self, spot: Spot) -> read Line { @sketches[spot.0].lines[spot.1] }
+pub fn Model.line(self, spot: Spot) -> read Line { @sketches[spot.0].lines[spot.1] }
 
 // Every line, in the order of the timeline.
-fn Model.spots(self) -> List<Spot> {
+pub fn Model.spots(self) -> List<Spot> {
   @timeline().flat_map(scene => List.filled_by(@sketches[scene].lines.size, step => (scene, step)))
 }
 
@@ -195,7 +195,7 @@ fn Model.rank(self, spot: Spot) -> (Int, Int) {
 }
 
 // The first source of each fact that the person knows, with the latest to arrive at the top.
-fn Model.sources(self, person: Str, to: Spot) -> List<Spot> {
+pub fn Model.sources(self, person: Str, to: Spot) -> List<Spot> {
   news = @spots().filter(spot => @is_sound(spot.0, spot.1) and @informs(spot, person, to))
   var firsts = List<Spot>()
   for spot in news.sorted_by(spot => @rank(spot)) {
@@ -205,7 +205,7 @@ fn Model.sources(self, person: Str, to: Spot) -> List<Spot> {
   firsts.reversed()
 }
 
-fn Model.chain(self, person: Str, fact: Str, to: Spot) -> List<Spot> {
+pub fn Model.chain(self, person: Str, fact: Str, to: Spot) -> List<Spot> {
   first = @sources(person, to).first_where(spot => @line(spot).fact == fact) else return []
   if @line(first).deed is :sees(_) { return [first] }
   List.filled(1, first) + @chain(@line(first).who, fact, first)
@@ -232,7 +232,7 @@ fn Model.fits(self, reason: Reason, from: Spot, person: Str, to: Spot) -> Bool {
 }
 
 // For each reason, the first news that it's true of.
-fn Model.leads(self, person: Str, fact: Str, to: Spot) -> List<(Reason, Spot)> {
+pub fn Model.leads(self, person: Str, fact: Str, to: Spot) -> List<(Reason, Spot)> {
   news = @spots().filter(spot => @line(spot).fact == fact).sorted_by(spot => @rank(spot))
   Reason.all.filter_map(reason => {
     (reason, try news.first_where(spot => @fits(reason, spot, person, to)))

@@ -1,0 +1,260 @@
+// Tours random worlds by keys alone, and compares each list on the screen with the model's. One
+// session lasts through several filters and reloads, so anything left over from them would show.
+import random
+import extra/term_ui as ui
+import ./app { App }
+import ./model { Model, Spot, When, names, random_model }
+import ./view
+
+const down = "\x1b[B"
+const right = "\x1b[C"
+const home = "\x1b[H"
+const escape = "\x1b"
+
+type Tour {
+  model: Model,
+  app: App,
+  rng: random.Rng,
+  session: ui.Session = ui.Session.new((170, 80)),  // large enough that nothing wraps or scrolls
+  screen: Text = "",
+  filter: Text? = none,
+  shows_all: Bool = false,
+}
+
+fn Tour.press(edit self, keys: Str) {
+  @session.send_keys(keys)
+  frame = @session.render((edit provider) => with ui.View = edit provider { view.show(edit @app) })
+  @screen = frame.text()
+}
+
+// Selects a random row of a list that isn't empty.
+fn Tour.select(edit self, count: Int) -> Int {
+  row = @rng.below(count)
+  @press(home + down.repeat(row))
+  row
+}
+
+// The lines of the panel with this title, without its borders or extra spaces.
+fn Tour.panel(self, title: Str) -> List<Text> {
+  lines = @screen.lines()
+  top = lines.find_where(line => line.contains(" {title} ─")) else panic("no {title}: {@screen}")
+  size = lines[top + 1..].find_where(line => not line.starts_with("│")) else panic("no border")
+  lines[top + 1..][..size]
+    .map(line => line.replace("│", "").replace("─", "").words().list().join(" "))
+    .filter(line => not line.is_empty())
+}
+
+fn shown(when: When) -> Text {
+  day = "{when.year}-{when.month.zero_pad(2)}-{when.day.zero_pad(2)}"
+  minute = when.minute else return day
+  "{day} {(minute / 60).zero_pad(2)}:{(minute % 60).zero_pad(2)}"
+}
+
+fn Tour.date(self, scene: Int) -> Text { shown(@model.sketches[scene].when) }
+
+fn Tour.how_learned(self, spot: Spot) -> Text {
+  line = @model.line(spot)
+  match line.deed {
+    :sees(_) => "witnessed it on {@date(spot.0)}"
+    :says => "heard it from {line.who} on {@date(spot.0)}"
+    :writes(_, some(when)) => "read it in a letter from {line.who} that arrived on {shown(when)}"
+    else => panic("that informs nobody")
+  }
+}
+
+// The uses with no source that pass the filter.
+fn Tour.uses(self) -> List<Spot> {
+  @model.spots().filter(spot => {
+    not @model.is_sound(spot.0, spot.1) and (@filter is none or @filter == @model.line(spot).who)
+  })
+}
+
+fn Tour.is_in_cast(self, name: Str) -> Bool {
+  @model.sketches.any(sketch => {
+    sketch.present.has(name) or sketch.lines.any(line => line.deed is :writes(to, _) and to == name)
+  })
+}
+
+// Someone whom the picker offers, if there's anyone.
+fn Tour.anyone(edit self) -> Text? { @rng.choice(names.filter(name => @is_in_cast(name))) }
+
+fn Tour.change_filter(edit self) {
+  @filter = if @rng.below(4) == 0 { none } else { @anyone() }
+  @press("c")
+  @press("{@filter else ""}\r")
+  if @filter is not none and @rng.below(3) == 0 {
+    @press("a")
+    @shows_all = not @shows_all
+  }
+}
+
+// This is what main does at the r key, which main.tests covers.
+fn Tour.reload(edit self) {
+  @model = random_model(@rng.below(1_000_000))
+  @app.replace_world(@model.world())
+  if @filter is some(name) and not @is_in_cast(name) { @filter = none }
+  @press("")
+}
+
+fn Tour.check_uses(edit self) {
+  @press("u")
+  uses = @uses()
+  title: Text = if @filter is some(name) {
+    "Uses by {name} with no source"
+  } else {
+    "Uses with no source"
+  }
+
+  rows = @panel(title)
+  if uses.is_empty() {
+    expect rows.size == 1 and rows[0].contains("has a source")
+    return @press(escape)
+  }
+
+  for row, spot in uses {
+    line = @model.line(spot)
+    expect rows[row].starts_with("{@date(spot.0)} {line.who} ") and rows[row].ends_with(line.fact)
+  }
+
+  // Below them come two lines on where the selected use is, and then one for each reason.
+  spot = uses[@select(uses.size)]
+  line = @model.line(spot)
+  reasons = @model.leads(line.who, line.fact, spot).size
+  below = @panel(title)[uses.size..]
+  expect below[0] == "{@date(spot.0)} {spot.0}"
+  expect below.size == 2 + max(reasons, 1)
+  expect below[2].starts_with("{line.who} never learns it") == (reasons == 0)
+  @press(escape)
+}
+
+// Returns the scenes that are listed.
+fn Tour.check_timeline(self) -> List<Int> {
+  scenes = @model.timeline().filter(scene => {
+    name = @filter else return true
+    @shows_all or @model.sketches[scene].present.has(name)
+  })
+
+  title: Text = match @filter {
+    none => "Scenes in story order"
+    some(name) => if @shows_all { "All scenes, following {name}" } else { "Scenes with {name}" }
+  }
+
+  uses = @uses()
+  expected = scenes.map(scene => {
+    count = uses.count(spot => spot.0 == scene)
+    "{@date(scene)} {scene} B{@model.sketches[scene].book}{if count == 0 { "" } else { " {count}" }}"
+  })
+
+  // The headings come first, and who is present comes last.
+  rows = @panel(title)
+  expect if scenes.is_empty() {
+    rows == ["There are no scenes to list."]
+  } else {
+    rows[1..rows.size - 1] == expected
+  }
+
+  scenes
+}
+
+// Checks what the open scene says that this person knows, and then traces one of those facts.
+fn Tour.check_scene(edit self, scene: Int, name: Str) {
+  is_present = @model.sketches[scene].present.has(name)
+  rows =
+    @panel("What {name} knows {if is_present { "on entering" } else { "by now (not present)" }}")
+  sources = @model.sources(name, (scene, 0))
+  if sources.is_empty() {
+    expect rows == ["Nothing yet."]
+    return
+  }
+
+  expect rows
+    == sources.flat_map(spot => ["Secret of the {@model.line(spot).fact}", @how_learned(spot)])
+  if @session.focused_name() != "facts" { @press("\t") }
+  fact = @model.line(sources[@select(sources.size)]).fact
+  @press("\r")
+  @check_chain(name, fact, (scene, 0))
+  @press(escape)
+}
+
+fn Tour.check_chain(self, name: Str, fact: Str, to: Spot) {
+  expect @screen.contains("Secret of the {fact}\n  As of {@date(to.0)} {to.0}\n")
+  chain = @model.chain(name, fact, to)
+  rows = @panel("How it reached {name}")
+  expect rows.size == 3 * chain.size
+  var listener = Text(name)
+  for index, spot in chain {
+    mark = if index == chain.size - 1 { "◆" } else { "●" }
+    expect rows[3 * index] == "{mark} {listener} {@how_learned(spot)}"
+    expect rows[3 * index + 1].trim_prefix("┊ ") == "{@date(spot.0)} {spot.0}"
+    listener = @model.line(spot).who
+  }
+}
+
+// Checks which events are marked, and then traces one of them.
+fn Tour.check_events(edit self, scene: Int) {
+  lines = @model.sketches[scene].lines
+  if lines.is_empty() { return }
+  expect @panel("What happens").map(row => row.starts_with("NO SOURCE"))
+    == List.filled_by(lines.size, step => not @model.is_sound(scene, step))
+  if @session.focused_name() != "events" { @press("\t") }
+  step = @select(lines.size)
+  line = lines[step]
+  if line.deed is :sees(_) { return }
+  @press("\r")
+  if @model.is_sound(scene, step) {
+    @check_chain(line.who, line.fact, (scene, step))
+  } else {
+    @check_near_misses(line.who, line.fact, (scene, step))
+  }
+
+  @press(escape)
+}
+
+fn Tour.check_near_misses(self, name: Str, fact: Str, to: Spot) {
+  rows = @panel("{name} has no source")
+  cited = @model.leads(name, fact, to).map(((_, spot)) => "{@date(spot.0)} {spot.0}")
+  if cited.is_empty() {
+    expect rows == ["{name} never learns it, in any of these files."]
+  } else {
+    expect rows.chunks(3).map(lead => lead[1]) == cited
+  }
+}
+
+// Opens a scene, and looks at the next person in it, and then at anyone. It's left open.
+fn Tour.visit(edit self, scenes: [Int]) {
+  scene = scenes[@select(scenes.size)]
+  present = @model.sketches[scene].present
+  first = @filter else present[0]
+  @press("\r")
+  @check_scene(scene, first)
+  @press(right)
+  @check_scene(scene, present[((present.find(first) else -1) + 1) % present.size])
+  other = @anyone() else panic("a scene has a cast")
+  @press("c")
+  @press("{other}\r")
+  @check_scene(scene, other)
+  @check_events(scene)
+}
+
+fn tour(seed: Int) {
+  model = random_model(seed)
+  var tour = Tour { model, app: App.new(model.world()), rng: random.new(seed + 1) }
+  tour.press("")
+  for _ in 0..4 {
+    tour.check_uses()
+    scenes = tour.check_timeline()
+    if not scenes.is_empty() { tour.visit(scenes) }
+    if tour.rng.below(2) == 0 {
+      tour.reload()
+    } else {
+      tour.press(escape)
+      tour.change_filter()
+    }
+  }
+}
+
+test "the screens show the model's answers, through changes of filter and reloads" {
+  for seed in 0..40 { tour(seed) }
+}
+
+test "so they do on other tours" (seed: u32) { tour(seed) }
