@@ -38,7 +38,7 @@ fn When.written(self) -> Text {
   "{@year}-{@month}-{@day} {minute / 60}:{(minute % 60).zero_pad(2)}"
 }
 
-fn pick<T: Copy>(edit rng: random.Rng, items: [T]) -> T { items[rng.below(items.size)] }
+pub fn pick<T: Copy>(edit rng: random.Rng, items: [T]) -> T { items[rng.below(items.size)] }
 
 // One world's dates. It has only a few days, so that scenes and letters often share one, and each
 // day is the last with one number changed, so that any of the three can decide their order.
@@ -111,13 +111,15 @@ pub fn random_model(seed: Int) -> Model {
   model
 }
 
-// What the program makes of the model's scenes, once they're written out in three files.
-pub fn Model.world(self) -> World {
+// The model's scenes, written out in three files.
+pub fn Model.files(self) -> List<Text> {
   statements = facts.map(fact => "fact {fact}, Secret of the {fact}\n").join("")
   var files = List.filled(3, statements)
   for index, sketch in @sketches { files[sketch.file].add(sketch.written(index)) }
-  world_of(files.map(file => file[..]))
+  files
 }
+
+pub fn Model.world(self) -> World { world_of(@files().map(file => file[..])) }
 
 pub fn Model.is_sound(self, scene: Int, step: Int) -> Bool {
   line = @sketches[scene].lines[step]

@@ -59,26 +59,42 @@ fn Reader.mistake(self, message: Str) -> Mistake { Mistake { place: @place, mess
 fn Reader.read_file(edit self, file: StoryFile) {
   @book = file.name
   @place = Place { file: file.name, line: 0 }
-  for bytes in file.contents.split('\n') {
-    text = bytes.utf8() else {
-      @place.line += 1
-      fail @mistake("this line isn't UTF-8")
-    }
-
-    for part in unicode.split_where(text.trim_suffix("\r"), is_line_break) {
-      @place.line += 1
-      line = tidy(part)
-      if not line.is_empty() and not line.starts_with("#") { @read_line(line) }
-    }
+  for index, bytes in lines_of(file.contents) {
+    @place.line = index + 1
+    line = tidy(bytes.utf8() else fail @mistake("this line isn't UTF-8"))
+    if not line.is_empty() and not line.starts_with("#") { @read_line(line) }
   }
 
   @finish_scene()
 }
 
-// Word processors end lines in these ways too. If they passed for spaces, a comment or a title
+// This comes before decoding, so that a line that isn't UTF-8 gets its own number.
+fn lines_of(contents: [u8]) -> List<[u8]> {
+  var lines = List<[u8]>(), start = 0, at = 0
+  while at < contents.size {
+    if line_break_size(contents[at..]) is some(size) {
+      lines.push(contents[start..at])
+      at += size
+      start = at
+    } else {
+      at += 1
+    }
+  }
+
+  lines.push(contents[start..])
+  lines
+}
+
+// Word processors end lines in all of these ways. If they passed for spaces, a comment or a title
 // would swallow the lines after it.
-fn is_line_break(char: Char) -> Bool {
-  char is '\r' | '\u{b}' | '\u{c}' | '\u{85}' | '\u{2028}' | '\u{2029}'
+fn line_break_size(rest: [u8]) -> Size? {
+  match rest {
+    ['\r', '\n', ..] => 2
+    ['\n' | '\r' | 0x0b | 0x0c, ..] => 1
+    [0xc2, 0x85, ..] => 2               // U+0085
+    [0xe2, 0x80, 0xa8 | 0xa9, ..] => 3  // U+2028 and U+2029
+    else => none
+  }
 }
 
 // Removes differences that an author can't see: a byte-order mark, the kind and amount of

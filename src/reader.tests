@@ -41,6 +41,15 @@ test "a mistake is reported with its file and line" {
   }
 }
 
+test "a line that isn't UTF-8 is named, whatever kind of line break comes before it" {
+  break_text = each("\n", "\r\n", "\r", "\u{c}", "\u{2028}")
+  contents = concat(["# Draft{break_text}{break_text}book Zo", [0x91]])
+  expect read([StoryFile { name: "old", contents }]) fails Mistake {
+    place: Place { line: 3, .. },
+    ..,
+  }
+}
+
 const opening = "fact heir, Pip is the heir\nscene 412-3-14, The wreck\npresent Oda, Heir to Ash\n"
 
 test "each kind of event is read, in the order written" {

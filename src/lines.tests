@@ -1,0 +1,171 @@
+// Checks that no line of a story is skipped in silence, on random worlds in random layouts.
+import random
+import ./date { Date }
+import ./model { Line, Sketch, When, pick, random_model }
+import ./reader { Mistake, StoryFile }
+import ./story { Act, Fact, Person, Place, World }
+
+const line_breaks: List<Text> = [
+  "\n",
+  "\r\n",
+  "\r",
+  "\u{b}",
+  "\u{c}",
+  "\u{85}",
+  "\u{2028}",
+  "\u{2029}",
+]
+
+const spaces: List<Text> = [" ", "  ", "\t", "\u{a0}", " \u{3000}"]
+const asides: List<Text> = ["", " \t", "#", "# scene 1-1-1, Cut", "  #used heir by Ann", "# “Zoë”…"]
+
+// A file's lines as an editor numbers them, with comments and blank lines among them.
+data Manuscript { name: Text, lines: List<List<u8>>, breaks: List<Text> }
+
+fn manuscripts(seed: Int) -> List<Manuscript> {
+  var rng = random.new(seed), files = List<Manuscript>()
+  for index, text in random_model(seed).files() {
+    var lines = List<Text>()
+    for line in text.lines() {
+      while rng.below(4) == 0 { lines.push(pick(edit rng, asides)) }
+      lines.push(line)
+    }
+
+    // Most files keep to one kind of line break, and the rest mix them.
+    kinds = rng.sample(line_breaks, pick(edit rng, [1, 1, line_breaks.size]))
+    files.push(Manuscript {
+      name: "{index}.story",
+      lines: lines.map(line => copy line.bytes),
+      breaks: List.filled_by(lines.size, _ => pick(edit rng, kinds)),
+    })
+  }
+
+  files
+}
+
+// Writes the files with odd spaces, and reads them.
+fn read(files: [Manuscript], seed: Int) -> World {
+  var rng = random.new(seed)
+  reader.read(files.map(file => {
+    var contents = List<u8>()
+    if rng.below(2) == 0 { contents.extend("\u{feff}") }
+    for index, line in file.lines {
+      if index > 0 { contents.extend(file.breaks[index - 1]) }
+
+      // An empty line between a CR and an LF would make one line break of them.
+      is_fragile = line.is_empty() and index > 0 and file.breaks[index - 1] == "\r"
+      if is_fragile or rng.below(2) == 0 { contents.extend(pick(edit rng, spaces)) }
+      contents.extend(line.replace(" ", pick(edit rng, spaces)))
+    }
+
+    StoryFile { name: file.name, contents }
+  }))
+}
+
+fn date_of(when: When) -> Date {
+  Date { year: when.year, month: when.month, day: when.day, time: when.minute }
+}
+
+fn people(names: [Text]) -> List<Person> { names.map(name => Person(name)) }
+
+fn act_of(sketch: Sketch, line: Line) -> Act {
+  match line.deed {
+    :sees([]) => :witnessed(people(sketch.present))
+    :sees(witnesses) => :witnessed(people(witnesses))
+    :says => :told(Person(line.who))
+    :uses => :used(Person(line.who))
+    :writes(to, arrives) => :sent(Person(line.who), Person(to), arrives.map(when => date_of(when)))
+  }
+}
+
+// The numbers of the lines that begin with one of these words.
+fn Manuscript.places(self, keywords: [Str]) -> List<Place> {
+  List
+    .filled_by(@lines.size, index => Place { file: @name, line: index + 1 })
+    .filter(place => keywords.any(keyword => @lines[place.line - 1].starts_with(keyword)))
+}
+
+test "all that's written is read, with the file and line that it's on" (seed: u32) {
+  (model, files) = (random_model(seed), manuscripts(seed))
+  world = read(files, seed)
+  scenes = world.scenes.sorted_by(scene => (scene.place.file[..], scene.place.line))
+  expect scenes.map(scene => scene.place) == files.flat_map(file => file.places(["scene"]))
+  expect scenes.flat_map(scene => scene.events.map(event => Place {
+    ..scene.place,
+    line: event.line,
+  })) == files.flat_map(file => file.places(["witnessed", "told", "sent", "used"]))
+
+  expect world.statements.size == 3
+    and world.statements.all((fact, text) => text == "Secret of the {fact}")
+  for scene in scenes {
+    sketch = model.sketches[scene.title.to_int() else panic("a title is a number")]
+    expect scene.date == date_of(sketch.when) and scene.book == "B{sketch.book}"
+    expect scene.present == people(sketch.present)
+    expect scene.events.map(event => (event.fact, event.act))
+      == sketch.lines.map(line => (Fact(line.fact), act_of(sketch, line)))
+  }
+}
+
+const bad_lines: List<Text> = [
+  "Scene 1-1-1, Capitals",
+  "scene 1-1-1",
+  "scene 1-1-1 24:00, Late",
+  "book",
+  "fact heir",
+  "present",
+  "witnessed heir by Nobody",
+  "told heir",
+  "sent heir by Ann, to Bo",
+  "used unstated by Ann",
+  "// not a comment",
+  "\u{0}",
+]
+
+test "a line that can't be understood is named, wherever it is" (seed: u32) {
+  var rng = random.new(seed), files = manuscripts(seed)
+  bad_line: List<u8> = if rng.below(4) == 0 {
+    ['#', 0xe9]
+  } else {
+    copy pick(edit rng, bad_lines).bytes
+  }
+
+  edit file = files[rng.below(files.size)]
+  at = rng.below(file.lines.size + 1)
+  file.lines.insert(at, bad_line)
+  file.breaks.insert(at, pick(edit rng, file.breaks))
+  place = Place { file: file.name, line: at + 1 }
+  _ = read(files, seed) catch mistake {
+    expect mistake.place == place
+    return
+  }
+
+  panic("{place} was skipped")
+}
+
+// Whether the files are refused, or give another world than this.
+fn is_noticed(files: [Manuscript], seed: Int, world: World) -> Bool {
+  changed = read(files, seed) catch _ { return true }
+  changed.scenes != world.scenes or changed.statements != world.statements
+}
+
+test "no word of a line is ignored, so adding or dropping one always shows" (seed: u32) {
+  var rng = random.new(seed), files = manuscripts(seed)
+  world = read(files, seed)
+  index = rng.below(files.size)
+  keywords: List<Str> = ["book", "fact", "scene", "present", "witnessed", "told", "sent", "used"]
+  at = pick(edit rng, files[index].places(keywords)).line - 1
+  words = files[index].lines[at].utf8_lossy().words().map(word => Text(word))
+  for cut in 0..=words.size {
+    var longer = copy words
+    longer.insert(cut, "stray")
+    files[index].lines[at] = longer.join(" ").into_bytes()
+    expect is_noticed(files, seed, world)
+  }
+
+  for cut in 0..words.size {
+    var shorter = copy words
+    shorter.remove(cut)
+    files[index].lines[at] = shorter.join(" ").into_bytes()
+    expect is_noticed(files, seed, world)
+  }
+}
