@@ -33,9 +33,56 @@ type Reader {
   draft: Draft? = none,
 }
 
+// Whether the scene that begins at `start`, or one of its events, was written at `place`.
+spec fn has_line(start: Place, events: [Event], place: Place) -> Bool {
+  start.file == place.file
+    and (start.line == place.line or any event in events { event.line == place.line })
+}
+
+spec fn is_kept(scenes: [Scene], draft: Draft?, place: Place) -> Bool {
+  (any scene in scenes { has_line(scene.place, scene.events, place) })
+    or (draft is some(open) and has_line(open.place, open.events, place))
+}
+
+// Whether the line at `place` may be passed over, or sets something up, or else has been kept.
+spec fn is_accounted_for(line: Str, scenes: [Scene], draft: Draft?, place: Place) -> Bool {
+  line.is_empty() or line.starts_with("#") or match line.cut(' ').0 {
+    "book" | "fact" | "present" => true
+    "scene" | "witnessed" | "told" | "sent" | "used" => is_kept(scenes, draft, place)
+    else => false
+  }
+}
+
+// The same for each of a file's lines, which all have to be UTF-8.
+spec fn are_accounted_for(name: Text, lines: [[u8]], scenes: [Scene], draft: Draft?) -> Bool {
+  every index, bytes in lines {
+    decode(bytes) is some(line)
+      and is_accounted_for(line, scenes, draft, Place { file: name, line: index + 1 })
+  }
+}
+
 pub fn read(files: [StoryFile]) -> World {
+  // No scene or event is lost, and no line is passed over unless it's blank or a comment.
+  claim if succeeds {
+    every file in files {
+      if lines_of(file.contents) returns lines {
+        are_accounted_for(file.name, lines, result.scenes, none)
+      }
+    }
+  }
+
   var reader = Reader {}
-  for file in files { reader.read_file(file) }
+  for at, file in files {
+    invariant reader.draft is none
+    invariant every done in files[..at] {
+      if lines_of(done.contents) returns lines {
+        are_accounted_for(done.name, lines, reader.scenes, none)
+      }
+    }
+
+    reader.read_file(file)
+  }
+
   reader.check_facts_are_stated()
   statements = Map.of_pairs(reader.statements.map((fact, written) => (fact, written.text)))
   cast = reader.names.map((_, written) => Person(written.text))
@@ -57,11 +104,29 @@ fn Reader.check_facts_are_stated(self) {
 fn Reader.mistake(self, message: Str) -> Mistake { Mistake { place: @place, message } }
 
 fn Reader.read_file(edit self, file: StoryFile) {
+  proved require @draft is none
+  claim if succeeds {
+    @draft is none and are_accounted_for(file.name, lines_of(file.contents), @scenes, none)
+  }
+
+  claim if succeeds {
+    every place: Place {
+      if is_kept(old @scenes, none, place) { is_kept(@scenes, none, place) }
+    }
+  }
+
   @book = file.name
   @place = Place { file: file.name, line: 0 }
-  for index, bytes in lines_of(file.contents) {
+  lines = lines_of(file.contents)
+  for index, bytes in lines {
+    invariant @place.file == file.name and @is_in_one_file()
+    invariant are_accounted_for(file.name, lines[..index], @scenes, @draft)
+    invariant every place: Place {
+      if is_kept(old @scenes, none, place) { is_kept(@scenes, @draft, place) }
+    }
+
     @place.line = index + 1
-    line = tidy(bytes.utf8() else fail @mistake("this line isn't UTF-8"))
+    line = decode(bytes) else fail @mistake("this line isn't UTF-8")
     if not line.is_empty() and not line.starts_with("#") { @read_line(line) }
   }
 
@@ -97,13 +162,31 @@ fn line_break_size(rest: [u8]) -> Size? {
   }
 }
 
+fn decode(bytes: [u8]) -> Text? { tidy(try bytes.utf8()) }
+
 // Removes differences that an author can't see: a byte-order mark, the kind and amount of
 // whitespace, and how an accent was typed.
 fn tidy(line: Str) -> Text {
   unicode.nfc(unicode.words(line.trim_prefix("\u{feff}")).join(" "))
 }
 
+spec fn Reader.is_in_one_file(self) -> Bool {
+  if @draft is some(open) { open.place.file == @place.file }
+}
+
 fn Reader.read_line(edit self, line: Str) {
+  proved require @is_in_one_file()
+  claim if fails Mistake(mistake) { mistake.place == old @place }
+  claim if succeeds {
+    @place == old @place and @is_in_one_file() and is_accounted_for(line, @scenes, @draft, @place)
+  }
+
+  claim if succeeds {
+    every place: Place {
+      if is_kept(old @scenes, old @draft, place) { is_kept(@scenes, @draft, place) }
+    }
+  }
+
   (keyword, after) = line.cut(' ')
   rest = after else ""
   match keyword {
