@@ -97,6 +97,8 @@ fn Tour.reload(edit self) {
 }
 
 fn Tour.check_uses(edit self) {
+  total = @model.spots().count(spot => not @model.is_sound(spot.0, spot.1))
+  expect @screen.lines()[0].contains(if total == 0 { "Every use has" } else { " {total} use" })
   @press("u")
   uses = @uses()
   title: Text = if @filter is some(name) {
@@ -118,12 +120,15 @@ fn Tour.check_uses(edit self) {
 
   // Below them come two lines on where the selected use is, and then one for each reason.
   spot = uses[@select(uses.size)]
-  line = @model.line(spot)
+  line = copy @model.line(spot)
   reasons = @model.leads(line.who, line.fact, spot).size
   below = @panel(title)[uses.size..]
   expect below[0] == "{@date(spot.0)} {spot.0}"
   expect below.size == 2 + max(reasons, 1)
   expect below[2].starts_with("{line.who} never learns it") == (reasons == 0)
+  @press("\r")
+  _ = @check_facts(spot.0, line.who)
+  @press(escape)
   @press(escape)
 }
 
@@ -156,19 +161,23 @@ fn Tour.check_timeline(self) -> List<Int> {
   scenes
 }
 
-// Checks what the open scene says that this person knows, and then traces one of those facts.
-fn Tour.check_scene(edit self, scene: Int, name: Str) {
+// Checks what the open scene says that this person knows, and returns the sources that it lists.
+fn Tour.check_facts(self, scene: Int, name: Str) -> List<Spot> {
+  expect @screen.contains("{@date(scene)}  {scene}\n")
   is_present = @model.sketches[scene].present.has(name)
   rows =
     @panel("What {name} knows {if is_present { "on entering" } else { "by now (not present)" }}")
   sources = @model.sources(name, (scene, 0))
-  if sources.is_empty() {
-    expect rows == ["Nothing yet."]
-    return
-  }
+  expected =
+    sources.flat_map(spot => ["Secret of the {@model.line(spot).fact}", @how_learned(spot)])
+  expect rows == if sources.is_empty() { ["Nothing yet."] } else { expected }
+  sources
+}
 
-  expect rows
-    == sources.flat_map(spot => ["Secret of the {@model.line(spot).fact}", @how_learned(spot)])
+// The same, and then traces one of those facts.
+fn Tour.check_scene(edit self, scene: Int, name: Str) {
+  sources = @check_facts(scene, name)
+  if sources.is_empty() { return }
   if @session.focused_name() != "facts" { @press("\t") }
   fact = @model.line(sources[@select(sources.size)]).fact
   @press("\r")
@@ -176,7 +185,7 @@ fn Tour.check_scene(edit self, scene: Int, name: Str) {
   @press(escape)
 }
 
-fn Tour.check_chain(self, name: Str, fact: Str, to: Spot) {
+fn Tour.check_chain(edit self, name: Str, fact: Str, to: Spot) {
   expect @screen.contains("Secret of the {fact}\n  As of {@date(to.0)} {to.0}\n")
   chain = @model.chain(name, fact, to)
   rows = @panel("How it reached {name}")
@@ -188,6 +197,17 @@ fn Tour.check_chain(self, name: Str, fact: Str, to: Spot) {
     expect rows[3 * index + 1].trim_prefix("┊ ") == "{@date(spot.0)} {spot.0}"
     listener = @model.line(spot).who
   }
+
+  // A link opens its scene on the teller, or on the witness who passed it on.
+  row = @select(chain.size)
+  witness = if row == 0 { Text(name) } else { @model.line(chain[row - 1]).who }
+  @press("\r")
+  _ = @check_facts(
+    chain[row].0,
+    if row == chain.size - 1 { witness } else { @model.line(chain[row]).who },
+  )
+  @press(escape)
+  expect @panel("How it reached {name}") == rows
 }
 
 // Checks which events are marked, and then traces one of them.
