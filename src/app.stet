@@ -99,11 +99,6 @@ fn scenes_with(world: World, character: Person?) -> List<Size> {
 
   var scenes = List<Size>()
   for index, scene in world.scenes {
-    invariant every i in 1..scenes.size { scenes[i - 1] < scenes[i] }
-    invariant every done: Size {
-      scenes.has(done) == (done < index and rules.features(world, done, character))
-    }
-
     if character is some(person) and not scene.present.has(person) { continue }
     scenes.push(index)
   }

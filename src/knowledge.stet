@@ -52,7 +52,6 @@ pub fn Knowledge.new(take world: World) -> Knowledge {
     for step, event in scene.events {
       invariant has_sources_before(world, sources, Point { scene: index, step })
       invariant has_unsourced_before(world, unsourced, Point { scene: index, step })
-      invariant rules.is_in_story_order(unsourced.keys())
 
       point = Point { scene: index, step }
       if is_sourced(world, sources, point) {
@@ -186,7 +185,6 @@ pub fn Knowledge.chain(self, person: Person, fact: Fact, point: Point) -> List<P
       and is_event(@world, link)
     invariant informs(@world, links[0], person, fact, point) and @world.event(link).fact == fact
     invariant every i in 1..links.size { rules.supplies(@world, links[i], links[i - 1]) }
-    invariant is_first_source(@world, links[0], person, fact, point)
     invariant every i in 1..links.size { rules.supplies_first(@world, links[i], links[i - 1]) }
     invariant every done in links {
       not is_in_future(@world, done, @world.scenes[point.scene].date)

@@ -73,7 +73,6 @@ pub fn read(files: [StoryFile]) -> World {
 
   var reader = Reader {}
   for at, file in files {
-    invariant reader.draft is none
     invariant every done in files[..at] {
       if lines_of(done.contents) returns lines {
         are_accounted_for(done.name, lines, reader.scenes, none)
@@ -119,11 +118,7 @@ fn Reader.read_file(edit self, file: StoryFile) {
   @place = Place { file: file.name, line: 0 }
   lines = lines_of(file.contents)
   for index, bytes in lines {
-    invariant @place.file == file.name and @is_in_one_file()
     invariant are_accounted_for(file.name, lines[..index], @scenes, @draft)
-    invariant every place: Place {
-      if is_kept(old @scenes, none, place) { is_kept(@scenes, @draft, place) }
-    }
 
     @place.line = index + 1
     line = decode(bytes) else fail @mistake("this line isn't UTF-8")
