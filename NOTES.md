@@ -32,7 +32,8 @@
 - A fact may be stated again in the same words. One label with two statements is refused.
 - Whoever witnesses, tells, sends or uses a fact has to be present. A letter's recipient needn't be.
 - The first mistake in the files stops the load, with its file and line, and exit code 1. If that
-  happens at a reload, the old world stays on the screen with the message.
+  happens at a reload, the old world stays on the screen with the message. A fact that no file
+  states is only reported once there's no other mistake.
 - The filter also narrows the list of uses with no source, and the timeline's counts. The count in
   the title bar is always for the whole world.
 - A reload closes any open pages. It keeps the filter, unless that character has gone.

@@ -55,15 +55,47 @@ came first.** So for two scenes on one day, or a scene and a letter's arrival, g
 
 ## What's proved
 These hold for every answer, on any scenes. src/rules.stet says what their words mean.
+
+**Who knows what**
 - A chain that's found ends at a witness. Each teller in it learned the fact before passing it on,
   and each letter in it arrived before it was relied on. Tracing never goes round in circles.
 - If any such chain exists, one is found. Whether one exists depends on the story's dates and the
   order of lines within a scene, and not on the order of the books.
-- Nothing in a chain is dated after the scene that it's traced from.
-- The facts worked out for a character at a scene are exactly those that have a chain.
+- At every step, a chain follows the news from a witness that arrived first. Nothing in it is dated
+  after the scene that it's traced from.
+- A scene lists exactly the facts that have a chain, each once, with the latest to arrive first.
+  The source that it gives for a fact is where that fact's chain begins.
 - Telling, sending or using a fact is marked as having no source exactly when it has no chain.
+- Each reason given for a missing source is true of the event that it cites. "Never learns it" is
+  only said if no news of it from a witness ever reaches that person.
 
-The rest is only tested: reading the files, the screens and keys, the character filter, the order
-of each list, choosing the news that arrived first, and the reasons given for a missing source.
-The tests also compare files and answers with a slow model on random worlds, and drive the built
-program through 100,000 scenes. That no letter arrives before it's sent is checked at each load.
+**The lists and pages,** after any keys, changes of filter and reloads
+- The timeline holds exactly the scenes that pass the filter, in date order. The list of uses holds
+  exactly those with no source that pass it, in the timeline's order, and each scene's count agrees
+  with that list. The explanation below it is for the selected use.
+- Every open page holds the answers above for the person, scene and fact that it names, in the
+  world that was loaded last.
+
+These proofs stop at what the lists and pages hold. Drawing them, their wording, and what each key
+does are only tested.
+
+**The files**
+- If the files load, each line was blank, a comment, or began with one of the eight words above.
+  Each scene and each event is in the world, under its file and line.
+
+This proof begins once a file is split into lines and their spaces are tidied. That part is only
+tested, and so are what's read from within a line, the effect of `book`, `fact` and `present`, that
+a good file is accepted, and which line a mistake names.
+
+## What's tested
+Also only tested: the order of scenes whose dates tie, which near misses are chosen and in what
+order, the character picker, and the terminal. It isn't proved that the program never panics.
+- A slow model checks the timeline, every fact list and chain, and the reasons, on random worlds
+  that span years, months and minutes.
+- Tours of those worlds by keys compare the screens with the model, through filters and reloads.
+- Those worlds are written with odd spaces and line breaks, and read back. A bad line has to be
+  named wherever it's put, and adding or dropping a word has to show.
+- A script drives the built program through 100,000 scenes.
+
+Checked at each load: no letter arrives before it's sent, every fact is stated, and whoever
+witnesses, tells, sends or uses one is present.
