@@ -63,7 +63,7 @@ These hold for every answer, on any scenes. src/rules.stet says what their words
   order of lines within a scene, and not on the order of the books.
 - At every step, a chain follows the news from a witness that arrived first. Nothing in it is dated
   after the scene that it's traced from.
-- A scene lists exactly the facts that have a chain, each once, with the latest to arrive first.
+- A scene lists exactly the facts that have a chain, each once, with the latest news at the top.
   The source that it gives for a fact is where that fact's chain begins.
 - Telling, sending or using a fact is marked as having no source exactly when it has no chain.
 - Each reason given for a missing source is true of the event that it cites. "Never learns it" is
