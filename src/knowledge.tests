@@ -87,3 +87,18 @@ test "nothing passes between scenes that the dates don't put in order" {
 }
 
 test "a world may be empty" { expect unsourced_lines("").is_empty() }
+
+// The scene has no time, but it's over by the time that its letter arrives.
+const quick_letter = birth + "sent heir by Oda, to Corvin, arrives 1-1-1 9:00\n"
+
+test "a witness isn't traced to her own news coming back" {
+  gossip = "scene 1-1-1 10:00, Gossip\npresent Oda, Corvin\ntold heir by Corvin\n"
+  end = each("scene 1-1-1 11:00, End", "scene 1-1-2, End")
+  expect chain_lines(quick_letter + gossip + end, "Oda") == [3]
+}
+
+test "a writer knows a fact once her letter about it has arrived" {
+  (time, unsourced) = each(("9:01", List<Int>()), ("9:00", [7]), ("8:00", [7]))
+  story = quick_letter + "scene 1-1-1 {time}, Alone\npresent Oda\nused heir by Oda"
+  expect unsourced_lines(story) == unsourced
+}
