@@ -168,6 +168,9 @@ pub fn Knowledge.chain(self, person: Person, fact: Fact, point: Point) -> List<P
     not is_in_future(@world, link, @world.scenes[point.scene].date)
   }
 
+  // Nor is anyone traced to their own news coming back, or does anyone in the chain not know it.
+  claim rules.has_no_circle(@world, result, person, fact)
+  claim every link in result { rules.is_in_time(@world, link, point) }
   claim terminates
 
   prove every links: List<Point> {

@@ -245,14 +245,18 @@ fn in_model(known: Knowledge, point: Point) -> Spot {
   (known.world.scenes[point.scene].title.to_int() else panic("a title is a number"), point.step)
 }
 
-// Each link has to inform the next in time, and the last has to be a witness's.
+// Each link has to inform the next in time, and the last has to be a witness's. Nobody may be in
+// the chain twice, and all who are have to know the fact at `point`.
 fn check_chain(model: Model, known: Knowledge, name: Str, fact: Str, point: Point) {
   chain = known.chain(Person(name), Fact(fact), point).map(link => in_model(known, link))
   var to = in_model(known, point), person = Text(name)
   expect chain.is_empty() != model.known.has((to.0, to.1, name, fact))
   expect chain == model.chain(name, fact, to)
+  var listeners = Set<Text>()
   for index, link in chain {
     line = model.sketches[link.0].lines[link.1]
+    expect listeners.add(person)
+    expect known.source(Person(person), Fact(fact), point) is not none
     expect line.fact == fact and model.informs(link, person, to)
     expect (line.deed is :sees(_)) == (index == chain.size - 1)
     (to, person) = (link, line.who)

@@ -175,6 +175,17 @@ pub spec fn is_trace(
     and every i in 1..links.size { supplies_first(world, links[i], links[i - 1]) }
 }
 
+// Whether each teller in the chain is someone new: neither this person nor another of its tellers.
+pub spec fn has_no_circle(world: World, links: [Point], person: Person, fact: Fact) -> Bool {
+  every j in 0..links.size {
+    not relies_on(world, links[j], person, fact) and every i in 0..j {
+      every teller: Person {
+        not (relies_on(world, links[i], teller, fact) and relies_on(world, links[j], teller, fact))
+      }
+    }
+  }
+}
+
 pub spec fn fact_at(world: World, link: Point) -> Fact? {
   if is_event(world, link) { world.scenes[link.scene].events[link.step].fact } else { none }
 }
