@@ -51,14 +51,16 @@ a line that begins with `#` is a comment.
 
 A date is `YEAR-MONTH-DAY` in your own calendar, so `396-13-40` and `-20-1-1` are fine, and may be
 followed by a 24-hour time. **News passes from one scene to another only if the dates show which
-came first.** So for two scenes on one day, or a scene and a letter's arrival, give both a time.
+came first.** So for two scenes on one day, or a scene and a letter's arrival, give both a time. A
+scene with no time is taken to be over by the time that any letter from it arrives.
 
 ## What's proved
 These hold for every answer, on any scenes. src/rules.stet says what their words mean.
 
 **Who knows what**
 - A chain that's found ends at a witness. Each teller in it learned the fact before passing it on,
-  and each letter in it arrived before it was relied on. Tracing never goes round in circles.
+  and each letter in it arrived before it was relied on. Nobody is in it twice, and everyone in it
+  knows the fact by the scene that it's traced from.
 - If any such chain exists, one is found. Whether one exists depends on the story's dates and the
   order of lines within a scene, and not on the order of the books.
 - At every step, a chain follows the news from a witness that arrived first. Nothing in it is dated

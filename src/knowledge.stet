@@ -108,7 +108,7 @@ pub fn Knowledge.source(self, person: Person, fact: Fact, point: Point) -> Point
 }
 
 fn Knowledge.arrival_key(self, link: Point) -> ((Int, Int, Int, Int), Size, Size) {
-  arrival = @world.arrival(link) else panic("only news that has arrived is ranked")
+  arrival = @world.arrived_by(link) else panic("only news that has arrived is ranked")
   (arrival.latest(), link.scene, link.step)
 }
 
@@ -201,6 +201,7 @@ pub fn Knowledge.chain(self, person: Person, fact: Fact, point: Point) -> List<P
     links.push(link)
   }
 
+  proof rules.traces_have_no_circle(@world, links, person, fact, point)
   links
 }
 

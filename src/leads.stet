@@ -42,7 +42,7 @@ pub fn find(known: Knowledge, person: Person, fact: Fact, point: Point) -> List<
   }
 
   leads.sort_by(lead => {
-    date = known.world.arrival(lead.link) else known.world.scenes[lead.link.scene].date
+    date = known.world.arrived_by(lead.link) else known.world.scenes[lead.link.scene].date
     (Int(lead.reason), date.latest())
   })
 
@@ -93,8 +93,8 @@ fn reason_for(known: Knowledge, link: Point, point: Point) -> Reason? {
 
   if is_in_time { return none }
 
-  now = known.world.scenes[point.scene].date
-  is_still_to_happen = now.is_before(known.world.scenes[link.scene].date)
+  end = known.world.scenes[point.scene].over_by
+  is_still_to_happen = end.is_before(known.world.scenes[link.scene].date)
   arrives = known.world.arrival(link)
     else return if is_still_to_happen { none } else { :lost_letter }
   if is_still_to_happen { return :later }
@@ -102,6 +102,6 @@ fn reason_for(known: Knowledge, link: Point, point: Point) -> Reason? {
     return :later_in_scene
   }
 
-  if now.is_before(arrives) { return :on_the_road }
+  if end.is_before(arrives) { return :on_the_road }
   if link.scene == point.scene { :sent_in_scene } else { :unordered }
 }

@@ -54,3 +54,14 @@ test "only the first news of each kind is given" {
   more = slow_letter + scene_on("1-1-7", "told heir by Ann") + scene_on("1-1-2", "told heir by Cy")
   expect leads_after(more) == [(:hearsay, 15), (:later, 12)]
 }
+
+test "a letter from a scene with no time shows that later news is too late for it" {
+  letter = "witnessed tunnel\nsent tunnel by Bo, to Cy, arrives 1-1-1 9:00\n"
+  story = "scene 1-1-1, A\npresent Bo\nused heir by Bo\n{letter}"
+  (time, reason) =
+    each(("8:00", Reason.unordered), ("9:00", Reason.unordered), ("9:01", Reason.later))
+  later = scene_on("1-1-1 {time}", "witnessed heir")
+  known = Knowledge.new(world_of(["fact heir, H\nfact tunnel, T", story + later]))
+  expect find(known, Person("Bo"), Fact("heir"), Point.entering(0)).map(lead => lead.reason)
+    == [reason]
+}

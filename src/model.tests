@@ -79,6 +79,15 @@ fn random_sketch(edit rng: random.Rng, calendar: [When], topics: [Text]) -> Sket
   Sketch { when, book: rng.below(3), file: rng.below(3), present, lines }
 }
 
+// The scene is over by each of these.
+fn Sketch.ends(self) -> List<When> {
+  arrivals =
+    @lines.filter_map(line => if line.deed is :writes(_, arrives) { arrives } else { none })
+  List.filled(1, @when) + arrivals
+}
+
+fn Sketch.is_over_before(self, when: When) -> Bool { @ends().any(end => end.precedes(when)) }
+
 // A scene's title is its position in the model.
 fn Sketch.written(self, index: Int) -> Text {
   var text = "book B{@book}\nscene {@when.written()}, {index}\npresent {@present.join(", ")}\n"
@@ -143,7 +152,7 @@ fn Model.informs(self, from: Spot, person: Str, to: Spot) -> Bool {
   then = @sketches[to.0].when
   @addresses(from, person) and match @line(from).deed {
     :writes(_, arrives) => arrives is some(when) and when.precedes(then)
-    else => @sketches[from.0].when.precedes(then) or (from.0 == to.0 and from.1 < to.1)
+    else => @sketches[from.0].is_over_before(then) or (from.0 == to.0 and from.1 < to.1)
   }
 }
 
@@ -187,13 +196,13 @@ pub fn Model.spots(self) -> List<Spot> {
 // When a line's news arrives, or for a lost letter when it's sent. No time means the end of the
 // day.
 fn Model.rank(self, spot: Spot) -> (Int, Int) {
-  when = if @line(spot).deed is :writes(_, some(arrives)) {
-    arrives
-  } else {
-    @sketches[spot.0].when
+  sketch = @sketches[spot.0]
+  dates: List<When> = match @line(spot).deed {
+    :writes(_, arrives) => [arrives else sketch.when]
+    else => sketch.ends()
   }
 
-  (when.day_number(), when.minute else 1439)
+  dates.map(when => (when.day_number(), when.minute else 1439)).sorted()[0]
 }
 
 // The first source of each fact that the person knows, with the latest to arrive at the top.
@@ -216,15 +225,16 @@ pub fn Model.chain(self, person: Str, fact: Str, to: Spot) -> List<Spot> {
 // Whether what the editor is told for this reason is true of the line at `from`.
 fn Model.fits(self, reason: Reason, from: Spot, person: Str, to: Spot) -> Bool {
   if not @is_sound(from.0, from.1) { return reason is :hearsay and @informs(from, person, to) }
-  (now, happens) = (@sketches[to.0].when, @sketches[from.0].when)
+  (now, happens) = (@sketches[to.0], @sketches[from.0].when)
   deed = @line(from).deed
   arrives: When? = if deed is :writes(_, date) { date } else { happens }
-  is_unordered = arrives is some(when) and not when.precedes(now) and not now.precedes(when)
-  has_happened = not now.precedes(happens)
+  is_unordered =
+    arrives is some(when) and not @informs(from, person, to) and not now.is_over_before(when)
+  has_happened = not now.is_over_before(happens)
   @addresses(from, person) and match reason {
     // Times can put two scenes in order, but not a scene and what happens in it.
     :unordered => is_unordered and has_happened and from.0 != to.0
-    :on_the_road => has_happened and arrives is some(when) and now.precedes(when)
+    :on_the_road => has_happened and arrives is some(when) and now.is_over_before(when)
     :hearsay => false
     :lost_letter => has_happened and arrives is none
     :later_in_scene => from.0 == to.0 and from.1 > to.1 and deed is not :writes(_, _)

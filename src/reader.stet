@@ -227,9 +227,7 @@ fn Reader.read_scene(edit self, text: Str) {
 
 fn Reader.finish_scene(edit self) {
   Draft { date, title, place, present, events } = @draft.take() else return
-
-  // allow(slow-guard): it looks at each event just once.
-  @scenes.push(Scene { date, title, book: @book, place, present: present.keys(), events })
+  @scenes.push(Scene.new(date, title, @book, place, present.keys(), events))
 }
 
 fn Reader.scene(self) -> edit Draft fails Mistake {

@@ -13,6 +13,25 @@ pub spec fn precedes(a: Date, b: Date) -> Bool {
   a.time is some(first) and b.time is some(second) and first < second
 }
 
+// Whether the last minute that `a` may stand for comes before that of `b`.
+pub spec fn ends_sooner(a: Date, b: Date) -> Bool {
+  if a.year != b.year { return a.year < b.year }
+  if a.month != b.month { return a.month < b.month }
+  if a.day != b.day { return a.day < b.day }
+  (a.time else last_minute) < (b.time else last_minute)
+}
+
+// A scene is over by its own date, and by the time that any letter from it arrives. This says
+// whether `end` is the soonest of those.
+pub spec fn is_end_of_scene(end: Date, date: Date, events: [Event]) -> Bool {
+  (end == date
+      or any event in events { event.act is :sent(_, _, some(arrives)) and arrives == end })
+    and not ends_sooner(date, end)
+    and every event in events {
+      if event.act is :sent(_, _, some(arrives)) { not ends_sooner(arrives, end) }
+    }
+}
+
 pub spec fn is_event(world: World, point: Point) -> Bool {
   point.scene < world.scenes.size and point.step < world.scenes[point.scene].events.size
 }
@@ -52,7 +71,7 @@ pub spec fn is_in_time(world: World, link: Point, point: Point) -> Bool {
     return arrives is some(date) and precedes(date, now)
   }
 
-  precedes(world.scenes[link.scene].date, now)
+  precedes(world.scenes[link.scene].over_by, now)
     or (link.scene == point.scene and link.step < point.step)
 }
 
@@ -116,11 +135,11 @@ pub spec fn knows(world: World, person: Person, fact: Fact, point: Point) -> Boo
   }
 }
 
-// When the news at `link` gets to those whom it addresses. A lost letter has no such date.
+// By when the news at `link` gets to those whom it addresses. A lost letter has no such date.
 pub spec fn arrival_of(world: World, link: Point) -> Date? {
   if not is_event(world, link) { return none }
   scene = world.scenes[link.scene]
-  if scene.events[link.step].act is :sent(_, _, arrives) { arrives } else { scene.date }
+  if scene.events[link.step].act is :sent(_, _, arrives) { arrives } else { scene.over_by }
 }
 
 // Whether the news at `a` ranks as having arrived before that at `b`. A date with no time counts
@@ -128,11 +147,7 @@ pub spec fn arrival_of(world: World, link: Point) -> Date? {
 pub spec fn arrives_sooner(world: World, a: Point, b: Point) -> Bool {
   first = arrival_of(world, a) else return false
   second = arrival_of(world, b) else return false
-  if first.year != second.year { return first.year < second.year }
-  if first.month != second.month { return first.month < second.month }
-  if first.day != second.day { return first.day < second.day }
-  (first_time, second_time) = (first.time else last_minute, second.time else last_minute)
-  if first_time != second_time { first_time < second_time } else { is_listed_before(a, b) }
+  ends_sooner(first, second) or (not ends_sooner(second, first) and is_listed_before(a, b))
 }
 
 // Whether `link` brings this person the fact from a witness by `point`, and nothing does so sooner.
@@ -222,15 +237,16 @@ pub spec fn is_in_future(world: World, link: Point, now: Date) -> Bool {
 pub spec fn is_true_reason(world: World, reason: Reason, link: Point, point: Point) -> Bool {
   if not is_event(world, link) or point.scene >= world.scenes.size { return false }
   if not is_grounded(world, link) { return reason is :hearsay and is_in_time(world, link, point) }
-  now = world.scenes[point.scene].date
-  is_future = precedes(now, world.scenes[link.scene].date)
+  (now, end) = (world.scenes[point.scene].date, world.scenes[point.scene].over_by)
+  is_future = precedes(end, world.scenes[link.scene].date)
   arrival = arrival_of(world, link) else return reason is :lost_letter and not is_future
   is_letter = world.scenes[link.scene].events[link.step].act is :sent(_, _, _)
-  is_unordered = not precedes(arrival, now) and not precedes(now, arrival)
+  is_on_road = is_letter and precedes(end, arrival)
+  is_unordered = not precedes(arrival, now) and not is_on_road
   match reason {
     :hearsay | :lost_letter => false
     :unordered => link.scene != point.scene and not is_future and is_unordered
-    :on_the_road => is_letter and not is_future and precedes(now, arrival)
+    :on_the_road => is_on_road and not is_future
     :later_in_scene => link.scene == point.scene and not is_letter and link.step >= point.step
     :sent_in_scene => link.scene == point.scene and is_letter and is_unordered
     :later => is_future
@@ -296,5 +312,55 @@ pub proof fn chains_are_grounded(world: World, links: [Point]) {
   if links.size > 1 {
     chains_are_grounded(world, links[1..])
     news_moves_forward(world, links[1], links[0])
+  }
+}
+
+// What reaches a teller in time is ahead of what they pass on, wherever that goes.
+proof fn news_keeps_ahead(world: World, earlier: Point, link: Point, point: Point) {
+  require is_in_time(world, earlier, link), is_in_time(world, link, point)
+  claim is_in_time(world, earlier, point) and arrives_sooner(world, earlier, link)
+
+  news_moves_forward(world, earlier, link)
+}
+
+proof fn chains_keep_ahead(world: World, links: [Point], point: Point, at: Size) {
+  require leads_to_witness(world, links), is_in_time(world, links[0], point), at < links.size
+  claim is_in_time(world, links[at], point)
+  claim at == 0 or arrives_sooner(world, links[at], links[0])
+  decreases at
+
+  if at > 0 {
+    chains_keep_ahead(world, links, point, at - 1)
+    news_keeps_ahead(world, links[at], links[at - 1], point)
+  }
+}
+
+// If someone were in a chain twice, their earlier source would have been the first to reach them.
+pub proof fn traces_have_no_circle(
+  world: World,
+  links: [Point],
+  person: Person,
+  fact: Fact,
+  point: Point,
+) {
+  require links.size > 0, is_trace(world, links, person, fact, point)
+  claim has_no_circle(world, links, person, fact)
+  claim every link in links { is_in_time(world, link, point) }
+  decreases links.size
+
+  prove every at in 0..links.size {
+    is_in_time(world, links[at], point) and (at == 0 or arrives_sooner(world, links[at], links[0]))
+  } by {
+    chains_keep_ahead(world, links, point, at)
+  }
+
+  prove every at in 0..links.size { is_grounded(world, links[at]) } by {
+    chains_are_grounded(world, links[at..])
+  }
+
+  prove every at in 0..links.size { not relies_on(world, links[at], person, fact) }
+
+  if world.scenes[links[0].scene].events[links[0].step].act is :told(teller) | :sent(teller, _, _) {
+    traces_have_no_circle(world, links[1..], teller, fact, links[0])
   }
 }

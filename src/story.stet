@@ -24,18 +24,41 @@ pub type Act =
 
 pub data Event { fact: Fact, act: Act, line: Int }
 
-// The events are in the order that they happen.
-pub data Scene {
-  date: Date,
-  title: Text,
-  book: Text,
-  place: Place,
-  present: List<Person>,
-  events: List<Event>,
+pub type Scene {
+  pub readonly date: Date,
+  // This is its date, unless that has no time and one of its letters arrives at a time that day.
+  pub readonly over_by: Date,
+  pub readonly title: Text,
+  pub readonly book: Text,
+  pub readonly place: Place,
+  pub readonly present: List<Person>,
+  pub readonly events: List<Event>,  // in the order that they happen
 }
   where every event in events {
     if event.act is :sent(_, _, some(arrives)) { not arrives.is_before(date) }
   }
+  claim rules.is_end_of_scene(@over_by, @date, @events)
+
+pub fn Scene.new(
+  date: Date,
+  take title: Text,
+  take book: Text,
+  take place: Place,
+  take present: List<Person>,
+  take events: List<Event>,
+) -> Scene {
+  var over_by = date
+  for at, event in events {
+    invariant rules.is_end_of_scene(over_by, date, events[..at])
+
+    if event.act is :sent(_, _, some(arrives)) and arrives.latest() < over_by.latest() {
+      over_by = arrives
+    }
+  }
+
+  // allow(slow-guard): it looks at each event just once.
+  Scene { date, over_by, title, book, place, present, events }
+}
 
 pub type World {
   pub readonly scenes: List<Scene>,
@@ -95,6 +118,11 @@ pub fn World.arrival(self, point: Point) -> Date? {
   if @event(point).act is :sent(_, _, arrives) { arrives } else { @scenes[point.scene].date }
 }
 
+// The same, but as closely as the dates show it. Use this one to compare.
+pub fn World.arrived_by(self, point: Point) -> Date? {
+  if @event(point).act is :sent(_, _, arrives) { arrives } else { @scenes[point.scene].over_by }
+}
+
 // Whether the news of the event at `source` is certain to have arrived by `point`.
 pub fn World.arrives_by(self, source: Point, point: Point) -> Bool {
   claim if point.scene < @scenes.size { result == rules.is_in_time(self, source, point) }
@@ -103,5 +131,5 @@ pub fn World.arrives_by(self, source: Point, point: Point) -> Bool {
     return source.step < point.step
   }
 
-  @arrival(source) is some(date) and date.is_before(@scenes[point.scene].date)
+  @arrived_by(source) is some(date) and date.is_before(@scenes[point.scene].date)
 }
