@@ -102,3 +102,10 @@ test "a writer knows a fact once her letter about it has arrived" {
   story = quick_letter + "scene 1-1-1 {time}, Alone\npresent Oda\nused heir by Oda"
   expect unsourced_lines(story) == unsourced
 }
+
+test "what's heard in a scene comes before a letter that's too late for that scene" {
+  date = each("1-1-5", "1-1-5 12:00")
+  letter = "sent heir by Oda, to Corvin, arrives {date}"
+  visit = "scene {date}, Visit\npresent Oda, Corvin\n{letter}\ntold heir by Oda\nscene 1-1-9, End"
+  expect chain_lines(birth + visit, "Corvin") == [7, 3]
+}
