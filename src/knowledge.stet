@@ -225,3 +225,22 @@ pub proof fn chain_begins_at_source(known: Knowledge, person: Person, point: Poi
     }
   }
 }
+
+// Once someone has a source, a letter that was too late for that scene never takes its place. If
+// the scene has no time, that's only certain of the letters that are sent in it.
+pub proof fn late_letter_is_no_source(
+  known: Knowledge,
+  person: Person,
+  fact: Fact,
+  point: Point,
+  later: Point,
+) {
+  require point.scene < known.world.scenes.size, later.scene < known.world.scenes.size
+  claim if known.source(person, fact, point) is some(first)
+      and rules.is_in_time(known.world, first, later)
+      and known.source(person, fact, later) is some(link)
+      and rules.is_letter(known.world, link)
+      and (link.scene == point.scene or known.world.scenes[point.scene].date.time is not none) {
+    link == first
+  }
+}

@@ -40,6 +40,10 @@ pub spec fn is_witnessing(world: World, link: Point) -> Bool {
   is_event(world, link) and world.scenes[link.scene].events[link.step].act is :witnessed(_)
 }
 
+pub spec fn is_letter(world: World, link: Point) -> Bool {
+  is_event(world, link) and world.scenes[link.scene].events[link.step].act is :sent(_, _, _)
+}
+
 // Whether this person tells, sends or uses the fact at `link`.
 pub spec fn relies_on(world: World, link: Point, person: Person, fact: Fact) -> Bool {
   if not is_event(world, link) { return false }
@@ -240,15 +244,15 @@ pub spec fn is_true_reason(world: World, reason: Reason, link: Point, point: Poi
   (now, end) = (world.scenes[point.scene].date, world.scenes[point.scene].over_by)
   is_future = precedes(end, world.scenes[link.scene].date)
   arrival = arrival_of(world, link) else return reason is :lost_letter and not is_future
-  is_letter = world.scenes[link.scene].events[link.step].act is :sent(_, _, _)
-  is_on_road = is_letter and precedes(end, arrival)
+  is_on_road = is_letter(world, link) and precedes(end, arrival)
   is_unordered = not precedes(arrival, now) and not is_on_road
   match reason {
     :hearsay | :lost_letter => false
     :unordered => link.scene != point.scene and not is_future and is_unordered
     :on_the_road => is_on_road and not is_future
-    :later_in_scene => link.scene == point.scene and not is_letter and link.step >= point.step
-    :sent_in_scene => link.scene == point.scene and is_letter and is_unordered
+    :later_in_scene =>
+      link.scene == point.scene and not is_letter(world, link) and link.step >= point.step
+    :sent_in_scene => link.scene == point.scene and is_letter(world, link) and is_unordered
     :later => is_future
   }
 }
