@@ -22,7 +22,7 @@
 - A scene takes no time, and nobody enters or leaves during one. A letter that arrives at the very
   minute of a scene is too late for it, and so is one that's sent in that scene.
 - Nobody forgets a fact. Someone who learns one twice is traced to the news that arrived first, and
-  a date with no time counts for that as the latest that it could be.
+  a date with no time counts for that as the latest that it could be. In a tie, a letter is last.
 - A use with no source is explained by the first near miss of each kind. Adding times is only
   suggested for news from another scene, since they can't hurry a letter that's sent in this one.
 - The timeline puts a scene with no time first in its day, and settles ties by book, file and line.

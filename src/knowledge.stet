@@ -107,9 +107,9 @@ pub fn Knowledge.source(self, person: Person, fact: Fact, point: Point) -> Point
   arrived.min_by(source => @arrival_key(source))
 }
 
-fn Knowledge.arrival_key(self, link: Point) -> ((Int, Int, Int, Int), Size, Size) {
+fn Knowledge.arrival_key(self, link: Point) -> ((Int, Int, Int, Int), Bool, Size, Size) {
   arrival = @world.arrived_by(link) else panic("only news that has arrived is ranked")
-  (arrival.latest(), link.scene, link.step)
+  (arrival.latest(), @world.event(link).act is :sent(_, _, _), link.scene, link.step)
 }
 
 // The source of each fact that the person knows by `point`, with the latest to arrive first.

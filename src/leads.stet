@@ -43,7 +43,7 @@ pub fn find(known: Knowledge, person: Person, fact: Fact, point: Point) -> List<
 
   leads.sort_by(lead => {
     date = known.world.arrived_by(lead.link) else known.world.scenes[lead.link.scene].date
-    (Int(lead.reason), date.latest())
+    (Int(lead.reason), date.latest(), known.world.event(lead.link).act is :sent(_, _, _))
   })
 
   leads.dedup_by(lead => lead.reason)

@@ -194,15 +194,16 @@ pub fn Model.spots(self) -> List<Spot> {
 }
 
 // When a line's news arrives, or for a lost letter when it's sent. No time means the end of the
-// day.
-fn Model.rank(self, spot: Spot) -> (Int, Int) {
+// day, and a letter comes after a scene at the same date.
+fn Model.rank(self, spot: Spot) -> (Int, Int, Bool) {
   sketch = @sketches[spot.0]
   dates: List<When> = match @line(spot).deed {
     :writes(_, arrives) => [arrives else sketch.when]
     else => sketch.ends()
   }
 
-  dates.map(when => (when.day_number(), when.minute else 1439)).sorted()[0]
+  is_letter = @line(spot).deed is :writes(_, _)
+  dates.map(when => (when.day_number(), when.minute else 1439, is_letter)).sorted()[0]
 }
 
 // The first source of each fact that the person knows, with the latest to arrive at the top.

@@ -147,11 +147,14 @@ pub spec fn arrival_of(world: World, link: Point) -> Date? {
 }
 
 // Whether the news at `a` ranks as having arrived before that at `b`. A date with no time counts
-// as the end of its day, and the timeline settles a tie.
+// as the end of its day, and in a tie a letter comes last. The timeline settles what's left.
 pub spec fn arrives_sooner(world: World, a: Point, b: Point) -> Bool {
   first = arrival_of(world, a) else return false
   second = arrival_of(world, b) else return false
-  ends_sooner(first, second) or (not ends_sooner(second, first) and is_listed_before(a, b))
+  if ends_sooner(first, second) { return true }
+  if ends_sooner(second, first) { return false }
+  if is_letter(world, a) != is_letter(world, b) { return is_letter(world, b) }
+  is_listed_before(a, b)
 }
 
 // Whether `link` brings this person the fact from a witness by `point`, and nothing does so sooner.
