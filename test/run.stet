@@ -1,5 +1,5 @@
-// Types into the built program, PROGRAM, on a terminal of its own, and checks what it draws for a
-// world far larger than any real one.
+// Types into the built program, PROGRAM, on a terminal of its own, and checks what it draws for
+// worlds far larger than any real one.
 import exec
 import io
 import net
@@ -31,9 +31,8 @@ fn long_story() -> Text {
   story + "scene {tellers + 1}-1-1, The crowning\npresent P{tellers}\n"
 }
 
-fn main() {
-  io.save("long.story", long_story())
-  io.save("prequel.story", "scene 0-1-1, The wreck\npresent P0\nwitnessed heir\n")
+// Starts the program on these files. For each step it types the keys and waits for the text.
+fn drive(files: [Path], steps: [(Str, Str)]) {
   program = settings.program("PROGRAM") else panic("PROGRAM isn't set")
   options = exec.Start {
     input: :terminal,
@@ -44,21 +43,9 @@ fn main() {
   }
 
   :started(child) =
-    exec.start("{program} long.story prequel.story", options) else panic("it didn't start")
+    exec.start("{program} {exec.any_argument(files)}", options) else panic("it didn't start")
   terminal = Exec.stream(child, :input) else panic("it has no terminal")
   var screen = tui.Pane.new(80, 24, 0)
-  end = "\x1b[F"
-  steps = [
-    ("", "50,000 uses with no source"),
-    (end, "The crowning"),
-    ("\r", "What P50000 knows on entering"),
-    ("\r", "P49999 heard it from P49998"),
-    (end, "P0 witnessed it"),
-    ("u", "Fool never learns it"),
-    (end, "Jest 50000"),
-    ("cp31416\r", "P31416 has a source for every use."),
-    ("r", "Reloaded."),
-  ]
   for (keys, expected) in steps {
     terminal.add(keys.bytes)
     wait_for(terminal, edit screen, expected)
@@ -69,4 +56,36 @@ fn main() {
   // Read to the end, since it can't end while the terminal's buffer is full.
   while tasks.limit_waits(10s, () => terminal.next()) is not none {}
   if not exec.wait_for_end(child) is :exited(0) { panic("it didn't end cleanly") }
+}
+
+fn browse_long_story() {
+  io.save("long.story", long_story())
+  io.save("prequel.story", "scene 0-1-1, The wreck\npresent P0\nwitnessed heir\n")
+  end = "\x1b[F"
+  drive(
+    ["long.story", "prequel.story"],
+    [
+      ("", "50,000 uses with no source"),
+      (end, "The crowning"),
+      ("\r", "What P50000 knows on entering"),
+      ("\r", "P49999 heard it from P49998"),
+      (end, "P0 witnessed it"),
+      ("u", "Fool never learns it"),
+      (end, "Jest 50000"),
+      ("cp31416\r", "P31416 has a source for every use."),
+      ("r", "Reloaded."),
+    ],
+  )
+}
+
+// Loading mustn't look through all the news that hasn't reached someone yet, at each of their uses.
+fn load_repeats() {
+  scene = "scene 1-1-1, Again\npresent Ann, Bo\nused heir by Bo\nwitnessed heir\n"
+  io.save("repeats.story", "fact heir, Pip is the heir\n" + scene.repeat(100_000))
+  drive(["repeats.story"], [("", "100,000 uses with no source")])
+}
+
+fn main() {
+  browse_long_story()
+  load_repeats()
 }
