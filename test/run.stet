@@ -8,6 +8,7 @@ import tasks
 import extra/tui
 
 const tellers = 50_000
+const repeats = 100_000
 
 // Plays the program's output on `screen`, which is a terminal emulator, until that shows `text`.
 fn wait_for(terminal: net.Conn, edit screen: tui.Pane, text: Str) {
@@ -78,11 +79,26 @@ fn browse_long_story() {
   )
 }
 
-// Loading mustn't look through all the news that hasn't reached someone yet, at each of their uses.
+// However the news fails to reach Bo, his uses mustn't each look through all of it.
 fn load_repeats() {
-  scene = "scene 1-1-1, Again\npresent Ann, Bo\nused heir by Bo\nwitnessed heir\n"
-  io.save("repeats.story", "fact heir, Pip is the heir\n" + scene.repeat(100_000))
-  drive(["repeats.story"], [("", "100,000 uses with no source")])
+  opening = "fact heir, Pip is the heir\nscene 0-1-1, First\npresent Ann\nwitnessed heir\n"
+  scene = "scene 1-1-1, Again\npresent Ann, Bo\n"
+  used = "used heir by Bo\n"
+  stories = [
+    "{scene}{used}witnessed heir\n".repeat(repeats),
+    "{scene}{used}told heir by Ann\n".repeat(repeats),
+    "{scene}{used}sent heir by Ann, to Bo, never arrives\n".repeat(repeats),
+    "{scene}{used}sent heir by Ann, to Bo, arrives 2-1-1\n".repeat(repeats),
+    scene + "{used}sent heir by Ann, to Bo, arrives 1-1-1\n".repeat(repeats),
+    scene + used.repeat(repeats) + "told heir by Ann\n{used}".repeat(repeats),
+  ]
+  for story in stories {
+    io.save("repeats.story", opening + story)
+    drive(
+      ["repeats.story"],
+      [("", "{repeats.with_commas()} uses with no source"), ("u\x1b[F\r\r", "Bo has no source")],
+    )
+  }
 }
 
 fn main() {
