@@ -5,31 +5,63 @@ import ./rules {
 }
 import ./story { Fact, Person, Point, World }
 
-// For each person and fact, the events that pass it to them from a witness, in story order. A
-// letter is here from when it's sent, so being listed doesn't mean that the news has arrived.
-type Sources = Map<(Person, Fact), List<Point>>
+// For each person and fact, the news from a witness that arrives first, even if it's yet to arrive.
+type Firsts = Map<(Person, Fact), Point>
+
+// For each person, fact and scene, the first step at which they see it there, or hear it from
+// someone who has a source. For the rest of that scene, it's the order of lines that counts.
+type Heard = Map<(Person, Fact, Size), Size>
 
 pub type Knowledge {
   pub readonly world: World,
-  sources: Sources,
+  firsts: Firsts,
+  heard: Heard,
   // The events in which someone tells, sends or uses a fact with no source, in story order.
   pub readonly unsourced: Set<Point>,
 }
-  claim has_sources_before(@world, @sources, Point.entering(@world.scenes.size))
+  claim has_firsts_before(@world, @firsts, Point.entering(@world.scenes.size))
+  claim has_heard_before(@world, @heard, Point.entering(@world.scenes.size))
   claim has_unsourced_before(@world, @unsourced, Point.entering(@world.scenes.size))
   claim rules.is_in_story_order(@unsourced.keys())
 
-spec fn is_listed(sources: Sources, person: Person, fact: Fact, link: Point) -> Bool {
-  sources.get((person, fact)) is some(links) and links.has(link)
+// Whether `link` is before `end`, and ever brings this person the fact from a witness.
+spec fn is_news(world: World, link: Point, person: Person, fact: Fact, end: Point) -> Bool {
+  is_listed_before(link, end)
+    and addresses(world, link, person, fact)
+    and is_grounded(world, link)
+    and rules.arrival_of(world, link) is not none
 }
 
-// Whether `sources` is right for all the events before `end`, and has no others.
-spec fn has_sources_before(world: World, sources: Sources, end: Point) -> Bool {
+spec fn is_first_before(
+  world: World,
+  first: Point?,
+  person: Person,
+  fact: Fact,
+  end: Point,
+) -> Bool {
+  (if first is some(link) { is_news(world, link, person, fact, end) }) and every other: Point {
+    if is_news(world, other, person, fact, end) {
+      first is some(link) and (link == other or rules.arrives_sooner(world, link, other))
+    }
+  }
+}
+
+// Whether `firsts` is right for all the events before `end`, and has no others.
+spec fn has_firsts_before(world: World, firsts: Firsts, end: Point) -> Bool {
+  every person: Person, fact: Fact {
+    is_first_before(world, firsts.get((person, fact)), person, fact, end)
+  }
+}
+
+// The same for `heard`.
+spec fn has_heard_before(world: World, heard: Heard, end: Point) -> Bool {
   every person: Person, fact: Fact, link: Point {
-    is_listed(sources, person, fact, link)
-      == (is_listed_before(link, end)
-        and addresses(world, link, person, fact)
-        and is_grounded(world, link))
+    first = heard.get((person, fact, link.scene))
+    if is_news(world, link, person, fact, end) and not rules.is_letter(world, link) {
+      first is some(step) and step <= link.step
+    } else {
+      first != link.step
+    }
   }
 }
 
@@ -45,52 +77,98 @@ spec fn has_unsourced_before(world: World, unsourced: Set<Point>, end: Point) ->
 pub fn Knowledge.new(take world: World) -> Knowledge {
   claim identical(result.world, old world)
 
-  var sources: Sources = Map(), unsourced = Set<Point>()
+  var firsts: Firsts = Map(), heard: Heard = Map(), unsourced = Set<Point>()
   for index, scene in world.scenes {
-    invariant has_sources_before(world, sources, Point.entering(index))
+    invariant has_firsts_before(world, firsts, Point.entering(index))
+    invariant has_heard_before(world, heard, Point.entering(index))
 
-    for step, event in scene.events {
-      invariant has_sources_before(world, sources, Point { scene: index, step })
+    for step in 0..scene.events.size {
+      invariant has_firsts_before(world, firsts, Point { scene: index, step })
+      invariant has_heard_before(world, heard, Point { scene: index, step })
       invariant has_unsourced_before(world, unsourced, Point { scene: index, step })
 
       point = Point { scene: index, step }
-      if is_sourced(world, sources, point) {
-        add_source(edit sources, world.audience(point), event.fact, point)
+      if is_sourced(world, firsts, heard, point) {
+        add_firsts(edit firsts, world, point)
+        add_heard(edit heard, world, point)
       } else {
         unsourced.add(point)
       }
     }
   }
 
-  Knowledge { world, sources, unsourced }
+  Knowledge { world, firsts, heard, unsourced }
 }
 
-fn is_sourced(world: World, sources: Sources, point: Point) -> Bool {
-  proved require is_event(world, point), has_sources_before(world, sources, point)
+fn is_sourced(world: World, firsts: Firsts, heard: Heard, point: Point) -> Bool {
+  proved require is_event(world, point)
+  proved require has_firsts_before(world, firsts, point), has_heard_before(world, heard, point)
   claim result == is_grounded(world, point)
 
   event = world.event(point)
   speaker = event.act.speaker() else return true
-  links = sources.get((speaker, event.fact)) else return false
-  links.any(link => world.arrives_by(link, point))
+  find_source(world, firsts, heard, speaker, event.fact, point) is not none
 }
 
-fn add_source(edit sources: Sources, audience: [Person], fact: Fact, point: Point) {
-  claim every person: Person, other: Fact, link: Point {
-    is_listed(sources, person, other, link)
-      == (is_listed(old sources, person, other, link)
-        or (audience.has(person) and other == fact and link == point))
-  }
+fn add_firsts(edit firsts: Firsts, world: World, point: Point) {
+  proved require is_event(world, point), is_grounded(world, point)
+  proved require has_firsts_before(world, firsts, point)
+  claim has_firsts_before(world, firsts, Point { ..point, step: point.step + 1 })
 
+  if world.arrived_by(point) is none { return }
+  fact = world.event(point).fact
+  audience = world.audience(point)
   for at, listener in audience {
-    invariant every person: Person, other: Fact, link: Point {
-      is_listed(sources, person, other, link)
-        == (is_listed(old sources, person, other, link)
-          or (audience[..at].has(person) and other == fact and link == point))
+    invariant every person: Person, other: Fact {
+      is_done = other == fact and audience[..at].has(person)
+      end = if is_done { Point { ..point, step: point.step + 1 } } else { point }
+      is_first_before(world, firsts.get((person, other)), person, other, end)
     }
 
-    sources.get_or_insert((listener, fact), []).push(point)
+    edit first = firsts.get_or_insert((listener, fact), point)
+    if arrival_key(world, point) < arrival_key(world, first) { first = point }
   }
+}
+
+fn add_heard(edit heard: Heard, world: World, point: Point) {
+  proved require is_event(world, point), is_grounded(world, point)
+  proved require has_heard_before(world, heard, point)
+  claim has_heard_before(world, heard, Point { ..point, step: point.step + 1 })
+
+  event = world.event(point)
+  if event.act is :sent(_, _, _) { return }
+  prove every person: Person {
+    if heard.get((person, event.fact, point.scene)) is some(step) {
+      is_news(world, Point { ..point, step }, person, event.fact, point)
+    }
+  }
+
+  audience = world.audience(point)
+  for at, listener in audience {
+    invariant every person: Person, fact: Fact, scene: Size {
+      is_done = fact == event.fact and scene == point.scene and audience[..at].has(person)
+      before = (old heard).get((person, fact, scene))
+      heard.get((person, fact, scene))
+        == if is_done and before is none { point.step } else { before }
+    }
+
+    _ = heard.get_or_insert((listener, event.fact, point.scene), point.step)
+  }
+}
+
+// If the first news isn't in time, then only what's heard in this very scene can be.
+fn find_source(
+  world: World,
+  firsts: Firsts,
+  heard: Heard,
+  person: Person,
+  fact: Fact,
+  point: Point,
+) -> Point? {
+  first = try firsts.get((person, fact))
+  if world.arrives_by(first, point) { return first }
+  step = try heard.get((person, fact, point.scene))
+  if step < point.step { Point { ..point, step } } else { none }
 }
 
 // The event from which the person first learned the fact, if they know it by `point`.
@@ -99,17 +177,12 @@ pub fn Knowledge.source(self, person: Person, fact: Fact, point: Point) -> Point
   claim if result is some(link) { is_first_source(@world, link, person, fact, point) }
   claim (result is not none) == knows(@world, person, fact, point)
 
-  arrived = (try @sources.get((person, fact))).filter(source => @world.arrives_by(source, point))
-  prove every link: Point {
-    arrived.has(link) == (informs(@world, link, person, fact, point) and is_grounded(@world, link))
-  }
-
-  arrived.min_by(source => @arrival_key(source))
+  find_source(@world, @firsts, @heard, person, fact, point)
 }
 
-fn Knowledge.arrival_key(self, link: Point) -> ((Int, Int, Int, Int), Bool, Size, Size) {
-  arrival = @world.arrived_by(link) else panic("only news that has arrived is ranked")
-  (arrival.latest(), @world.event(link).act is :sent(_, _, _), link.scene, link.step)
+fn arrival_key(world: World, link: Point) -> ((Int, Int, Int, Int), Bool, Size, Size) {
+  arrival = world.arrived_by(link) else panic("only news that arrives is ranked")
+  (arrival.latest(), world.event(link).act is :sent(_, _, _), link.scene, link.step)
 }
 
 // The source of each fact that the person knows by `point`, with the latest to arrive first.
@@ -128,7 +201,7 @@ pub fn Knowledge.sources_of(self, person: Person, point: Point) -> List<Point> {
   }
 
   var links = List<Point>()
-  for (listener, fact), _ in @sources {
+  for (listener, fact), _ in @firsts {
     invariant every other: Fact {
       if knows(@world, person, other, point) and not _rest.has((person, other)) {
         any link in links { informs(@world, link, person, other, point) }
@@ -146,7 +219,7 @@ pub fn Knowledge.sources_of(self, person: Person, point: Point) -> List<Point> {
     if listener == person and @source(person, fact, point) is some(link) { links.push(link) }
   }
 
-  links.sort_by(link => @arrival_key(link))
+  links.sort_by(link => arrival_key(@world, link))
   links.reverse()
   links
 }
