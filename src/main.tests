@@ -92,3 +92,11 @@ test "a reload that fails says why, and keeps the old world" {
   expect screen.contains("Not reloaded: b.story:1: write: scene DATE, TITLE")
   expect screen.contains("1-01-01  The wreck")
 }
+
+test "a file that's named twice is read once" {
+  run_as_written()
+  Fs.files["b.story"] = copy "fact f, F\nscene 1-1-2, The wake\npresent Bo\nused f by Bo".bytes
+  Env.arguments = ["b.story", "a.story", each("b.story", "./b.story")]
+  Stdin.after(1s, "q")
+  expect main() == 0 and Stdout.out.contains("1 use with no source")
+}
