@@ -25,8 +25,8 @@ to see the authors' four slips.
 | `q` | Quit |
 
 ## Story files
-Give it any number of UTF-8 files, in any order. It never changes them. Indenting is optional, and
-a line that begins with `#` is a comment.
+Give it any number of UTF-8 files, in any order. It never changes them, and one that's named twice is
+read once. Indenting is optional, and a line that begins with `#` is a comment.
 
     book The Salt Crown
     fact heir, Pip is the drowned queen's son

@@ -25,12 +25,20 @@ type LoadError { message: Text }
 const time_to_stop = 5s
 
 fn load(files: [cli.File]) -> World {
-  stories = files.map(file => StoryFile { name: file.text(), contents: read_file(file) })
+  stories = read_files(files) catch e { fail LoadError { message: "{e.unquoted()}" } }
   reader.read(stories) catch mistake { fail LoadError { message: mistake.text() } }
 }
 
-fn read_file(file: cli.File) -> List<u8> {
-  io.read(file.path()) catch e { fail LoadError { message: "{e.unquoted()}" } }
+// A file that's named twice, by any paths, is read once.
+fn read_files(files: [cli.File]) -> List<StoryFile> {
+  var stories = List<StoryFile>(), seen = Set<(Int, Int)>()
+  for file in files {
+    stat = io.stat(file.path()) else fail io.error(file.path(), :missing)
+    if not seen.add((stat.device, stat.inode)) { continue }
+    stories.push(StoryFile { name: file.text(), contents: io.read(file.path()) })
+  }
+
+  stories
 }
 
 fn reload(edit app: App, files: [cli.File]) {

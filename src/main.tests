@@ -13,7 +13,7 @@ fn disk_with_story() -> FakeDisk {
 }
 
 with Env = FakeEnv { vars: Map(), arguments: ["a.story", "b.story"] },
-  Fs, Disk = disk_with_story(),
+  Fs, Disk, FileInfo = disk_with_story(),
   Log = FakeLog.new(),
   Signals = FakeSignals.new(),
   Stdin = FakeStdin { input: [], stays_open: true },
