@@ -3,7 +3,6 @@
 import exec
 import io
 import net
-import settings
 import tasks
 import extra/tui
 
@@ -32,9 +31,10 @@ fn long_story() -> Text {
   story + "scene {tellers + 1}-1-1, The crowning\npresent P{tellers}\n"
 }
 
-// Starts the program on these files. For each step it types the keys and waits for the text.
-fn drive(files: [Path], steps: [(Str, Str)]) {
-  program = settings.program("PROGRAM") else panic("PROGRAM isn't set")
+// Starts the program on these files, which are given as in a shell. For each step it types the keys
+// and waits for the text.
+fn drive(files: Str, steps: [(Str, Str)]) {
+  program = Env.get("PROGRAM") else panic("PROGRAM isn't set")
   options = exec.Start {
     input: :terminal,
     output: :terminal,
@@ -43,8 +43,11 @@ fn drive(files: [Path], steps: [(Str, Str)]) {
     input_permit: exec.any_input(),
   }
 
-  :started(child) =
-    exec.start("{program} {exec.any_argument(files)}", options) else panic("it didn't start")
+  line = `exec "$0" ` + files
+  :started(child) = exec.start(
+    "bash -c {exec.any_argument(line)} {exec.any_argument("{program}")}",
+    options,
+  ) else panic("it didn't start")
   terminal = Exec.stream(child, :input) else panic("it has no terminal")
   var screen = tui.Pane.new(80, 24, 0)
   for (keys, expected) in steps {
@@ -63,20 +66,17 @@ fn browse_long_story() {
   io.save("long.story", long_story())
   io.save("prequel.story", "scene 0-1-1, The wreck\npresent P0\nwitnessed heir\n")
   end = "\x1b[F"
-  drive(
-    ["long.story", "prequel.story"],
-    [
-      ("", "50,000 uses with no source"),
-      (end, "The crowning"),
-      ("\r", "What P50000 knows on entering"),
-      ("\r", "P49999 heard it from P49998"),
-      (end, "P0 witnessed it"),
-      ("u", "Fool never learns it"),
-      (end, "Jest 50000"),
-      ("cp31416\r", "P31416 has a source for every use."),
-      ("r", "Reloaded."),
-    ],
-  )
+  drive("long.story prequel.story", [
+    ("", "50,000 uses with no source"),
+    (end, "The crowning"),
+    ("\r", "What P50000 knows on entering"),
+    ("\r", "P49999 heard it from P49998"),
+    (end, "P0 witnessed it"),
+    ("u", "Fool never learns it"),
+    (end, "Jest 50000"),
+    ("cp31416\r", "P31416 has a source for every use."),
+    ("r", "Reloaded."),
+  ])
 }
 
 // However the news fails to reach Bo, his uses mustn't each look through all of it.
@@ -94,14 +94,25 @@ fn load_repeats() {
   ]
   for story in stories {
     io.save("repeats.story", opening + story)
-    drive(
-      ["repeats.story"],
-      [("", "{repeats.with_commas()} uses with no source"), ("u\x1b[F\r\r", "Bo has no source")],
-    )
+    drive("repeats.story", [
+      ("", "{repeats.with_commas()} uses with no source"),
+      ("u\x1b[F\r\r", "Bo has no source"),
+    ])
   }
 }
 
+// A pipe gives its story just once, so a reload has to keep what's on the screen.
+fn reload_pipe() {
+  io.save(
+    "slip.story",
+    "fact heir, Pip is the heir\nscene 1-1-1, Slip\npresent Bo\nused heir by Bo",
+  )
+  count = "1 use with no source"
+  drive("<(cat slip.story)", [("", count), ("r", "Not reloaded"), ("", count)])
+}
+
 fn main() {
+  reload_pipe()
   browse_long_story()
   load_repeats()
 }
