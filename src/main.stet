@@ -42,6 +42,11 @@ fn read_files(files: [cli.File]) -> List<StoryFile> {
 }
 
 fn reload(edit app: App, files: [cli.File]) {
+  // Anything else may be empty the second time, or keep her waiting for ever.
+  claim before io.read(path, _) {
+    last io.stat(path) returned some(io.Stat { kind: :file, .. })
+  }
+
   app.replace_world(load(files)) catch e { app.reload = :failed(e.message) }
 }
 

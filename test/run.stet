@@ -1,6 +1,7 @@
 // Types into the built program, PROGRAM, on a terminal of its own, and checks what it draws for
 // worlds far larger than any real one.
 import exec
+import file_details
 import io
 import net
 import tasks
@@ -102,17 +103,20 @@ fn load_repeats() {
 }
 
 // A pipe gives its story just once, so a reload has to keep what's on the screen.
-fn reload_pipe() {
+fn reload_pipes() {
   io.save(
     "slip.story",
     "fact heir, Pip is the heir\nscene 1-1-1, Slip\npresent Bo\nused heir by Bo",
   )
+  file_details.make_pipe("named.pipe", 0x180)
   count = "1 use with no source"
-  drive("<(cat slip.story)", [("", count), ("r", "Not reloaded"), ("", count)])
+  for files in ["<(cat slip.story)", "named.pipe 3< <(cat slip.story > named.pipe)"] {
+    drive(files, [("", count), ("r", "Not reloaded"), ("", count)])
+  }
 }
 
 fn main() {
-  reload_pipe()
+  reload_pipes()
   browse_long_story()
   load_repeats()
 }
