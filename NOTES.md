@@ -36,4 +36,5 @@
   states is only reported once there's no other mistake.
 - The filter also narrows the list of uses with no source, and the timeline's counts. The count in
   the title bar is always for the whole world.
+- A story may come from a pipe, but then a reload is refused.
 - A reload closes any open pages. It keeps the filter, unless that character has gone.

@@ -24,16 +24,23 @@ type LoadError { message: Text }
 // How long the program has to finish after a signal such as SIGTERM.
 const time_to_stop = 5s
 
-fn load(files: [cli.File]) -> World {
-  stories = read_files(files) catch e { fail LoadError { message: "{e.unquoted()}" } }
+fn load(files: [cli.File], is_reload: Bool = false) -> World {
+  stories = read_files(files, is_reload) catch io.Error(e) {
+    fail LoadError { message: "{e.unquoted()}" }
+  }
+
   reader.read(stories) catch mistake { fail LoadError { message: mistake.text() } }
 }
 
 // A file that's named twice, by any paths, is read once.
-fn read_files(files: [cli.File]) -> List<StoryFile> {
+fn read_files(files: [cli.File], is_reload: Bool) -> List<StoryFile> {
   var stories = List<StoryFile>(), seen = Set<(Int, Int)>()
   for file in files {
     stat = io.stat(file.path()) else fail io.error(file.path(), :missing)
+    if is_reload and stat.kind is not :file {
+      fail LoadError { message: "{file.text()}: only a plain file can be read again" }
+    }
+
     if not seen.add((stat.device, stat.inode)) { continue }
     stories.push(StoryFile { name: file.text(), contents: io.read(file.path()) })
   }
@@ -47,7 +54,7 @@ fn reload(edit app: App, files: [cli.File]) {
     last io.stat(path) returned some(io.Stat { kind: :file, .. })
   }
 
-  app.replace_world(load(files)) catch e { app.reload = :failed(e.message) }
+  app.replace_world(load(files, is_reload: true)) catch e { app.reload = :failed(e.message) }
 }
 
 // Takes over the terminal, runs the view until it ends, and then puts the terminal back.
