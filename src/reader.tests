@@ -88,6 +88,12 @@ test "an accent is the same however it was typed" {
   expect world_of(["scene 1-1-1, A\npresent Zo\u{eb}, Zoe\u{308}"]).cast.size == 1
 }
 
+test "a character that can't be seen doesn't make a second person" {
+  name = each("Ma\u{ad}ren", "Maren\u{200b}", "\u{200e}Maren", "Ma\u{2060}ren", "\u{feff}Maren")
+  expect world_of(["scene 1-1-1, A\npresent Maren\nscene 1-1-2, B\npresent {name}"]).cast
+    == [Person("Maren")]
+}
+
 test "a line that can't be right is refused, and not skipped" {
   (line, message) = each(
     ("used hair by Oda", `no file has a line "fact hair, STATEMENT"`),

@@ -64,6 +64,11 @@ test "the picker takes arrows, a name in full, and Esc" {
   expect type_into(app, ["c", "eve\r"]).text().contains("Scenes with Eve")
 }
 
+test "the picker finds a name that's typed as a file may write it" {
+  typed = each("old  tam", "Old\u{a0}Tam", "Old T\u{ad}am")
+  expect screen(["c", "{typed}\r"]).contains("Scenes with Old Tam")
+}
+
 test "a scene shows what the character knows on entering it, with the latest news first" {
   crowning = screen(["c", "corvin\r", end, "\r"])
   expect crowning.contains("What Corvin knows on entering")
