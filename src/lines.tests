@@ -17,6 +17,7 @@ const line_breaks: List<Text> = [
 ]
 
 const spaces: List<Text> = [" ", "  ", "\t", "\u{a0}", " \u{3000}"]
+const unseen: List<Text> = ["\u{ad}", "\u{200b}", "\u{200e}", "\u{202c}", "\u{2060}", "\u{feff}"]
 const asides: List<Text> = ["", " \t", "#", "# scene 1-1-1, Cut", "  #used heir by Ann", "# “Zoë”…"]
 
 // A file's lines as an editor numbers them, with comments and blank lines among them.
@@ -43,7 +44,7 @@ fn manuscripts(seed: Int) -> List<Manuscript> {
   files
 }
 
-// Writes the files with odd spaces, and reads them.
+// Writes the files with odd spaces and characters that can't be seen, and reads them.
 fn read(files: [Manuscript], seed: Int) -> World {
   var rng = random.new(seed)
   reader.read(files.map(file => {
@@ -55,7 +56,10 @@ fn read(files: [Manuscript], seed: Int) -> World {
       // An empty line between a CR and an LF would make one line break of them.
       is_fragile = line.is_empty() and index > 0 and file.breaks[index - 1] == "\r"
       if is_fragile or rng.below(2) == 0 { contents.extend(pick(edit rng, spaces)) }
-      contents.extend(line.replace(" ", pick(edit rng, spaces)))
+      for byte in line.replace(" ", pick(edit rng, spaces)) {
+        if byte < 0x80 and rng.below(40) == 0 { contents.extend(pick(edit rng, unseen)) }
+        contents.push(byte)
+      }
     }
 
     StoryFile { name: file.name, contents }
