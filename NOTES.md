@@ -29,6 +29,8 @@
   That order passes on no knowledge.
 - A character needs no declaration. Two names that differ only in case are refused as a slip, and
   a name can't have a comma.
+- Characters that can't be seen, such as soft hyphens and zero-width spaces, are ignored. One that
+  modifies the letter before it, such as a joiner, counts as spelling.
 - A fact may be stated again in the same words. One label with two statements is refused.
 - Whoever witnesses, tells, sends or uses a fact has to be present. A letter's recipient needn't be.
 - The first mistake in the files stops the load, with its file and line, and exit code 1. If that

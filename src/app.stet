@@ -2,6 +2,7 @@
 import unicode
 import ./knowledge { Knowledge }
 import ./pages { FactPage, Page, ScenePage }
+import ./reader
 import ./rules
 import ./story { Person, Point, World }
 
@@ -180,7 +181,7 @@ pub fn App.toggle_every_scene(edit self) { @relist(@known, @character, not @show
 
 // The picker's rows, where none stands for everyone.
 pub fn App.choices(self, typed: Str) -> List<Person?> {
-  key = unicode.name_key(typed)
+  key = unicode.name_key(reader.tidy(typed))
   var choices: List<Person?> = if key.is_empty() and @opened.is_empty() { [none] } else { [] }
 
   // A name that's typed in full comes first, so that Enter takes Ann and not Aunt Anna.

@@ -159,10 +159,18 @@ fn line_break_size(rest: [u8]) -> Size? {
 
 fn decode(bytes: [u8]) -> Text? { tidy(try bytes.utf8()) }
 
-// Removes differences that an author can't see: a byte-order mark, the kind and amount of
-// whitespace, and how an accent was typed.
-fn tidy(line: Str) -> Text {
-  unicode.nfc(unicode.words(line.trim_prefix("\u{feff}")).join(" "))
+// Removes differences that an author can't see: characters such as a byte-order mark or a soft
+// hyphen, the kind and amount of whitespace, and how an accent was typed.
+pub fn tidy(text: Str) -> Text {
+  unicode.nfc(unicode.words(without_invisibles(text)).join(" "))
+}
+
+// A joiner stays, since it's part of the letter before it, and in some scripts changes its shape.
+fn without_invisibles(text: Str) -> Text {
+  if text.is_ascii() { return text }
+  unicode.graphemes(text)
+    .filter(grapheme => not grapheme.char_list().all(c => unicode.is_default_ignorable(c)))
+    .join("")
 }
 
 spec fn Reader.is_in_one_file(self) -> Bool {

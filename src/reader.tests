@@ -94,6 +94,11 @@ test "a character that can't be seen doesn't make a second person" {
     == [Person("Maren")]
 }
 
+test "a joiner is kept, since it can be seen in Persian and in emoji" {
+  title = each("نامه\u{200c}ها", "👩\u{200d}🌾")
+  expect world_of(["scene 1-1-1, {title}"]).scenes[0].title == title
+}
+
 test "a line that can't be right is refused, and not skipped" {
   (line, message) = each(
     ("used hair by Oda", `no file has a line "fact hair, STATEMENT"`),
