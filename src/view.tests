@@ -42,6 +42,12 @@ test "the timeline lists both books in story order" {
   expect screen([down]).contains("Present: Oda, Maren")
 }
 
+test "a long date is shown whole in both lists" {
+  app = App.new(world_of(["fact f, F\nscene -1200-03-14 21:05, A\npresent Bo\nused f by Bo"]))
+  (keys, row) = each(("", "-1200-03-14 21:05 A"), ("u", "-1200-03-14 21:05 Bo uses"))
+  expect flatten(ui.highlighted_text(type_into(app, [keys]))).starts_with(row)
+}
+
 test "choosing a character lists only their scenes, until she asks for all" {
   filtered = screen(["c", "tam\r"])
   expect filtered.contains("Scenes with Old Tam") and filtered.contains("The smugglers' price")
