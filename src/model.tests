@@ -11,7 +11,7 @@ pub const names: List<Text> = ["Ann", "Bo", "Cy", "Di", "Ed"]
 const facts: List<Text> = ["heir", "poison", "tunnel"]
 
 // These put the numbers in a different order from their digits, and take in both ends of a day.
-const years = [-20, -3, 0, 9, 10, 412]
+const years = [-1200, -20, -3, 0, 9, 10, 412, 10191]
 const months_and_days = [0, 1, 2, 9, 10, 13, 40]
 const minutes = [0, 1, 9 * 60 + 5, 9 * 60 + 59, 10 * 60, 23 * 60 + 58, 23 * 60 + 59]
 
