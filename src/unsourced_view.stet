@@ -3,7 +3,7 @@ import extra/term_ui as ui
 import ./app { App }
 import ./pages { FactPage }
 import ./story { World }
-import ./widgets { cite, nothing }
+import ./widgets { cite, date_cell, nothing }
 import ./wording
 
 pub fn show(edit app: App) {
@@ -26,7 +26,7 @@ pub fn show(edit app: App) {
 fn use_row(app: App, row: Size) {
   point = app.unsourced[row]
   ui.row(gap: 1, () => {
-    ui.label("{app.known.world.scenes[point.scene].date}", width: :fixed(16))
+    date_cell(app.known.world.scenes[point.scene].date)
     ui.text(wording.event(app.known.world, point), width: :fill)
   })
 }

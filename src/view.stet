@@ -6,13 +6,13 @@ import ./fact_view
 import ./pages { Page }
 import ./scene_view
 import ./unsourced_view
-import ./widgets { alarm, muted, nothing, strong }
+import ./widgets { alarm, date_cell, muted, nothing, strong }
 import ./wording
 
 const notice_time = 2s
 
 const timeline_columns = [
-  ui.TableColumn { title: "Date", width: :fixed(16) },
+  ui.TableColumn { title: "Date", width: :fit },
   ui.TableColumn { title: "Scene" },
   ui.TableColumn { title: "Book", width: :percent(22) },
   ui.TableColumn { title: "No source", width: :fixed(9), align: :right },
@@ -127,7 +127,7 @@ fn timeline_cell(app: App, index: Size, column: Size) {
   scene = app.known.world.scenes[index]
   style = Style { dim: app.character is some(person) and not scene.present.has(person) }
   match column {
-    0 => ui.label("{scene.date}", style: style)
+    0 => date_cell(scene.date, style)
     1 => ui.label(scene.title, style: style)
     2 => ui.label(scene.book, style: style)
     else => {
