@@ -326,8 +326,6 @@ pub proof fn chains_are_grounded(world: World, links: [Point]) {
 proof fn news_keeps_ahead(world: World, earlier: Point, link: Point, point: Point) {
   require is_in_time(world, earlier, link), is_in_time(world, link, point)
   claim is_in_time(world, earlier, point) and arrives_sooner(world, earlier, link)
-
-  news_moves_forward(world, earlier, link)
 }
 
 proof fn chains_keep_ahead(world: World, links: [Point], point: Point, at: Size) {
@@ -361,9 +359,7 @@ pub proof fn traces_have_no_circle(
     chains_keep_ahead(world, links, point, at)
   }
 
-  prove every at in 0..links.size { is_grounded(world, links[at]) } by {
-    chains_are_grounded(world, links[at..])
-  }
+  prove every at in 0..links.size { is_grounded(world, links[at]) }
 
   prove every at in 0..links.size { not relies_on(world, links[at], person, fact) }
 

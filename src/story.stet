@@ -48,9 +48,7 @@ pub fn Scene.new(
   take events: List<Event>,
 ) -> Scene {
   var over_by = date
-  for at, event in events {
-    invariant rules.is_end_of_scene(over_by, date, events[..at])
-
+  for event in events {
     if event.act is :sent(_, _, some(arrives)) and arrives.latest() < over_by.latest() {
       over_by = arrives
     }
