@@ -7,6 +7,12 @@
   fine, but a guess never hides one that isn't.
 - **Does a listener know a fact if the teller had no source for it?** No, since every chain has to
   end at a witness. So one slip by an author also lists each use that depends on it.
+- **Are two labels with the same statement one secret?** Today they're two. The screens show only
+  statements, so a scene can list one as known and mark the same words NO SOURCE. They could be
+  merged, or refused.
+- **Should characters and the calendar be declared?** Today they aren't, so `O'Neil` and `O’Neil`
+  are two people, `present Bo # hiding` makes a third, and a swapped day and month passes. Declaring
+  them would catch those, and would need more lines in every world.
 
 ## Rules that must always hold
 1. Knowledge follows the order of events in the story, whatever order the books came out in.
@@ -39,4 +45,5 @@
 - The filter also narrows the list of uses with no source, and the timeline's counts. The count in
   the title bar is always for the whole world.
 - A story may come from a pipe, but then a reload is refused.
-- A reload closes any open pages. It keeps the filter, unless that character has gone.
+- A reload closes any open pages. It keeps the filter, unless that character has gone. The selection
+  keeps its position in the timeline, so it's on another scene if one was added or cut above it.

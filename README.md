@@ -25,8 +25,8 @@ to see the authors' four slips.
 | `q` | Quit |
 
 ## Story files
-Give it any number of UTF-8 files, in any order. It never changes them, and one that's named twice is
-read once. Indenting is optional, and a line that begins with `#` is a comment.
+Give it any number of UTF-8 files, in any order. It never changes them, and one that's named twice
+is read once. Indenting is optional, and a line that begins with `#` is a comment.
 
     book The Salt Crown
     fact heir, Pip is the drowned queen's son
@@ -65,6 +65,8 @@ These hold for every answer, on any scenes. src/rules.stet says what their words
   order of lines within a scene, and not on the order of the books.
 - At every step, a chain follows the news from a witness that arrived first. Nothing in it is dated
   after the scene that it's traced from.
+- Once someone has a source in a scene, a letter that's sent in that scene never replaces it. Nor
+  does any other letter that's too late for the scene, if the scene has a time.
 - A scene lists exactly the facts that have a chain, each once, with the latest news at the top.
   The source that it gives for a fact is where that fact's chain begins.
 - Telling, sending or using a fact is marked as having no source exactly when it has no chain.
@@ -84,10 +86,12 @@ does are only tested.
 **The files**
 - If the files load, each line was blank, a comment, or began with one of the eight words above.
   Each scene and each event is in the world, under its file and line.
+- A reload only reads what it has just found to be a plain file.
 
-This proof begins once a file is split into lines and their spaces are tidied. That part is only
-tested, and so are what's read from within a line, the effect of `book`, `fact` and `present`, that
-a good file is accepted, and which line a mistake names.
+The first proof begins once a file is split into lines and those are tidied. That part is only
+tested, and so are what's read from within a line, the effect of `book`, `fact` and `present`, which
+scene an event is put in, that nothing is read twice, that a good file is accepted, and which line a
+mistake names.
 
 ## What's tested
 Also only tested: the order of scenes whose dates tie, which near misses are chosen and in what
@@ -95,9 +99,10 @@ order, the character picker, and the terminal. It isn't proved that the program 
 - A slow model checks the timeline, every fact list and chain, and the reasons, on random worlds
   that span years, months and minutes.
 - Tours of those worlds by keys compare the screens with the model, through filters and reloads.
-- Those worlds are written with odd spaces and line breaks, and read back. A bad line has to be
-  named wherever it's put, and adding or dropping a word has to show.
-- A script drives the built program through 100,000 scenes.
+- Those worlds are written with odd spaces, line breaks and invisible characters, and read back. A
+  bad line has to be named wherever it's put, and adding or dropping a word has to show.
+- A script drives the built program through 100,000 scenes, and through as many repeats of news
+  that comes too late. It also tries to reload from pipes.
 
 Checked at each load: no letter arrives before it's sent, every fact is stated, and whoever
 witnesses, tells, sends or uses one is present.

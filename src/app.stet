@@ -60,7 +60,8 @@ pub fn App.new(take world: World) -> App {
   App { scenes: scenes_with(known.world, none), unsourced, diagnosis, known }
 }
 
-// Keeps the filter and her place in each list. Open pages close, since their rows are out of date.
+// Keeps the filter, and her position in each list, where another scene or use may now be. Open
+// pages close, since their rows are out of date.
 pub fn App.replace_world(edit self, take world: World) {
   claim identical(@known.world, old world) and @opened.is_empty()
   claim @character
@@ -77,7 +78,7 @@ pub fn App.replace_world(edit self, take world: World) {
 pub fn App.selected_scene(self) -> Size? { try @scenes.get(@scene_row) }
 
 // Changes the world or the filter, along with the lists that follow from them. The selection stays
-// on its scene if it can, and otherwise moves to the next one that's listed.
+// at its position in the whole timeline if it can, and otherwise moves to the next that's listed.
 fn App.relist(
   edit self,
   take known: Frozen<Knowledge>,

@@ -328,6 +328,7 @@ proof fn news_keeps_ahead(world: World, earlier: Point, link: Point, point: Poin
   claim is_in_time(world, earlier, point) and arrives_sooner(world, earlier, link)
 }
 
+// So each link of a chain is in time wherever its first link is, and ranks ahead of that.
 proof fn chains_keep_ahead(world: World, links: [Point], point: Point, at: Size) {
   require leads_to_witness(world, links), is_in_time(world, links[0], point), at < links.size
   claim is_in_time(world, links[at], point)

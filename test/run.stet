@@ -1,5 +1,5 @@
 // Types into the built program, PROGRAM, on a terminal of its own, and checks what it draws for
-// worlds far larger than any real one.
+// worlds far larger than any real one, and for stories that come from pipes.
 import exec
 import file_details
 import io
