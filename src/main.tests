@@ -53,6 +53,24 @@ test "a mistake in a file is reported before the screen opens" {
   expect Log.lines == ["whoknows: b.story:2: write: scene DATE, TITLE"]
 }
 
+// Writes a.story, which states one fact and goes on with these lines.
+fn write_story(lines: [Str]) {
+  Fs.files["a.story"] = copy "fact heir, Pip is the queen's son\n{lines.join("\n")}".bytes
+}
+
+// What's logged when the files are refused. If they load, the program is stopped by a q.
+fn refusal() -> Text {
+  Stdin.after(1s, "q")
+  expect main() == 1 and Stdout.out.is_empty()
+  Log.lines.join("\n")
+}
+
+test "names that differ only in case and in their marks are refused" {
+  run_as_written()
+  write_story(["scene 412-03-14, One", "present T'Kal", "scene 412-03-15, Two", "present t’kal"])
+  expect refusal() == `whoknows: a.story:5: "t'kal" is spelled "T'Kal" at a.story:3`
+}
+
 test "a missing file is reported" {
   run_as_written()
   _ = Fs.files.swap_remove("b.story")

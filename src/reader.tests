@@ -94,6 +94,21 @@ test "a character that can't be seen doesn't make a second person" {
     == [Person("Maren")]
 }
 
+test "a mark that looks like an apostrophe or a hyphen doesn't make a second person" {
+  apostrophe = each("\u{2019}", "\u{2018}", "\u{2bc}")
+  hyphen = each("\u{2010}", "\u{2011}", "\u{2013}")
+  name = "T{apostrophe}Kal{hyphen}Ell"
+  expect world_of(["scene 1-1-1, A\npresent {name}\nscene 1-1-2, B\npresent T'Kal-Ell"]).cast
+    == [Person("T'Kal-Ell")]
+}
+
+test "those marks stay as written in all but names" {
+  text = "‘Mar\u{2011}Ell’\u{2013}T\u{2bc}Kal\u{2010}"
+  world = world_of(["book {text}\nfact {text}, {text}\nscene 1-1-1, {text}"])
+  expect world.scenes[0].book == text and world.scenes[0].title == text
+  expect world.statements.get(Fact(text)) == text
+}
+
 test "a joiner is kept, since it can be seen in Persian and in emoji" {
   title = each("نامه\u{200c}ها", "👩\u{200d}🌾")
   expect world_of(["scene 1-1-1, {title}"]).scenes[0].title == title

@@ -75,6 +75,59 @@ test "the picker finds a name that's typed as a file may write it" {
   expect screen(["c", "{typed}\r"]).contains("Scenes with Old Tam")
 }
 
+const heir = "fact heir, Pip is the queen's son\n"
+
+// The rows of the picker, after these keys have been typed into it.
+fn picker_rows(app: App, typed: Str) -> List<Text> {
+  lines = type_into(app, ["c", typed]).text().lines().map(line => Text(line))
+  top = lines.find_where(line => line.contains("Choose a character")) else panic("no picker")
+  lines[top + 3..]
+    .filter_map(line => Text((try line.split_text("│").get(2)).trim()))
+    .filter(row => not row.is_empty())
+}
+
+test "a name is one character whether its apostrophe is curled or plain" {
+  confession = heir + """
+    scene 412-03-14, The confession
+    present Oda, T'Kal
+    witnessed heir by Oda
+    told heir by Oda
+    """
+  feast = "scene 412-04-01, The queen’s feast\npresent T’Kal\nused heir by T'Kal"
+  app = App.new(world_of(each([confession[..], feast], [feast, confession[..]])))
+  timeline = type_into(app, []).text()
+  expect timeline.contains("Every use has a source") and timeline.contains("The queen’s feast")
+  expect picker_rows(app, "") == ["(everyone)", "Oda", "T'Kal"]
+  expect picker_rows(app, "t’k") == ["T'Kal"]
+  expect flatten(type_into(app, [end, "\r"]).text())
+    .contains("Pip is the queen's son heard it from Oda on 412-03-14")
+  chain = type_into(app, [end, "\r", "\r"]).text()
+  expect chain.contains("● T'Kal heard it from Oda") and chain.contains("◆ Oda witnessed it")
+}
+
+test "a name is one character whichever hyphen it has, and another with none" {
+  story = heir + """
+    scene 412-03-14, The letter
+    present Oda
+    witnessed heir
+    sent heir by Oda, to Mar\u{2011}Ell, arrives 412-03-20
+    scene 412-03-18, Too soon
+    present Mar\u{2013}Ell
+    used heir by Mar-Ell
+    scene 412-04-01, In time
+    present Mar-Ell, MarEll
+    used heir by Mar-Ell
+    used heir by MarEll
+    """
+  app = App.new(world_of([story]))
+  uses = flatten(type_into(app, ["u"]).text())
+  expect uses.contains("2 uses with no source")
+  expect uses.contains("412-03-18 Mar-Ell uses: Pip is the queen's son 412-04-01 MarEll uses")
+  expect uses.contains("The letter from Oda to Mar-Ell doesn't arrive until 412-03-20.")
+  expect type_into(app, ["u", down]).text().contains("MarEll never learns it")
+  expect picker_rows(app, "") == ["(everyone)", "Mar-Ell", "MarEll", "Oda"]
+}
+
 test "a scene shows what the character knows on entering it, with the latest news first" {
   crowning = screen(["c", "corvin\r", end, "\r"])
   expect crowning.contains("What Corvin knows on entering")
