@@ -7,7 +7,9 @@ import ./knowledge { Knowledge }
 import ./leads { Reason }
 import ./story { Fact, Person, Point, World }
 
-pub const names: List<Text> = ["Ann", "Bo", "Cy", "Di", "Ed"]
+pub const names: List<Text> = ["Ann", "Bo", "Mar-Ell", "MarEll", "'Ka-Dun-T'al"]
+const apostrophes = ['\'', '\u{2019}', '\u{2018}', '\u{2bc}']
+const hyphens = ['-', '\u{2010}', '\u{2011}', '\u{2013}']
 const facts: List<Text> = ["heir", "poison", "tunnel"]
 
 // These put the numbers in a different order from their digits, and take in both ends of a day.
@@ -39,6 +41,20 @@ fn When.written(self) -> Text {
 }
 
 pub fn pick<T: Copy>(edit rng: random.Rng, items: [T]) -> T { items[rng.below(items.size)] }
+
+// Names as someone may type them, with any kind of apostrophe or hyphen for each one.
+pub fn retyped(edit rng: random.Rng, text: Str) -> Text {
+  var typed = ""
+  for c in text.chars {
+    typed.push_char(match c {
+      '\'' => pick(edit rng, apostrophes)
+      '-' => pick(edit rng, hyphens)
+      else => c
+    })
+  }
+
+  typed
+}
 
 // One world's dates. It has only a few days, so that scenes and letters often share one, and each
 // day is the last with one number changed, so that any of the three can decide their order.
@@ -89,16 +105,25 @@ fn Sketch.ends(self) -> List<When> {
 fn Sketch.is_over_before(self, when: When) -> Bool { @ends().any(end => end.precedes(when)) }
 
 // A scene's title is its position in the model.
-fn Sketch.written(self, index: Int) -> Text {
-  var text = "book B{@book}\nscene {@when.written()}, {index}\npresent {@present.join(", ")}\n"
-  for Line { who, deed, fact } in @lines {
+fn Sketch.written(self, index: Int, edit rng: random.Rng) -> Text {
+  present = retyped(edit rng, @present.join(", "))
+  var text = "book B{@book}\nscene {@when.written()}, {index}\npresent {present}\n"
+  for Line { who: speaker, deed, fact } in @lines {
+    who = retyped(edit rng, speaker)
     text.add(match deed {
       :sees([]) => "witnessed {fact}\n"
-      :sees(witnesses) => "witnessed {fact} by {witnesses.join(", ")}\n"
+      :sees(witnesses) => "witnessed {fact} by {retyped(edit rng, witnesses.join(", "))}\n"
       :says => "told {fact} by {who}\n"
       :uses => "used {fact} by {who}\n"
-      :writes(to, some(arrives)) => "sent {fact} by {who}, to {to}, arrives {arrives.written()}\n"
-      :writes(to, none) => "sent {fact} by {who}, to {to}, never arrives\n"
+      :writes(to, arrives) => {
+        arrival: Text = if arrives is some(when) {
+          "arrives {when.written()}"
+        } else {
+          "never arrives"
+        }
+
+        "sent {fact} by {who}, to {retyped(edit rng, to)}, {arrival}\n"
+      }
     })
   }
 
@@ -106,13 +131,14 @@ fn Sketch.written(self, index: Int) -> Text {
 }
 
 // `known` has a scene, a line, a person and a fact, if they know it just before that line.
-pub data Model { sketches: List<Sketch>, known: Set<(Int, Int, Text, Text)> = Set() }
+pub data Model { seed: Int, sketches: List<Sketch>, known: Set<(Int, Int, Text, Text)> = Set() }
 
 pub fn random_model(seed: Int) -> Model {
   var rng = random.new(seed)
   calendar = random_calendar(edit rng)
   topics = rng.sample(facts, 1 + rng.below(facts.size))
   var model = Model {
+    seed,
     sketches: List.filled_by(rng.below(16), _ => random_sketch(edit rng, calendar, topics)),
   }
 
@@ -123,12 +149,19 @@ pub fn random_model(seed: Int) -> Model {
 // The model's scenes, written out in three files.
 pub fn Model.files(self) -> List<Text> {
   statements = facts.map(fact => "fact {fact}, Secret of the {fact}\n").join("")
-  var files = List.filled(3, statements)
-  for index, sketch in @sketches { files[sketch.file].add(sketch.written(index)) }
+  var files = List.filled(3, statements), rng = random.new(@seed)
+  for index, sketch in @sketches { files[sketch.file].add(sketch.written(index, edit rng)) }
   files
 }
 
 pub fn Model.world(self) -> World { world_of(@files().map(file => file[..])) }
+
+// Everyone who is in a scene or is written to.
+pub fn Model.cast(self) -> List<Text> {
+  names.filter(name => @sketches.any(sketch => {
+    sketch.present.has(name) or sketch.lines.any(line => line.deed is :writes(to, _) and to == name)
+  }))
+}
 
 pub fn Model.is_sound(self, scene: Int, step: Int) -> Bool {
   line = @sketches[scene].lines[step]
@@ -304,6 +337,7 @@ fn check_world(seed: Int) {
   model = random_model(seed)
   known = Knowledge.new(model.world())
   expect known.world.scenes.map(scene => scene.title) == model.timeline().map(index => "{index}")
+  expect known.world.cast.map(person => Text(person)) == model.cast().sorted()
 
   var unsourced = List<Point>()
   for scene in 0..model.sketches.size {

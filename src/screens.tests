@@ -3,7 +3,7 @@
 import random
 import extra/term_ui as ui
 import ./app { App }
-import ./model { Model, Spot, When, names, random_model }
+import ./model { Model, Spot, When, random_model, retyped }
 import ./view
 
 const down = "\x1b[B"
@@ -69,19 +69,17 @@ fn Tour.uses(self) -> List<Spot> {
   })
 }
 
-fn Tour.is_in_cast(self, name: Str) -> Bool {
-  @model.sketches.any(sketch => {
-    sketch.present.has(name) or sketch.lines.any(line => line.deed is :writes(to, _) and to == name)
-  })
-}
-
 // Someone whom the picker offers, if there's anyone.
-fn Tour.anyone(edit self) -> Text? { @rng.choice(names.filter(name => @is_in_cast(name))) }
+fn Tour.anyone(edit self) -> Text? { @rng.choice(@model.cast()) }
+
+fn Tour.choose(edit self, name: Str) {
+  @press("c")
+  @press("{retyped(edit @rng, name)}\r")
+}
 
 fn Tour.change_filter(edit self) {
   @filter = if @rng.below(4) == 0 { none } else { @anyone() }
-  @press("c")
-  @press("{@filter else ""}\r")
+  @choose(@filter else "")
   if @filter is not none and @rng.below(3) == 0 {
     @press("a")
     @shows_all = not @shows_all
@@ -92,7 +90,7 @@ fn Tour.change_filter(edit self) {
 fn Tour.reload(edit self) {
   @model = random_model(@rng.below(1_000_000))
   @app.replace_world(@model.world())
-  if @filter is some(name) and not @is_in_cast(name) { @filter = none }
+  if @filter is some(name) and not @model.cast().has(name) { @filter = none }
   @press("")
 }
 
@@ -250,8 +248,7 @@ fn Tour.visit(edit self, scenes: [Int]) {
   @press(right)
   @check_scene(scene, present[((present.find(first) else -1) + 1) % present.size])
   other = @anyone() else panic("a scene has a cast")
-  @press("c")
-  @press("{other}\r")
+  @choose(other)
   @check_scene(scene, other)
   @check_events(scene)
 }
