@@ -22,6 +22,8 @@
 5. If the dates show that the news reached someone in time, they're shown as knowing it.
 6. The list of uses with no source has every such use, and nothing else.
 7. No line of a story is skipped in silence. If one can't be understood, I'm told which.
+8. Whichever apostrophes and hyphens an author types in a name, of those below, the cast, what each
+   person knows, the chains and the list of uses are the same.
 
 ## Other rules
 - Telling a fact or sending it counts as a use, even if the letter is lost.
@@ -35,6 +37,9 @@
   That order passes on no knowledge.
 - A character needs no declaration. Two names that differ only in case are refused as a slip, and
   a name can't have a comma.
+- In a name, ’ ‘ and ʼ count as the plain apostrophe, and U+2010, U+2011 and the en dash as the
+  plain hyphen. It's shown with the plain marks, in messages too, and the picker takes any of them.
+  Leaving a mark out makes another name. Labels, titles and statements keep theirs.
 - Characters that can't be seen, such as soft hyphens and zero-width spaces, are ignored. One that
   modifies the letter before it, such as a joiner, counts as spelling.
 - A fact may be stated again in the same words. One label with two statements is refused.

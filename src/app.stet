@@ -1,9 +1,9 @@
 // What the editor is looking at. This module knows nothing about the screen or its keys.
-import unicode
 import ./knowledge { Knowledge }
 import ./pages { FactPage, Page, ScenePage }
 import ./reader
 import ./rules
+import ./spelling
 import ./story { Person, Point, World }
 
 // The two lists from which pages are opened.
@@ -182,12 +182,12 @@ pub fn App.toggle_every_scene(edit self) { @relist(@known, @character, not @show
 
 // The picker's rows, where none stands for everyone.
 pub fn App.choices(self, typed: Str) -> List<Person?> {
-  key = unicode.name_key(reader.tidy(typed))
+  key = spelling.key(reader.tidy(typed))
   var choices: List<Person?> = if key.is_empty() and @opened.is_empty() { [none] } else { [] }
 
   // A name that's typed in full comes first, so that Enter takes Ann and not Aunt Anna.
-  matches = @known.world.cast.filter(person => unicode.name_key(Text(person)).contains(key))
-  for person in matches.sorted_by(person => unicode.name_key(Text(person)) != key) {
+  matches = @known.world.cast.filter(person => spelling.key(Text(person)).contains(key))
+  for person in matches.sorted_by(person => spelling.key(Text(person)) != key) {
     choices.push(person)
   }
 

@@ -1,6 +1,7 @@
 // Reads story files into a World. README.md describes the format.
 import unicode
 import ./date { Date }
+import ./spelling
 import ./story { Act, Event, Fact, Person, Place, Scene, World }
 
 pub data StoryFile { name: Text, contents: List<u8> }
@@ -27,7 +28,7 @@ data Draft {
 type Reader {
   scenes: List<Scene> = [],
   statements: Map<Fact, Written> = Map(),
-  names: Map<Text, Written> = Map(),  // by unicode.name_key
+  names: Map<Text, Written> = Map(),  // by spelling.key
   place: Place = Place { file: "", line: 0 },
   book: Text = "",
   draft: Draft? = none,
@@ -302,21 +303,24 @@ fn Reader.read_date(self, text: Str) -> Date {
 
 // Adds a new name to the cast. One that differs from another only in case is taken for a slip.
 fn Reader.read_name(edit self, text: Str) -> Person {
-  name = text.trim()
+  person = person_named(text)
+  name = Text(person)
   if name.is_empty() { fail @mistake("a name is missing") }
-  first = @names.get_or_insert(unicode.name_key(name), Written { text: name, place: @place })
+  first = @names.get_or_insert(spelling.key(name), Written { text: name, place: @place })
   if first.text != name {
     fail @mistake("\"{name}\" is spelled \"{first.text}\" at {first.place}")
   }
 
-  Person(name)
+  person
 }
 
 fn Reader.read_present_name(self, text: Str) -> Person {
-  person = Person(text.trim())
+  person = person_named(text)
   if not @scene().present.has(person) { fail @mistake("\"{person}\" isn't present in this scene") }
   person
 }
+
+fn person_named(text: Str) -> Person { Person(spelling.with_plain_marks(text.trim())) }
 
 // Without a comma, the second part is empty.
 fn cut_at_comma(text: Str) -> (Str, Str) {
