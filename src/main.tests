@@ -71,6 +71,19 @@ test "names that differ only in case and in their marks are refused" {
   expect refusal() == `whoknows: a.story:5: "t'kal" is spelled "T'Kal" at a.story:3`
 }
 
+test "a note after a name is refused" {
+  run_as_written()
+  (lines, number, name) = each(
+    ("present Oda, Bo # hiding", 3, "Bo # hiding"),
+    ("present Oda, Bo #hiding", 3, "Bo #hiding"),
+    ("present Oda, # Bo", 3, "# Bo"),
+    ("present Oda\nsent heir by Oda, to Bo # abroad, never arrives", 4, "Bo # abroad"),
+  )
+  write_story(["scene 412-03-14, The confession", lines])
+  expect refusal()
+    == "whoknows: a.story:{number}: \"{name}\" isn't a name: a comment needs a line of its own"
+}
+
 test "a missing file is reported" {
   run_as_written()
   _ = Fs.files.swap_remove("b.story")

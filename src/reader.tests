@@ -109,6 +109,17 @@ test "those marks stay as written in all but names" {
   expect world.statements.get(Fact(text)) == text
 }
 
+test "each # in a name needs a digit straight after it" {
+  for name in ["Guard #2", "#9", "Guard #2b of Gate#10", "حارس #٢"] {
+    expect world_of(["scene 1-1-1, A\npresent {name}"]).cast == [Person(name)]
+  }
+
+  for name in ["#", "Bo#", "Guard # 2", "Guard ##2", "Guard #2 # asleep", "Bo #é #2"] {
+    expect mistake_in(["scene 1-1-1, A\npresent {name}"])
+      == "1.story:2: \"{name}\" isn't a name: a comment needs a line of its own"
+  }
+}
+
 test "a joiner is kept, since it can be seen in Persian and in emoji" {
   title = each("نامه\u{200c}ها", "👩\u{200d}🌾")
   expect world_of(["scene 1-1-1, {title}"]).scenes[0].title == title

@@ -128,6 +128,19 @@ test "a name is one character whichever hyphen it has, and another with none" {
   expect picker_rows(app, "") == ["(everyone)", "Mar-Ell", "MarEll", "Oda"]
 }
 
+test "a numbered name, and a title or a statement with a #, are shown as written" {
+  story = heir + """
+    fact cell, Cell # 9 is empty
+    scene 412-03-14, Letter #2 # draft
+    present Oda, Guard #2
+    witnessed cell
+    used cell by Guard #2
+    """
+  scene = type_into(App.new(world_of([story])), ["\r"]).text()
+  expect scene.contains("Every use has a source") and scene.contains("Letter #2 # draft")
+  expect scene.contains("Guard #2 uses: Cell # 9 is empty")
+}
+
 test "a scene shows what the character knows on entering it, with the latest news first" {
   crowning = screen(["c", "corvin\r", end, "\r"])
   expect crowning.contains("What Corvin knows on entering")
