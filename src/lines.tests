@@ -1,7 +1,7 @@
 // Checks that no line of a story is skipped in silence, on random worlds in random layouts.
 import random
 import ./date { Date }
-import ./model { Line, Sketch, When, pick, random_model }
+import ./model { Line, Sketch, When, names, pick, random_model }
 import ./reader { Mistake, StoryFile }
 import ./story { Act, Fact, Person, Place, World }
 
@@ -66,11 +66,16 @@ fn read(files: [Manuscript], seed: Int) -> World {
   }))
 }
 
+fn mistake_in(files: [Manuscript], seed: Int) -> Mistake? {
+  _ = read(files, seed) catch mistake { return mistake }
+  none
+}
+
 fn date_of(when: When) -> Date {
   Date { year: when.year, month: when.month, day: when.day, time: when.minute }
 }
 
-fn people(names: [Text]) -> List<Person> { names.map(name => Person(name)) }
+fn people(group: [Text]) -> List<Person> { group.map(name => Person(name)) }
 
 fn act_of(sketch: Sketch, line: Line) -> Act {
   match line.deed {
@@ -144,6 +149,31 @@ test "a line that can't be understood is named, wherever it is" (seed: u32) {
   }
 
   panic("{place} was skipped")
+}
+
+const notes: List<Text> = [" # hiding", " #hiding", "# 2 doors off", " #", " ##3", " #1 # é"]
+
+test "a note after any name is refused, with that name and its line" (seed: u32) {
+  var rng = random.new(seed), files = manuscripts(seed)
+  index = rng.below(files.size)
+  for place in files[index].places(["present", "witnessed", "told", "sent", "used"]) {
+    line = copy files[index].lines[place.line - 1]
+    var parts = line.utf8_lossy().split(',').map(part => Text(part))
+
+    // Each part ends with a name, but for a letter's arrival and a "witnessed" that names nobody.
+    if line.starts_with("witnessed") and not line.contains(" by ") { continue }
+    at = rng.below(if line.starts_with("sent") { 2 } else { parts.size })
+    note = pick(edit rng, notes)
+    parts[at].add(note)
+    files[index].lines[place.line - 1] = parts.join(",").into_bytes()
+    mistake = mistake_in(files, seed) else panic("the note at {place} was accepted")
+    expect mistake.place == place
+    expect names.any(name => {
+      mistake.message == "\"{name}{note}\" isn't a name: a comment needs a line of its own"
+    })
+
+    files[index].lines[place.line - 1] = line
+  }
 }
 
 // Whether the files are refused, or give another world than this.

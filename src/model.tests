@@ -7,7 +7,7 @@ import ./knowledge { Knowledge }
 import ./leads { Reason }
 import ./story { Fact, Person, Point, World }
 
-pub const names: List<Text> = ["Ann", "Bo", "Mar-Ell", "MarEll", "'Ka-Dun-T'al"]
+pub const names: List<Text> = ["Ann", "Bo #2", "Mar-Ell", "MarEll", "'Ka-Dun-T'al"]
 const apostrophes = ['\'', '\u{2019}', '\u{2018}', '\u{2bc}']
 const hyphens = ['-', '\u{2010}', '\u{2011}', '\u{2013}']
 const facts: List<Text> = ["heir", "poison", "tunnel"]

@@ -19,3 +19,9 @@ fn plain_mark(c: Char) -> Char {
 
 // Two texts have the same key if they differ only in case or in those marks.
 pub fn key(text: Str) -> Text { with_plain_marks(unicode.name_key(text)) }
+
+// A # in a name begins a note, unless it's part of a number, as in "Guard #2".
+pub fn has_note(name: Str) -> Bool {
+  (_, some(rest)) = name.cut('#') else return false
+  not rest.split('#').all(after => after.chars.first() is some(c) and unicode.is_digit(c))
+}

@@ -2,9 +2,10 @@
 import unicode
 import ./date { Date }
 import ./rules
+import ./spelling
 
 // A character's name.
-pub type Person = distinct Text
+pub type Person = distinct Text where not spelling.has_note(Text(it))
 
 // The one-word label by which scenes refer to a fact.
 pub type Fact = distinct Text
