@@ -24,6 +24,7 @@
 7. No line of a story is skipped in silence. If one can't be understood, I'm told which.
 8. Whichever apostrophes and hyphens an author types in a name, of those below, the cast, what each
    person knows, the chains and the list of uses are the same.
+9. A note after a name never silently becomes part of a character.
 
 ## Other rules
 - Telling a fact or sending it counts as a use, even if the letter is lost.
@@ -40,6 +41,8 @@
 - In a name, ’ ‘ and ʼ count as the plain apostrophe, and U+2010, U+2011 and the en dash as the
   plain hyphen. It's shown with the plain marks, in messages too, and the picker takes any of them.
   Leaving a mark out makes another name. Labels, titles and statements keep theirs.
+- A name with a `#` is refused on any line, unless a digit of any script comes straight after each
+  one. The message quotes the name, and says that a comment needs a line of its own.
 - Characters that can't be seen, such as soft hyphens and zero-width spaces, are ignored. One that
   modifies the letter before it, such as a joiner, counts as spelling.
 - A fact may be stated again in the same words. One label with two statements is refused.

@@ -14,7 +14,7 @@ pub Mistake is Shown {
 }
 
 // Some text, and the first place where it was written.
-data Written { text: Text, place: Place }
+data Written<T> { text: T, place: Place }
 
 // A scene whose lines are still being read.
 data Draft {
@@ -27,8 +27,8 @@ data Draft {
 
 type Reader {
   scenes: List<Scene> = [],
-  statements: Map<Fact, Written> = Map(),
-  names: Map<Text, Written> = Map(),  // by spelling.key
+  statements: Map<Fact, Written<Text>> = Map(),
+  names: Map<Text, Written<Person>> = Map(),  // by spelling.key
   place: Place = Place { file: "", line: 0 },
   book: Text = "",
   draft: Draft? = none,
@@ -85,7 +85,7 @@ pub fn read(files: [StoryFile]) -> World {
 
   reader.check_facts_are_stated()
   statements = Map.of_pairs(reader.statements.map((fact, written) => (fact, written.text)))
-  cast = reader.names.map((_, written) => Person(written.text))
+  cast = reader.names.map((_, written) => written.text)
   World.new(reader.scenes, statements, cast)
 }
 
@@ -303,24 +303,26 @@ fn Reader.read_date(self, text: Str) -> Date {
 
 // Adds a new name to the cast. One that differs from another only in case is taken for a slip.
 fn Reader.read_name(edit self, text: Str) -> Person {
-  person = person_named(text)
-  name = Text(person)
-  if name.is_empty() { fail @mistake("a name is missing") }
-  first = @names.get_or_insert(spelling.key(name), Written { text: name, place: @place })
-  if first.text != name {
-    fail @mistake("\"{name}\" is spelled \"{first.text}\" at {first.place}")
+  person = @person_named(text)
+  if Text(person).is_empty() { fail @mistake("a name is missing") }
+  first = @names.get_or_insert(spelling.key(Text(person)), Written { text: person, place: @place })
+  if first.text != person {
+    fail @mistake("\"{person}\" is spelled \"{first.text}\" at {first.place}")
   }
 
   person
 }
 
 fn Reader.read_present_name(self, text: Str) -> Person {
-  person = person_named(text)
+  person = @person_named(text)
   if not @scene().present.has(person) { fail @mistake("\"{person}\" isn't present in this scene") }
   person
 }
 
-fn person_named(text: Str) -> Person { Person(spelling.with_plain_marks(text.trim())) }
+fn Reader.person_named(self, text: Str) -> Person {
+  name = spelling.with_plain_marks(text.trim())
+  Person.of(name) else fail @mistake("\"{name}\" isn't a name: a comment needs a line of its own")
+}
 
 // Without a comma, the second part is empty.
 fn cut_at_comma(text: Str) -> (Str, Str) {
