@@ -84,6 +84,18 @@ test "a note after a name is refused" {
     == "whoknows: a.story:{number}: \"{name}\" isn't a name: a comment needs a line of its own"
 }
 
+test "two labels with one statement are refused, at the one that's read second" {
+  run_as_written()
+  write_story([each("", "scene 1-1-1, A\npresent Oda\nwitnessed heir\nused prince by Oda")])
+  Fs.files["b.story"] = copy "fact prince, PIP is the queen’s son".bytes
+  (first, second, message) = each(
+    ("a.story", "b.story", `b.story:1: "prince" says the same as "heir" at a.story:1`),
+    ("b.story", "a.story", `a.story:1: "heir" says the same as "prince" at b.story:1`),
+  )
+  Env.arguments = [first, second]
+  expect refusal() == "whoknows: {message}"
+}
+
 test "a missing file is reported" {
   run_as_written()
   _ = Fs.files.swap_remove("b.story")
@@ -122,6 +134,23 @@ test "a reload that fails says why, and keeps the old world" {
   screen = screen_after_reloading("scene 1-1-3")
   expect screen.contains("Not reloaded: b.story:1: write: scene DATE, TITLE")
   expect screen.contains("1-01-01  The wreck")
+}
+
+test "so does one that finds a second label for a statement, or a note after a name" {
+  run_as_written()
+  write_story(["scene 1-1-1, The wreck"])
+  story = "fact heir, Pip is the queen's son\nfact nephew, Pip is the queen's sister's son\n"
+  Fs.files["b.story"] = copy story.bytes
+  (added, message) = each(
+    (
+      "fact prince, Pip is the queen's son",
+      `b.story:3: "prince" says the same as "heir" at a.story:1`,
+    ),
+    ("scene 1-1-2, The wake\npresent Bo # hiding", `b.story:4: "Bo # hiding" isn't a name`),
+  )
+  screen = screen_after_reloading(story + added)
+  expect screen.contains("Not reloaded: {message}")
+  expect screen.contains("1-01-01  The wreck") and not screen.contains("The wake")
 }
 
 test "a file that's named twice is read once" {

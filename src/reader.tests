@@ -84,6 +84,12 @@ test "a fact may be stated in any file, and again in the same words" {
     == `2.story:1: "heir" says something else at 1.story:1`
 }
 
+test "a label that's stated again needs the very same words" {
+  statement = each("pip's heir", "Pip’s heir", "Oda's heir")
+  expect mistake_in(["fact heir, Pip's heir\nfact other, Oda's heir\nfact heir, {statement}"])
+    == `1.story:3: "heir" says something else at 1.story:1`
+}
+
 test "an accent is the same however it was typed" {
   expect world_of(["scene 1-1-1, A\npresent Zo\u{eb}, Zoe\u{308}"]).cast.size == 1
 }
