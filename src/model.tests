@@ -42,7 +42,7 @@ fn When.written(self) -> Text {
 
 pub fn pick<T: Copy>(edit rng: random.Rng, items: [T]) -> T { items[rng.below(items.size)] }
 
-// Names as someone may type them, with any kind of apostrophe or hyphen for each one.
+// Text as someone may type it, with any kind of apostrophe or hyphen for each one.
 pub fn retyped(edit rng: random.Rng, text: Str) -> Text {
   var typed = ""
   for c in text.chars {

@@ -1,4 +1,6 @@
+import random
 import ./helpers { world_of }
+import ./model { pick, retyped }
 
 fn mistake_in(texts: [Str]) -> Text {
   _ = world_of(texts) catch mistake { return "{mistake}" }
@@ -88,6 +90,55 @@ test "a label that's stated again needs the very same words" {
   statement = each("pip's heir", "Pip’s heir", "Oda's heir")
   expect mistake_in(["fact heir, Pip's heir\nfact other, Oda's heir\nfact heir, {statement}"])
     == `1.story:3: "heir" says something else at 1.story:1`
+}
+
+// Each row is one secret, in different cases. The rows differ only by a mark or an accent.
+const secrets: List<List<Text>> = [
+  ["Zoë is Mar-Ell's heir", "ZOË IS MAR-ELL'S HEIR", "zoë is mar-ell's heir"],
+  ["Zoë is MarEll's heir", "ZOË is Marell's heir"],
+  ["Zoë is Mar-Ells heir", "Zoë is Mar-Ells Heir"],
+  ["Zoe is Mar-Ell's heir", "zOE is Mar-Ell's heir"],
+]
+
+// A line that states a fact, and its secret's row above.
+data Stated { label: Text, secret: Int, statement: Text, place: Text }
+
+// What's wrong with this line, given those that were read before it.
+fn clash(line: Stated, earlier: [Stated]) -> Text? {
+  if earlier.first_where(other => other.label == line.label) is some(first) {
+    if first.statement == line.statement { return none }
+    return "\"{line.label}\" says something else at {first.place}"
+  }
+
+  twin = try earlier.first_where(other => other.secret == line.secret)
+  "\"{line.label}\" says the same as \"{twin.label}\" at {twin.place}"
+}
+
+test "facts load unless two clash, and then the first clash is named" (seed: u32) {
+  var rng = random.new(seed)
+  var files = List.filled(3, Text())
+  var lines = List<Stated>()
+  var expected: Text? = none
+  for index, edit file in files {
+    for number in 1..=rng.below(3) {
+      secret = rng.below(secrets.size)
+      statement = retyped(edit rng, pick(edit rng, secrets[secret]))
+      fresh = Stated { label: "f{rng.below(8)}", secret, statement, place: "" }
+      said = if rng.below(3) == 0 { rng.choice(lines) else fresh } else { fresh }
+      line = Stated { ..said, place: "{index + 1}.story:{number}" }
+      file.add("fact {line.label}, {line.statement}\n")
+      if expected is none and clash(line, lines) is some(message) {
+        expected = "{line.place}: {message}"
+      }
+
+      lines.push(line)
+    }
+  }
+
+  var texts = files.map(file => file[..])
+  expect mistake_in(texts) == (expected else "no mistake")
+  rng.shuffle(edit texts)
+  expect (mistake_in(texts) == "no mistake") == (expected is none)
 }
 
 test "an accent is the same however it was typed" {

@@ -68,12 +68,23 @@ pub type World {
   claim every j in 0..@scenes.size {
     every i in 0..j { @scenes[i].date.earliest() <= @scenes[j].date.earliest() }
   }
+  claim can_be_told_apart(@statements)
+
+// The screens show statements and not labels, so no two facts may say the same.
+pub spec fn can_be_told_apart(statements: Map<Fact, Text>) -> Bool {
+  every fact, statement in statements {
+    every other, other_statement in statements {
+      fact == other or spelling.key(statement) != spelling.key(other_statement)
+    }
+  }
+}
 
 pub fn World.new(
   take scenes: List<Scene>,
   take statements: Map<Fact, Text>,
   take cast: List<Person>,
 ) -> World {
+  proved require can_be_told_apart(statements)
   claim is_permutation(result.scenes, old scenes)
 
   // The second sort is stable, so the first settles its ties, whatever order the files came in.
