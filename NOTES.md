@@ -7,9 +7,6 @@
   fine, but a guess never hides one that isn't.
 - **Does a listener know a fact if the teller had no source for it?** No, since every chain has to
   end at a witness. So one slip by an author also lists each use that depends on it.
-- **Are two labels with the same statement one secret?** Today they're two. The screens show only
-  statements, so a scene can list one as known and mark the same words NO SOURCE. They could be
-  merged, or refused.
 - **Should characters and the calendar be declared?** Today they aren't, so `O'Neil` and `O’Neil`
   are two people, `present Bo # hiding` makes a third, and a swapped day and month passes. Declaring
   them would catch those, and would need more lines in every world.
@@ -25,6 +22,7 @@
 8. Whichever apostrophes and hyphens an author types in a name, of those below, the cast, what each
    person knows, the chains and the list of uses are the same.
 9. A note after a name never silently becomes part of a character.
+10. No world that loads has two secrets with the same statement, whatever order its files are in.
 
 ## Other rules
 - Telling a fact or sending it counts as a use, even if the letter is lost.
@@ -46,6 +44,9 @@
 - Characters that can't be seen, such as soft hyphens and zero-width spaces, are ignored. One that
   modifies the letter before it, such as a joiner, counts as spelling.
 - A fact may be stated again in the same words. One label with two statements is refused.
+- Two labels with one statement are refused, and never merged, even if no scene refers to them. For
+  this, statements are the same if they differ only in case or in the marks above. The mistake is at
+  the line that's read second, and gives both labels and where the other was first stated.
 - Whoever witnesses, tells, sends or uses a fact has to be present. A letter's recipient needn't be.
 - The first mistake in the files stops the load, with its file and line, and exit code 1. If that
   happens at a reload, the old world stays on the screen with the message. A fact that no file

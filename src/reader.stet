@@ -28,11 +28,13 @@ data Draft {
 type Reader {
   scenes: List<Scene> = [],
   statements: Map<Fact, Written<Text>> = Map(),
+  labels: Map<Text, Fact> = Map(),            // by the spelling.key of their statements
   names: Map<Text, Written<Person>> = Map(),  // by spelling.key
   place: Place = Place { file: "", line: 0 },
   book: Text = "",
   draft: Draft? = none,
 }
+  claim every fact, written in @statements { @labels.get(spelling.key(written.text)) == fact }
 
 // Whether the scene that begins at `start`, or one of its events, was written at `place`.
 spec fn has_line(start: Place, events: [Event], place: Place) -> Bool {
@@ -221,10 +223,20 @@ fn Reader.read_fact(edit self, text: Str) {
   }
 
   // If two authors chose one label for two secrets, learning either would pass for both.
-  first = @statements.get_or_insert(Fact(label), Written { text: statement, place: @place })
-  if first.text != statement {
+  fact = Fact(label)
+  if @statements.get(fact) is some(first) {
+    if first.text == statement { return }
     fail @mistake("\"{label}\" says something else at {first.place}")
   }
+
+  // If they chose two labels for one secret, the same words could be both known and unknown.
+  key = spelling.key(statement)
+  if @labels.get(key) is some(other) {
+    fail @mistake("\"{label}\" says the same as \"{other}\" at {@statements[other].place}")
+  }
+
+  @labels[key] = fact
+  @statements[fact] = Written { text: statement, place: @place }
 }
 
 fn Reader.read_scene(edit self, text: Str) {
