@@ -102,6 +102,23 @@ fn load_repeats() {
   }
 }
 
+// No fact or name may be compared with all the others. At the end, a name is pasted in the picker.
+fn load_many_facts_and_names() {
+  var story = "scene 1-1-1, Muster\n"
+  for number in 0..repeats {
+    story.add("fact f{number}, The queen’s secret {number}\n")
+    story.add("present T’Kal\u{2011}Ell #{number}, T'Kal-Ell #{number}\n")
+  }
+
+  io.save("many.story", story + "used f7 by T\u{2bc}Kal\u{2013}Ell #31416")
+  drive("many.story", [
+    ("", "1 use with no source"),
+    ("c", "Choose a character"),
+    ("\x1b[200~t‘kal\u{2010}ell #31416\x1b[201~\r", "Scenes with T'Kal-Ell #31416"),
+    ("u", "T'Kal-Ell #31416 never learns it"),
+  ])
+}
+
 // A pipe gives its story just once, so a reload has to keep what's on the screen.
 fn reload_pipes() {
   io.save(
@@ -119,4 +136,5 @@ fn main() {
   reload_pipes()
   browse_long_story()
   load_repeats()
+  load_many_facts_and_names()
 }
