@@ -1,15 +1,10 @@
 # Notes
 
 ## Open questions
-- **What if the dates can't say which of two things came first?** Two scenes may share a day and
-  have no times, or a letter may arrive on the day of a scene. SPEC.md is silent. The program doesn't
-  guess: nothing passes between them until times put them in order. So it may list a use that is
-  fine, but a guess never hides one that isn't.
-- **Does a listener know a fact if the teller had no source for it?** No, since every chain has to
-  end at a witness. So one slip by an author also lists each use that depends on it.
-- **Should characters and the calendar be declared?** Today they aren't, so `O'Neil` and `O’Neil`
-  are two people, `present Bo # hiding` makes a third, and a swapped day and month passes. Declaring
-  them would catch those, and would need more lines in every world.
+- **Should a note that looks like part of a name be refused too?** `Bo #1 suspect` can't be told
+  from a name like `Guard #2`, and `Bo (hiding)` has no `#`. Today each is a new character, so rule 9
+  only covers a note whose `#` has no digit after it. Refusing words after a number would catch the
+  first, but also `Guard #2 of the Gate`.
 
 ## Rules that must always hold
 1. Knowledge follows the order of events in the story, whatever order the books came out in.
@@ -25,6 +20,10 @@
 10. No world that loads has two secrets with the same statement, whatever order its files are in.
 
 ## Other rules
+- Nothing passes between two things that the dates can't put in order, such as two scenes on one day
+  with no times. So a use that's fine may be listed, but a guess never hides one that isn't.
+- Hearing a fact from a teller who has no source isn't knowing it. So one slip by an author also
+  lists each use that depends on it.
 - Telling a fact or sending it counts as a use, even if the letter is lost.
 - A scene takes no time, and nobody enters or leaves during one. A letter that arrives at the very
   minute of a scene is too late for it, and so is one that's sent in that scene.
@@ -34,8 +33,8 @@
   suggested for news from another scene, since they can't hurry a letter that's sent in this one.
 - The timeline puts a scene with no time first in its day, and settles ties by book, file and line.
   That order passes on no knowledge.
-- A character needs no declaration. Two names that differ only in case are refused as a slip, and
-  a name can't have a comma.
+- Characters and the calendar aren't declared. Two names that differ only in case, once their marks
+  are plain, are refused as a slip, and a name can't have a comma.
 - In a name, ’ ‘ and ʼ count as the plain apostrophe, and U+2010, U+2011 and the en dash as the
   plain hyphen. It's shown with the plain marks, in messages too, and the picker takes any of them.
   Leaving a mark out makes another name. Labels, titles and statements keep theirs.

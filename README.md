@@ -54,6 +54,14 @@ followed by a 24-hour time. **News passes from one scene to another only if the 
 came first.** So for two scenes on one day, or a scene and a letter's arrival, give both a time. A
 scene with no time is taken to be over by the time that any letter from it arrives.
 
+In a name, curled apostrophes and look-alike hyphens count as the plain ones, so `T’Kal` is `T'Kal`.
+A comment needs a line of its own, so `present Bo # hiding` is refused, though `Guard #2` is a name.
+Two names that differ only in case are refused, and so are two labels with the same statement.
+
+**Characters and the calendar aren't declared.** So any other misspelling makes a new character, as
+does a note such as `Bo (hiding)` or `Bo #1 suspect`, and a swapped day and month passes. The
+picker's list of names, at `c`, is the place to check the cast.
+
 ## What's proved
 These hold for every answer, on any scenes. src/rules.stet says what their words mean.
 
@@ -86,6 +94,8 @@ does are only tested.
 **The files**
 - If the files load, each line was blank, a comment, or began with one of the eight words above.
   Each scene and each event is in the world, under its file and line.
+- No world has two facts with the same statement, whatever order its files are given in. That
+  statements count as the same if they differ only in case, apostrophes or hyphens is only tested.
 - A reload only reads what it has just found to be a plain file.
 
 The first proof begins once a file is split into lines and those are tidied. That part is only
@@ -97,12 +107,16 @@ mistake names.
 Also only tested: the order of scenes whose dates tie, which near misses are chosen and in what
 order, the character picker, and the terminal. It isn't proved that the program never panics.
 - A slow model checks the timeline, every fact list and chain, and the reasons, on random worlds
-  that span years, months and minutes.
+  that span years, months and minutes. It checks the cast too. Wherever a name is written, or typed
+  in the picker, it has any of the apostrophes and hyphens.
 - Tours of those worlds by keys compare the screens with the model, through filters and reloads.
 - Those worlds are written with odd spaces, line breaks and invisible characters, and read back. A
-  bad line has to be named wherever it's put, and adding or dropping a word has to show.
-- A script drives the built program through 100,000 scenes, and through as many repeats of news
-  that comes too late. It also tries to reload from pipes.
+  bad line has to be named wherever it's put, and adding or dropping a word has to show. A note
+  after any name has to be refused.
+- Random facts, in any case and with any marks, have to load unless two clash, and then the first
+  clash has to be named.
+- A script drives the built program through 100,000 scenes, and through as many facts, names and
+  repeats of news that comes too late. It also tries to reload from pipes.
 
-Checked at each load: no letter arrives before it's sent, every fact is stated, and whoever
-witnesses, tells, sends or uses one is present.
+Checked at each load: no letter arrives before it's sent, every fact is stated, whoever
+witnesses, tells, sends or uses one is present, and each `#` in a name has a digit after it.

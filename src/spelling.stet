@@ -1,4 +1,4 @@
-// When two ways of typing something count as the same.
+// When two ways of typing a name or a statement count as the same, and what a name may contain.
 import unicode
 
 // Makes plain the apostrophes and hyphens that a word processor puts in.
