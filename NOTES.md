@@ -1,10 +1,7 @@
 # Notes
 
 ## Open questions
-- **Should a note that looks like part of a name be refused too?** `Bo #1 suspect` can't be told
-  from a name like `Guard #2`, and `Bo (hiding)` has no `#`. Today each is a new character, so rule 9
-  only covers a note whose `#` has no digit after it. Refusing words after a number would catch the
-  first, but also `Guard #2 of the Gate`.
+None.
 
 ## Rules that must always hold
 1. Knowledge follows the order of events in the story, whatever order the books came out in.
@@ -16,21 +13,33 @@
 7. No line of a story is skipped in silence. If one can't be understood, I'm told which.
 8. Whichever apostrophes and hyphens an author types in a name, of those below, the cast, what each
    person knows, the chains and the list of uses are the same.
-9. A note after a name never silently becomes part of a character.
+9. A `#` with no digit after it is never part of a name.
 10. No world that loads has two secrets with the same statement, whatever order its files are in.
+11. Nobody learns anything from what's said or seen while they're out of the room, or from a whisper
+    that doesn't name them.
+12. Whoever hears a teller who has a source knows the fact from the next line on.
+13. A file with no entrances, exits or whispers gives the answers that it gave before there were any.
 
 ## Other rules
 - Nothing passes between two things that the dates can't put in order, such as two scenes on one day
   with no times. So a use that's fine may be listed, but a guess never hides one that isn't.
 - Hearing a fact from a teller who has no source isn't knowing it. So one slip by an author also
   lists each use that depends on it.
-- Telling a fact or sending it counts as a use, even if the letter is lost.
-- A scene takes no time, and nobody enters or leaves during one. A letter that arrives at the very
-  minute of a scene is too late for it, and so is one that's sent in that scene.
+- Telling, whispering or sending a fact counts as a use, even if nobody hears or the letter is lost.
+- A scene takes no time, whoever comes and goes. A letter that arrives at the very minute of a scene
+  is too late for it, even for a latecomer, and so is one that's sent in that scene.
+- Anyone who is in the room at any point is in the scene. Those who weren't there at the start are
+  listed last, in order of first entrance, as entering later. Someone who only returns isn't.
+- What someone knows on entering is what they knew before the scene, even if they return to it.
+- Someone in a scene misses a telling, or a witnessing with no `by`, if it doesn't reach them and
+  they aren't its teller. That's marked even if they knew the fact, or the teller had no source.
 - Nobody forgets a fact. Someone who learns one twice is traced to the news that arrived first, and
   a date with no time counts for that as the latest that it could be. In a tie, a letter is last.
 - A use with no source is explained by the first near miss of each kind. Adding times is only
   suggested for news from another scene, since they can't hurry a letter that's sent in this one.
+- It's also explained by the first line in the timeline where that person missed the fact. That has
+  to be a witnessing or a telling with a source, and earlier in the scene or in one that the dates put
+  before it. A whisper is given as a whisper, even if they were out of the room too.
 - The timeline puts a scene with no time first in its day, and settles ties by book, file and line.
   That order passes on no knowledge.
 - Characters and the calendar aren't declared. Two names that differ only in case, once their marks
@@ -46,7 +55,11 @@
 - Two labels with one statement are refused, and never merged, even if no scene refers to them. For
   this, statements are the same if they differ only in case or in the marks above. The mistake is at
   the line that's read second, and gives both labels and where the other was first stated.
-- Whoever witnesses, tells, sends or uses a fact has to be present. A letter's recipient needn't be.
+- Whoever witnesses, tells, sends, uses, is whispered to or leaves has to be in the room, and whoever
+  enters has to be out of it. If they've left in that scene, the message gives the line where they
+  last did. A letter's recipient may be anywhere.
+- Nobody whispers to themselves, and an empty room witnesses nothing. A name that's repeated in a
+  line counts once.
 - The first mistake in the files stops the load, with its file and line, and exit code 1. If that
   happens at a reload, the old world stays on the screen with the message. A fact that no file
   states is only reported once there's no other mistake.
