@@ -43,6 +43,24 @@ test "using a fact tells nobody" {
   expect unsourced_lines(birth + "used heir by Oda\nused heir by Guard") == [5]
 }
 
+test "a whisper reaches only those whom it names, from the next line on" {
+  story = birth + """
+    scene 1-1-2, Aside
+    present Oda, Bo, Cy
+    used heir by Bo
+    told heir by Oda, to Bo
+    used heir by Bo
+    used heir by Cy
+    scene 1-1-3, End
+    """
+  expect unsourced_lines(story) == [6, 9]
+  expect chain_lines(story, "Bo") == [7, 3] and chain_lines(story, "Cy").is_empty()
+}
+
+test "a whisper needs a source" {
+  expect unsourced_lines(birth + "told heir by Guard, to Oda") == [4]
+}
+
 test "a letter informs no one until it has certainly arrived" {
   (arrival, knows) = each(
     ("arrives 1-1-4", true),

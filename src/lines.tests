@@ -81,7 +81,8 @@ fn act_of(sketch: Sketch, line: Line) -> Act {
   match line.deed {
     :sees([]) => :witnessed(people(sketch.present))
     :sees(witnesses) => :witnessed(people(witnesses))
-    :says => :told(Person(line.who))
+    :says => :told(Person(line.who), none)
+    :whispers(to) => :told(Person(line.who), people(to))
     :uses => :used(Person(line.who))
     :writes(to, arrives) => :sent(Person(line.who), Person(to), arrives.map(when => date_of(when)))
   }
@@ -124,6 +125,8 @@ const bad_lines: List<Text> = [
   "present",
   "witnessed heir by Nobody",
   "told heir",
+  "told heir by Ann, to",
+  "told heir by Ann, to Ann",
   "sent heir by Ann, to Bo",
   "used unstated by Ann",
   "// not a comment",

@@ -20,7 +20,12 @@ const minutes = [0, 1, 9 * 60 + 5, 9 * 60 + 59, 10 * 60, 23 * 60 + 58, 23 * 60 +
 pub data When { year: Int, month: Int, day: Int, minute: Int? = none }
 
 // With no witnesses named, everyone present sees it.
-pub type Deed = sees(witnesses: List<Text>) | says | uses | writes(to: Text, arrives: When?)
+pub type Deed =
+  | sees(witnesses: List<Text>)
+  | says
+  | whispers(to: List<Text>)
+  | uses
+  | writes(to: Text, arrives: When?)
 
 pub data Line { who: Text, deed: Deed, fact: Text }
 pub data Sketch { when: When, book: Int, file: Int, present: List<Text>, lines: List<Line> }
@@ -41,6 +46,11 @@ fn When.written(self) -> Text {
 }
 
 pub fn pick<T: Copy>(edit rng: random.Rng, items: [T]) -> T { items[rng.below(items.size)] }
+
+// At least one of them, and more often a few than many.
+fn some_of(edit rng: random.Rng, people: [Text]) -> List<Text> {
+  rng.sample(people, 1 + rng.below(1 + rng.below(people.size)))
+}
 
 // Text as someone may type it, with any kind of apostrophe or hyphen for each one.
 pub fn retyped(edit rng: random.Rng, text: Str) -> Text {
@@ -82,14 +92,17 @@ fn random_sketch(edit rng: random.Rng, calendar: [When], topics: [Text]) -> Sket
   var lines = List<Line>()
   for _ in 0..rng.below(5) {
     arrives: When? = if rng.below(5) == 0 { none } else { pick(edit rng, arrivals) }
-    deed: Deed = match rng.below(8) {
+    who = pick(edit rng, present)
+    others = present.filter(name => name != who)
+    deed: Deed = match rng.below(10) {
       0 => :sees(rng.sample(present, rng.below(present.size + 1)))
       1 => :uses
-      2..=4 => :says
+      2 | 3 if not others.is_empty() => :whispers(some_of(edit rng, others))
+      2..=6 => :says
       else => :writes(pick(edit rng, names), arrives)
     }
 
-    lines.push(Line { who: pick(edit rng, present), deed, fact: pick(edit rng, topics) })
+    lines.push(Line { who, deed, fact: pick(edit rng, topics) })
   }
 
   Sketch { when, book: rng.below(3), file: rng.below(3), present, lines }
@@ -114,6 +127,7 @@ fn Sketch.written(self, index: Int, edit rng: random.Rng) -> Text {
       :sees([]) => "witnessed {fact}\n"
       :sees(witnesses) => "witnessed {fact} by {retyped(edit rng, witnesses.join(", "))}\n"
       :says => "told {fact} by {who}\n"
+      :whispers(to) => "told {fact} by {who}, to {retyped(edit rng, to.join(", "))}\n"
       :uses => "used {fact} by {who}\n"
       :writes(to, arrives) => {
         arrival: Text = if arrives is some(when) {
@@ -175,6 +189,7 @@ fn Model.addresses(self, from: Spot, person: Str) -> Bool {
     :sees([]) => present.has(person)
     :sees(witnesses) => witnesses.has(person)
     :says => present.has(person) and person != @line(from).who
+    :whispers(to) => to.has(person)
     :uses => false
     :writes(recipient, _) => person == recipient
   }

@@ -274,13 +274,18 @@ fn Reader.read_witnessed(edit self, text: Str) {
 
   (fact, names) =
     cut_at_by(text) else fail @mistake("write: witnessed FACT, or witnessed FACT by NAME, NAME")
-  witnesses = names.split(',').map(name => @read_present_name(name))
-  @add_event(fact, :witnessed(Set.of(witnesses).keys()))
+  @add_event(fact, :witnessed(@read_present_names(names)))
 }
 
 fn Reader.read_told(edit self, text: Str) {
-  (fact, name) = cut_at_by(text) else fail @mistake("write: told FACT by NAME")
-  @add_event(fact, :told(@read_present_name(name)))
+  usage = "write: told FACT by NAME, or told FACT by NAME, to NAME, NAME"
+  (fact, rest) = cut_at_by(text) else fail @mistake(usage)
+  (name, address) = rest.cut(',')
+  teller = @read_present_name(name)
+  whispered = address else return @add_event(fact, :told(teller, none))
+  hearers = @read_present_names(whispered.trim().strip_prefix("to ") else fail @mistake(usage))
+  if hearers.has(teller) { fail @mistake("\"{teller}\" can't whisper to themselves") }
+  @add_event(fact, :told(teller, hearers))
 }
 
 fn Reader.read_used(edit self, text: Str) {
@@ -329,6 +334,11 @@ fn Reader.read_present_name(self, text: Str) -> Person {
   person = @person_named(text)
   if not @scene().present.has(person) { fail @mistake("\"{person}\" isn't present in this scene") }
   person
+}
+
+// A name that's repeated counts once.
+fn Reader.read_present_names(self, text: Str) -> List<Person> {
+  Set.of(text.split(',').map(name => @read_present_name(name))).keys()
 }
 
 fn Reader.person_named(self, text: Str) -> Person {

@@ -61,6 +61,7 @@ test "each kind of event is read, in the order written" {
       witnessed heir
       witnessed heir by Pip, Oda, Pip
       told heir by Heir to Ash
+      told heir by Heir to Ash, to Pip, Oda, Pip
       sent heir by Heir to Ash, to bram, arrives 412-3-14 18:00
       sent heir by Oda, to Pip, never arrives
       used heir by Pip
@@ -72,7 +73,8 @@ test "each kind of event is read, in the order written" {
   expect world.scenes[0].events.map(event => event.act) == [
     :witnessed([oda, ash, pip]),
     :witnessed([pip, oda]),
-    :told(ash),
+    :told(ash, none),
+    :told(ash, [pip, oda]),
     :sent(ash, bram, Date { year: 412, month: 3, day: 14, time: 18 * 60 }),
     :sent(oda, pip, none),
     :used(pip),
@@ -182,6 +184,8 @@ test "a joiner is kept, since it can be seen in Persian and in emoji" {
   expect world_of(["scene 1-1-1, {title}"]).scenes[0].title == title
 }
 
+const told_usage = "write: told FACT by NAME, or told FACT by NAME, to NAME, NAME"
+
 test "a line that can't be right is refused, and not skipped" {
   (line, message) = each(
     ("used hair by Oda", `no file has a line "fact hair, STATEMENT"`),
@@ -198,7 +202,14 @@ test "a line that can't be right is refused, and not skipped" {
     ),
     ("present ODA", `"ODA" is spelled "Oda" at 1.story:3`),
     ("present Pip,", "a name is missing"),
-    ("told heir", "write: told FACT by NAME"),
+    ("told heir", told_usage),
+    ("told heir by Oda, to", told_usage),
+    ("told heir by Oda,", told_usage),
+    ("told heir by Oda, Heir to Ash", told_usage),
+    ("told heir by Oda, to Pip", `"Pip" isn't present in this scene`),
+    ("told heir by Pip, to Oda", `"Pip" isn't present in this scene`),
+    ("told heir by Oda, to Heir to Ash,", `"" isn't present in this scene`),
+    ("told heir by Oda, to Heir to Ash, Oda", `"Oda" can't whisper to themselves`),
     ("used heir Oda", "write: used FACT by NAME"),
     ("witnessed", "write: witnessed FACT, or witnessed FACT by NAME, NAME"),
     ("fact the heir, Pip", "write: fact LABEL, STATEMENT (a label is one word)"),

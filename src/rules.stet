@@ -50,7 +50,7 @@ pub spec fn relies_on(world: World, link: Point, person: Person, fact: Fact) -> 
   event = world.scenes[link.scene].events[link.step]
   event.fact == fact and match event.act {
     :witnessed(_) => false
-    :told(by) | :sent(by, _, _) | :used(by) => by == person
+    :told(by, _) | :sent(by, _, _) | :used(by) => by == person
   }
 }
 
@@ -60,7 +60,8 @@ pub spec fn addresses(world: World, link: Point, person: Person, fact: Fact) -> 
   event = world.scenes[link.scene].events[link.step]
   event.fact == fact and match event.act {
     :witnessed(witnesses) => witnesses.has(person)
-    :told(teller) => person != teller and world.scenes[link.scene].present.has(person)
+    :told(teller, none) => person != teller and world.scenes[link.scene].present.has(person)
+    :told(_, some(hearers)) => hearers.has(person)
     :sent(_, to, _) => person == to
     :used(_) => false
   }
@@ -89,7 +90,7 @@ pub spec fn supplies(world: World, earlier: Point, link: Point) -> Bool {
   event = world.scenes[link.scene].events[link.step]
   match event.act {
     :witnessed(_) => false
-    :told(by) | :sent(by, _, _) | :used(by) => informs(world, earlier, by, event.fact, link)
+    :told(by, _) | :sent(by, _, _) | :used(by) => informs(world, earlier, by, event.fact, link)
   }
 }
 
@@ -178,7 +179,8 @@ pub spec fn supplies_first(world: World, earlier: Point, link: Point) -> Bool {
   event = world.scenes[link.scene].events[link.step]
   match event.act {
     :witnessed(_) => false
-    :told(by) | :sent(by, _, _) | :used(by) => is_first_source(world, earlier, by, event.fact, link)
+    :told(by, _) | :sent(by, _, _) | :used(by) =>
+      is_first_source(world, earlier, by, event.fact, link)
   }
 }
 
@@ -364,7 +366,8 @@ pub proof fn traces_have_no_circle(
 
   prove every at in 0..links.size { not relies_on(world, links[at], person, fact) }
 
-  if world.scenes[links[0].scene].events[links[0].step].act is :told(teller) | :sent(teller, _, _) {
+  if world.scenes[links[0].scene].events[links[0].step].act is :told(teller, _)
+      | :sent(teller, _, _) {
     traces_have_no_circle(world, links[1..], teller, fact, links[0])
   }
 }

@@ -57,6 +57,7 @@ fn Tour.how_learned(self, spot: Spot) -> Text {
   match line.deed {
     :sees(_) => "witnessed it on {@date(spot.0)}"
     :says => "heard it from {line.who} on {@date(spot.0)}"
+    :whispers(_) => "heard it in a whisper from {line.who} on {@date(spot.0)}"
     :writes(_, some(when)) => "read it in a letter from {line.who} that arrived on {shown(when)}"
     else => panic("that informs nobody")
   }

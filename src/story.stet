@@ -19,7 +19,7 @@ pub Place is Shown {
 
 pub type Act =
   | witnessed(by: List<Person>)
-  | told(by: Person)  // Everyone who is present hears it.
+  | told(by: Person, to: List<Person>?)  // A whisper names who hears it. Otherwise it's said aloud.
   | sent(by: Person, to: Person, arrives: Date?)  // A lost letter has no date.
   | used(by: Person)  // They mention it or act on it, and nobody learns it from that.
 
@@ -105,7 +105,7 @@ pub fn World.event(self, point: Point) -> read Event { @scenes[point.scene].even
 pub fn Act.speaker(self) -> Person? {
   match self {
     :witnessed(_) => none
-    :told(by) | :sent(by, _, _) | :used(by) => by
+    :told(by, _) | :sent(by, _, _) | :used(by) => by
   }
 }
 
@@ -117,7 +117,8 @@ pub fn World.audience(self, point: Point) -> List<Person> {
 
   match @event(point).act {
     :witnessed(witnesses) => witnesses
-    :told(teller) => @scenes[point.scene].present.filter(person => person != teller)
+    :told(teller, none) => @scenes[point.scene].present.filter(person => person != teller)
+    :told(_, some(hearers)) => hearers
     :sent(_, to, _) => [to]
     :used(_) => []
   }

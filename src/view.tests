@@ -166,6 +166,14 @@ test "witnesses are named, unless they're everyone in the scene" {
   expect type_into(app, ["\r"]).text().contains("Al, Cy witness: F")
 }
 
+test "a whisper is shown with its names, and a chain says that it was whispered" {
+  story =
+    "fact f, F\nscene 1-1-1, A\npresent Al, Bo, Cy\nwitnessed f by Al\ntold f by Al, to Cy, Bo"
+  app = App.new(world_of([story + "\nused f by Bo"]))
+  expect type_into(app, ["\r"]).text().contains("Al whispers to Cy, Bo: F")
+  expect type_into(app, ["\r", end, "\r"]).text().contains("● Bo heard it in a whisper from Al on")
+}
+
 test "what's heard in a scene isn't known on entering it" {
   expect screen([down, "\r"]).contains("Pip is the drowned queen's son witnessed it on 396-13-02")
   maren = screen([down, "\r", each(left, right)])

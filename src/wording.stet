@@ -22,7 +22,8 @@ fn action(act: Act, scene: Scene) -> Text {
     :witnessed([witness]) => "{witness} witnesses"
     :witnessed(witnesses) if witnesses.size == scene.present.size => "Everyone present witnesses"
     :witnessed(witnesses) => "{names(witnesses)} witness"
-    :told(by) => "{by} says aloud"
+    :told(by, none) => "{by} says aloud"
+    :told(by, some(hearers)) => "{by} whispers to {names(hearers)}"
     :sent(by, to, some(arrives)) => "{by} writes to {to} (arrives {arrives})"
     :sent(by, to, none) => "{by} writes to {to} (never arrives)"
     :used(by) => "{by} uses"
@@ -38,7 +39,8 @@ pub fn how_learned(world: World, link: Point) -> Text {
   date = arrival(world, link)
   match world.event(link).act {
     :witnessed(_) => "witnessed it on {date}"
-    :told(by) => "heard it from {by} on {date}"
+    :told(by, none) => "heard it from {by} on {date}"
+    :told(by, some(_)) => "heard it in a whisper from {by} on {date}"
     :sent(by, _, _) => "read it in a letter from {by} that arrived on {date}"
     :used(_) => panic("a use informs nobody")
   }
