@@ -1,4 +1,5 @@
 // Works out who could know what, and when.
+import ./earshot
 import ./rules {
   addresses, fact_at, informs, is_chain, is_event, is_first_source, is_grounded, is_in_future,
   is_listed_before, knows,
@@ -69,7 +70,9 @@ spec fn has_heard_before(world: World, heard: Heard, end: Point) -> Bool {
 spec fn has_unsourced_before(world: World, unsourced: Set<Point>, end: Point) -> Bool {
   every link: Point {
     unsourced.has(link)
-      == (is_listed_before(link, end) and is_event(world, link) and not is_grounded(world, link))
+      == (is_listed_before(link, end)
+        and fact_at(world, link) is not none
+        and not is_grounded(world, link))
   }
 }
 
@@ -82,15 +85,23 @@ pub fn Knowledge.new(take world: World) -> Knowledge {
     invariant has_firsts_before(world, firsts, Point.entering(index))
     invariant has_heard_before(world, heard, Point.entering(index))
 
-    for step in 0..scene.events.size {
+    var room = Set.of(scene.present)
+    for step, event in scene.events {
+      invariant every person: Person {
+        room.has(person) == rules.is_in_room(world, Point { scene: index, step }, person)
+      }
+
       invariant has_firsts_before(world, firsts, Point { scene: index, step })
       invariant has_heard_before(world, heard, Point { scene: index, step })
       invariant has_unsourced_before(world, unsourced, Point { scene: index, step })
 
       point = Point { scene: index, step }
-      if is_sourced(world, firsts, heard, point) {
-        add_firsts(edit firsts, world, point)
-        add_heard(edit heard, world, point)
+      if event.fact is none {
+        earshot.follow(edit room, event.act)
+      } else if is_sourced(world, firsts, heard, point) {
+        audience = earshot.audience(event.act, room)
+        add_firsts(edit firsts, world, point, audience)
+        add_heard(edit heard, world, point, audience)
       } else {
         unsourced.add(point)
       }
@@ -101,23 +112,28 @@ pub fn Knowledge.new(take world: World) -> Knowledge {
 }
 
 fn is_sourced(world: World, firsts: Firsts, heard: Heard, point: Point) -> Bool {
-  proved require is_event(world, point)
+  proved require fact_at(world, point) is not none
   proved require has_firsts_before(world, firsts, point), has_heard_before(world, heard, point)
   claim result == is_grounded(world, point)
 
-  event = world.event(point)
-  speaker = event.act.speaker() else return true
-  find_source(world, firsts, heard, speaker, event.fact, point) is not none
+  speaker = world.event(point).act.speaker() else return true
+  find_source(world, firsts, heard, speaker, world.fact(point), point) is not none
 }
 
-fn add_firsts(edit firsts: Firsts, world: World, point: Point) {
-  proved require is_event(world, point), is_grounded(world, point)
+spec fn is_audience(world: World, point: Point, audience: [Person]) -> Bool {
+  fact = fact_at(world, point) else return false
+  every person: Person {
+    audience.has(person) == addresses(world, point, person, fact)
+  }
+}
+
+fn add_firsts(edit firsts: Firsts, world: World, point: Point, audience: [Person]) {
+  proved require is_audience(world, point, audience), is_grounded(world, point)
   proved require has_firsts_before(world, firsts, point)
   claim has_firsts_before(world, firsts, Point { ..point, step: point.step + 1 })
 
   if world.arrived_by(point) is none { return }
-  fact = world.event(point).fact
-  audience = world.audience(point)
+  fact = world.fact(point)
   for at, listener in audience {
     invariant every person: Person, other: Fact {
       is_done = other == fact and audience[..at].has(person)
@@ -130,29 +146,28 @@ fn add_firsts(edit firsts: Firsts, world: World, point: Point) {
   }
 }
 
-fn add_heard(edit heard: Heard, world: World, point: Point) {
-  proved require is_event(world, point), is_grounded(world, point)
+fn add_heard(edit heard: Heard, world: World, point: Point, audience: [Person]) {
+  proved require is_audience(world, point, audience), is_grounded(world, point)
   proved require has_heard_before(world, heard, point)
   claim has_heard_before(world, heard, Point { ..point, step: point.step + 1 })
 
-  event = world.event(point)
-  if event.act is :sent(_, _, _) { return }
+  if world.event(point).act is :sent(_, _, _) { return }
+  fact = world.fact(point)
   prove every person: Person {
-    if heard.get((person, event.fact, point.scene)) is some(step) {
-      is_news(world, Point { ..point, step }, person, event.fact, point)
+    if heard.get((person, fact, point.scene)) is some(step) {
+      is_news(world, Point { ..point, step }, person, fact, point)
     }
   }
 
-  audience = world.audience(point)
   for at, listener in audience {
-    invariant every person: Person, fact: Fact, scene: Size {
-      is_done = fact == event.fact and scene == point.scene and audience[..at].has(person)
-      before = (old heard).get((person, fact, scene))
-      heard.get((person, fact, scene))
+    invariant every person: Person, other: Fact, scene: Size {
+      is_done = other == fact and scene == point.scene and audience[..at].has(person)
+      before = (old heard).get((person, other, scene))
+      heard.get((person, other, scene))
         == if is_done and before is none { point.step } else { before }
     }
 
-    _ = heard.get_or_insert((listener, event.fact, point.scene), point.step)
+    _ = heard.get_or_insert((listener, fact, point.scene), point.step)
   }
 }
 
@@ -190,8 +205,7 @@ pub fn Knowledge.sources_of(self, person: Person, point: Point) -> List<Point> {
   require point.scene < @world.scenes.size
   claim rules.lists_knowledge(@world, result, person, point)
   claim every link in result {
-    is_event(@world, link)
-      and knows(@world, person, @world.scenes[link.scene].events[link.step].fact, point)
+    fact_at(@world, link) is some(fact) and knows(@world, person, fact, point)
   }
 
   claim every fact: Fact {
@@ -281,7 +295,7 @@ pub fn Knowledge.chain(self, person: Person, fact: Fact, point: Point) -> List<P
 // A use is listed exactly when there's no chain that brings its speaker the fact in time.
 pub proof fn unsourced_is_exact(known: Knowledge, link: Point, person: Person, fact: Fact) {
   claim if known.unsourced.has(link) {
-    is_event(known.world, link) and not rules.is_witnessing(known.world, link)
+    fact_at(known.world, link) is not none and not rules.is_witnessing(known.world, link)
   }
 
   claim if rules.relies_on(known.world, link, person, fact) {

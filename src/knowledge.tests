@@ -61,6 +61,22 @@ test "a whisper needs a source" {
   expect unsourced_lines(birth + "told heir by Guard, to Oda") == [4]
 }
 
+test "what's said aloud or seen reaches those in the room at that line, who keep it" {
+  story = birth + """
+    scene 1-1-2, Hall
+    present Oda, Gone, Back, Stays
+    leaves Gone, Back
+    enters Early
+    {each("told heir by Oda", "witnessed heir")}
+    leaves Early
+    enters Back, Late
+    scene 1-1-3, End
+    """
+  for name in ["Stays", "Early"] { expect chain_lines(story, name).first() == 8 }
+  for name in ["Gone", "Back", "Late"] { expect chain_lines(story, name).is_empty() }
+  expect unsourced_lines(story).is_empty()
+}
+
 test "a letter informs no one until it has certainly arrived" {
   (arrival, knows) = each(
     ("arrives 1-1-4", true),

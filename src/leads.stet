@@ -1,4 +1,5 @@
 // Explains why a use has no source, by finding the events that nearly gave it one.
+import ./earshot
 import ./knowledge { Knowledge }
 import ./rules { addresses, is_event, is_listed_before, is_true_reason }
 import ./story { Fact, Person, Point, World }
@@ -26,7 +27,9 @@ pub fn find(known: Knowledge, person: Person, fact: Fact, point: Point) -> List<
   for index, scene in known.world.scenes {
     invariant has_leads_before(known.world, leads, person, fact, point, Point.entering(index))
 
+    var is_in_room = scene.present.has(person)
     for step, event in scene.events {
+      invariant is_in_room == rules.is_in_room(known.world, Point { scene: index, step }, person)
       invariant has_leads_before(known.world, leads, person, fact, point, Point {
         scene: index,
         step,
@@ -34,10 +37,12 @@ pub fn find(known: Knowledge, person: Person, fact: Fact, point: Point) -> List<
 
       link = Point { scene: index, step }
       if event.fact == fact
-          and known.world.audience(link).has(person)
+          and earshot.reaches(event.act, person, is_in_room)
           and reason_for(known, link, point) is some(reason) {
         leads.push(Lead { reason, link })
       }
+
+      is_in_room = earshot.is_in_room_after(event.act, person, is_in_room)
     }
   }
 
@@ -79,7 +84,7 @@ spec fn is_late(world: World, link: Point, point: Point) -> Bool {
 
 // None if the event did inform them, or if it's wrong in too many ways to be a near miss.
 fn reason_for(known: Knowledge, link: Point, point: Point) -> Reason? {
-  proved require is_event(known.world, link), point.scene < known.world.scenes.size
+  proved require rules.fact_at(known.world, link) is not none, point.scene < known.world.scenes.size
   claim every reason: Reason {
     (result == reason) == is_true_reason(known.world, reason, link, point)
   }

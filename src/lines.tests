@@ -1,7 +1,7 @@
 // Checks that no line of a story is skipped in silence, on random worlds in random layouts.
 import random
 import ./date { Date }
-import ./model { Line, Sketch, When, names, pick, random_model }
+import ./model { Line, When, names, pick, random_model }
 import ./reader { Mistake, StoryFile }
 import ./story { Act, Fact, Person, Place, World }
 
@@ -77,9 +77,11 @@ fn date_of(when: When) -> Date {
 
 fn people(group: [Text]) -> List<Person> { group.map(name => Person(name)) }
 
-fn act_of(sketch: Sketch, line: Line) -> Act {
+fn fact_of(line: Line) -> Fact? { Fact(line.fact) }
+
+fn act_of(line: Line) -> Act {
   match line.deed {
-    :sees([]) => :witnessed(people(sketch.present))
+    :sees([]) => :witnessed(none)
     :sees(witnesses) => :witnessed(people(witnesses))
     :says => :told(Person(line.who), none)
     :whispers(to) => :told(Person(line.who), people(to))
@@ -112,7 +114,7 @@ test "all that's written is read, with the file and line that it's on" (seed: u3
     expect scene.date == date_of(sketch.when) and scene.book == "B{sketch.book}"
     expect scene.present == people(sketch.present)
     expect scene.events.map(event => (event.fact, event.act))
-      == sketch.lines.map(line => (Fact(line.fact), act_of(sketch, line)))
+      == sketch.lines.map(line => (fact_of(line), act_of(line)))
   }
 }
 

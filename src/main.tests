@@ -84,6 +84,53 @@ test "a note after a name is refused" {
     == "whoknows: a.story:{number}: \"{name}\" isn't a name: a comment needs a line of its own"
 }
 
+const bo_leaves: List<Str> = ["scene 412-03-14, One", "present Oda, Bo", "leaves Bo"]
+
+test "someone who has left can't take part, and the message says where they left" {
+  run_as_written()
+  line = each(
+    "used heir by Bo",
+    "witnessed heir by Bo",
+    "told heir by Bo",
+    "told heir by Oda, to Bo",
+    "sent heir by Bo, to Oda, never arrives",
+    "leaves Bo",
+  )
+  write_story(bo_leaves + [line])
+  expect refusal() == `whoknows: a.story:5: "Bo" left the room at a.story:4`
+}
+
+test "an entrance, an exit or a whisper that can't be right is refused" {
+  run_as_written()
+  (line, message) = each(
+    ("enters Oda", `"Oda" is already in the room`),
+    ("leaves Cy", `"Cy" isn't present in this scene`),
+    ("enters", "write: enters NAME, NAME"),
+    ("leaves", "write: leaves NAME, NAME"),
+    ("enters Cy,", "a name is missing"),
+    ("enters bo", `"bo" is spelled "Bo" at a.story:3`),
+    ("enters Cy # late", `"Cy # late" isn't a name: a comment needs a line of its own`),
+    ("present Cy", `say who is present before anything happens, and use "enters" for a latecomer`),
+    ("told heir by Oda, to Oda", `"Oda" can't whisper to themselves`),
+    ("told heir by Oda, to", "write: told FACT by NAME, or told FACT by NAME, to NAME, NAME"),
+  )
+  write_story(bo_leaves + [line])
+  expect refusal() == "whoknows: a.story:5: {message}"
+}
+
+test "a room may be empty" {
+  run_as_written()
+  write_story(bo_leaves + ["leaves Oda"])
+  Stdin.after(1s, "q")
+  expect main() == 0 and Stdout.out.contains("Every use has a source")
+}
+
+test "but then nothing can be witnessed in it" {
+  run_as_written()
+  write_story(bo_leaves + ["leaves Oda", "witnessed heir"])
+  expect refusal() == "whoknows: a.story:6: nobody is present to witness this"
+}
+
 test "two labels with one statement are refused, at the one that's read second" {
   run_as_written()
   write_story([each("", "scene 1-1-1, A\npresent Oda\nwitnessed heir\nused prince by Oda")])

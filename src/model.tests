@@ -326,7 +326,7 @@ fn check_person(model: Model, known: Knowledge, name: Str, point: Point) {
   (scene, step) = in_model(known, point)
   sources = known.sources_of(Person(name), point)
   expect sources.map(link => in_model(known, link)) == model.sources(name, (scene, step))
-  listed = sources.map(link => Text(known.world.event(link).fact))
+  listed = sources.map(link => Text(known.world.fact(link)))
   expect listed.sorted() == facts.filter(fact => model.known.has((scene, step, name, fact)))
   for fact in facts { check_chain(model, known, name, fact, point) }
 }

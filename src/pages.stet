@@ -106,17 +106,18 @@ pub fn FactPage.new(
   FactPage { person, fact, point, links, near_misses }
 }
 
-// Traces the source of whoever tells, sends or uses a fact in this event. A witness has none.
+// Traces the source of whoever tells, sends or uses a fact in this event, if anyone does.
 pub fn FactPage.for_speaker(known: Knowledge, point: Point) -> FactPage? {
-  claim (result is none) == rules.is_witnessing(known.world, point)
+  claim (result is none)
+    == (rules.is_witnessing(known.world, point) or rules.fact_at(known.world, point) is none)
   claim if result is some(page) {
     page.is_right(known.world)
       and page.point == point
       and rules.relies_on(known.world, point, page.person, page.fact)
   }
 
-  event = known.world.event(point)
-  FactPage.new(known, try event.act.speaker(), event.fact, point)
+  speaker = try known.world.event(point).act.speaker()
+  FactPage.new(known, speaker, known.world.fact(point), point)
 }
 
 // The person whom a link informed, who is the teller in the link above it.

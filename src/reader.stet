@@ -1,6 +1,7 @@
 // Reads story files into a World. README.md describes the format.
 import unicode
 import ./date { Date }
+import ./earshot
 import ./spelling
 import ./story { Act, Event, Fact, Person, Place, Scene, World }
 
@@ -21,8 +22,10 @@ data Draft {
   date: Date,
   title: Text,
   place: Place,
-  present: Set<Person> = Set(),
+  present: List<Person> = [],
   events: List<Event> = [],
+  room: Set<Person> = Set(),        // who is there after those events
+  exits: Map<Person, Int> = Map(),  // the line where each person last left
 }
 
 type Reader {
@@ -51,7 +54,8 @@ spec fn is_kept(scenes: [Scene], draft: Draft?, place: Place) -> Bool {
 spec fn is_accounted_for(line: Str, scenes: [Scene], draft: Draft?, place: Place) -> Bool {
   line.is_empty() or line.starts_with("#") or match line.cut(' ').0 {
     "book" | "fact" | "present" => true
-    "scene" | "witnessed" | "told" | "sent" | "used" => is_kept(scenes, draft, place)
+    "scene" | "enters" | "leaves" | "witnessed" | "told" | "sent" | "used" =>
+      is_kept(scenes, draft, place)
     else => false
   }
 }
@@ -94,10 +98,12 @@ pub fn read(files: [StoryFile]) -> World {
 // This waits for the last file, since one author may use a fact that another has stated.
 fn Reader.check_facts_are_stated(self) {
   for scene in @scenes {
-    if scene.events.first_where(event => not @statements.has(event.fact)) is some(event) {
-      fail Mistake {
-        place: Place { ..scene.place, line: event.line },
-        message: "no file has a line \"fact {event.fact}, STATEMENT\"",
+    for event in scene.events {
+      if event.fact is some(fact) and not @statements.has(fact) {
+        fail Mistake {
+          place: Place { ..scene.place, line: event.line },
+          message: "no file has a line \"fact {fact}, STATEMENT\"",
+        }
       }
     }
   }
@@ -200,12 +206,14 @@ fn Reader.read_line(edit self, line: Str) {
     "fact" => @read_fact(rest)
     "scene" => @read_scene(rest)
     "present" => @read_present(rest)
+    "enters" => @read_enters(rest)
+    "leaves" => @read_leaves(rest)
     "witnessed" => @read_witnessed(rest)
     "told" => @read_told(rest)
     "sent" => @read_sent(rest)
     "used" => @read_used(rest)
     else => fail @mistake(
-      "a line begins with book, fact, scene, present, witnessed, told, sent or used, not \"{keyword}\""
+      "a line begins with book, fact, scene, present, enters, leaves, witnessed, told, sent or used, not \"{keyword}\""
     )
   }
 }
@@ -247,8 +255,8 @@ fn Reader.read_scene(edit self, text: Str) {
 }
 
 fn Reader.finish_scene(edit self) {
-  Draft { date, title, place, present, events } = @draft.take() else return
-  @scenes.push(Scene.new(date, title, @book, place, present.keys(), events))
+  Draft { date, title, place, present, events, .. } = @draft.take() else return
+  @scenes.push(Scene.new(date, title, @book, place, present, events))
 }
 
 fn Reader.scene(self) -> edit Draft fails Mistake {
@@ -257,19 +265,46 @@ fn Reader.scene(self) -> edit Draft fails Mistake {
 
 fn Reader.read_present(edit self, names: Str) {
   if not @scene().events.is_empty() {
-    fail @mistake("say who is present before anything happens, or begin another scene")
+    fail @mistake("say who is present before anything happens, and use \"enters\" for a latecomer")
   }
 
   for name in names.split(',') {
     person = @read_name(name)
-    @scene().present.add(person)
+    if @scene().room.add(person) { @scene().present.push(person) }
   }
+}
+
+fn Reader.read_enters(edit self, names: Str) {
+  if names.is_empty() { fail @mistake("write: enters NAME, NAME") }
+  var people = Set<Person>()
+  for name in names.split(',') {
+    person = @read_name(name)
+    if @scene().room.has(person) {
+      since = @last_exit(person).map(exit => ", having come back since leaving at {exit}")
+      fail @mistake("\"{person}\" is already in the room{since else ""}")
+    }
+
+    people.add(person)
+  }
+
+  @add_event(none, :enters(people.into_list()))
+}
+
+fn Reader.read_leaves(edit self, names: Str) {
+  if names.is_empty() { fail @mistake("write: leaves NAME, NAME") }
+  people = @read_present_names(names)
+  for person in people { @scene().exits[person] = @place.line }
+  @add_event(none, :leaves(people))
+}
+
+fn Reader.last_exit(self, person: Person) -> Place? {
+  Place { ..@place, line: try @scene().exits.get(person) }
 }
 
 fn Reader.read_witnessed(edit self, text: Str) {
   if not text.is_empty() and not text.has(' ') {
-    if @scene().present.is_empty() { fail @mistake("nobody is present to witness this") }
-    return @add_event(Fact(text), :witnessed(@scene().present.keys()))
+    if @scene().room.is_empty() { fail @mistake("nobody is present to witness this") }
+    return @add_event(Fact(text), :witnessed(none))
   }
 
   (fact, names) =
@@ -309,7 +344,8 @@ fn Reader.read_sent(edit self, text: Str) {
   @add_event(fact, :sent(writer, recipient, arrives))
 }
 
-fn Reader.add_event(edit self, take fact: Fact, take act: Act) {
+fn Reader.add_event(edit self, take fact: Fact?, take act: Act) {
+  earshot.follow(edit @scene().room, act)
   event = Event { fact, act, line: @place.line }
   @scene().events.push(event)
 }
@@ -332,8 +368,9 @@ fn Reader.read_name(edit self, text: Str) -> Person {
 
 fn Reader.read_present_name(self, text: Str) -> Person {
   person = @person_named(text)
-  if not @scene().present.has(person) { fail @mistake("\"{person}\" isn't present in this scene") }
-  person
+  if @scene().room.has(person) { return person }
+  exit = @last_exit(person) else fail @mistake("\"{person}\" isn't present in this scene")
+  fail @mistake("\"{person}\" left the room at {exit}")
 }
 
 // A name that's repeated counts once.

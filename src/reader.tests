@@ -65,19 +65,23 @@ test "each kind of event is read, in the order written" {
       sent heir by Heir to Ash, to bram, arrives 412-3-14 18:00
       sent heir by Oda, to Pip, never arrives
       used heir by Pip
+      leaves Pip, Oda, Pip
+      enters bram, Pip, bram
       """,
   ])
   (oda, ash, pip, bram) = (Person("Oda"), Person("Heir to Ash"), Person("Pip"), Person("bram"))
   expect world.cast == [bram, ash, oda, pip] and world.scenes[0].present == [oda, ash, pip]
   expect world.statements.get(Fact("heir")) == "Pip is the heir"
   expect world.scenes[0].events.map(event => event.act) == [
-    :witnessed([oda, ash, pip]),
+    :witnessed(none),
     :witnessed([pip, oda]),
     :told(ash, none),
     :told(ash, [pip, oda]),
     :sent(ash, bram, Date { year: 412, month: 3, day: 14, time: 18 * 60 }),
     :sent(oda, pip, none),
     :used(pip),
+    :leaves([pip, oda]),
+    :enters([bram, pip]),
   ]
 }
 
@@ -219,11 +223,22 @@ test "a line that can't be right is refused, and not skipped" {
 
 test "an event needs a scene, and its cast first" {
   expect mistake_in([opening, "told heir by Oda"]) == "2.story:1: this line isn't in a scene"
+  expect mistake_in([opening, each("enters Pip", "leaves Oda")])
+    == "2.story:1: this line isn't in a scene"
   expect mistake_in([opening + "book Two\npresent Pip"]) == "1.story:5: this line isn't in a scene"
   expect mistake_in(["scene 1-1-1, A\nwitnessed heir"])
     == "1.story:2: nobody is present to witness this"
   expect mistake_in([opening + "witnessed heir\npresent Pip"])
     .starts_with("1.story:5: say who is present")
+}
+
+test "someone who is out of the room is reported with the line where they last left that scene" {
+  twice = opening + "leaves Oda\nenters Oda\nleaves Oda\n"
+  expect mistake_in([twice + "used heir by Oda"]) == `1.story:7: "Oda" left the room at 1.story:6`
+  expect mistake_in([twice + "enters Oda\nenters Oda"])
+    == `1.story:8: "Oda" is already in the room, having come back since leaving at 1.story:6`
+  expect mistake_in([twice + "scene 1-1-1, B\nused heir by Oda"])
+    == `1.story:8: "Oda" isn't present in this scene`
 }
 
 test "a damaged line is read or refused, and never crashes the reader" (at: u8, damage: Text) {

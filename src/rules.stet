@@ -2,7 +2,7 @@
 // call none of it, so that one slip can't change both.
 import ./date { Date }
 import ./leads { Lead, Reason }
-import ./story { Event, Fact, Person, Point, World }
+import ./story { Act, Event, Fact, Person, Point, World }
 
 const last_minute = 23 * 60 + 59
 
@@ -49,8 +49,37 @@ pub spec fn relies_on(world: World, link: Point, person: Person, fact: Fact) -> 
   if not is_event(world, link) { return false }
   event = world.scenes[link.scene].events[link.step]
   event.fact == fact and match event.act {
-    :witnessed(_) => false
+    :witnessed(_) | :enters(_) | :leaves(_) => false
     :told(by, _) | :sent(by, _, _) | :used(by) => by == person
+  }
+}
+
+pub spec fn is_in_room_after(act: Act, person: Person, was_in_room: Bool) -> Bool {
+  if act is :enters(people) and people.has(person) { return true }
+  if act is :leaves(people) and people.has(person) { return false }
+  was_in_room
+}
+
+// Whether this person is in the room once all these events have happened.
+pub spec fn ends_in_room(present: [Person], events: [Event], person: Person) -> Bool {
+  last = events.last() else return present.has(person)
+  is_in_room_after(last.act, person, ends_in_room(present, events[..events.size - 1], person))
+}
+
+pub spec fn is_in_room(world: World, point: Point, person: Person) -> Bool {
+  if point.scene >= world.scenes.size { return false }
+  scene = world.scenes[point.scene]
+  point.step <= scene.events.size
+    and ends_in_room(scene.present, scene.events[..point.step], person)
+}
+
+pub spec fn reaches(act: Act, person: Person, is_there: Bool) -> Bool {
+  match act {
+    :witnessed(witnesses) => if witnesses is some(named) { named.has(person) } else { is_there }
+    :told(teller, none) => person != teller and is_there
+    :told(_, some(hearers)) => hearers.has(person)
+    :sent(_, to, _) => person == to
+    :used(_) | :enters(_) | :leaves(_) => false
   }
 }
 
@@ -58,13 +87,7 @@ pub spec fn relies_on(world: World, link: Point, person: Person, fact: Fact) -> 
 pub spec fn addresses(world: World, link: Point, person: Person, fact: Fact) -> Bool {
   if not is_event(world, link) { return false }
   event = world.scenes[link.scene].events[link.step]
-  event.fact == fact and match event.act {
-    :witnessed(witnesses) => witnesses.has(person)
-    :told(teller, none) => person != teller and world.scenes[link.scene].present.has(person)
-    :told(_, some(hearers)) => hearers.has(person)
-    :sent(_, to, _) => person == to
-    :used(_) => false
-  }
+  event.fact == fact and reaches(event.act, person, is_in_room(world, link, person))
 }
 
 // Whether the news at `link` gets there before `point`. This goes by dates, and by the order of
@@ -88,9 +111,10 @@ pub spec fn informs(world: World, link: Point, person: Person, fact: Fact, point
 pub spec fn supplies(world: World, earlier: Point, link: Point) -> Bool {
   if not is_event(world, link) { return false }
   event = world.scenes[link.scene].events[link.step]
+  fact = event.fact else return false
   match event.act {
-    :witnessed(_) => false
-    :told(by, _) | :sent(by, _, _) | :used(by) => informs(world, earlier, by, event.fact, link)
+    :witnessed(_) | :enters(_) | :leaves(_) => false
+    :told(by, _) | :sent(by, _, _) | :used(by) => informs(world, earlier, by, fact, link)
   }
 }
 
@@ -177,10 +201,10 @@ pub spec fn is_first_source(
 pub spec fn supplies_first(world: World, earlier: Point, link: Point) -> Bool {
   if not is_event(world, link) { return false }
   event = world.scenes[link.scene].events[link.step]
+  fact = event.fact else return false
   match event.act {
-    :witnessed(_) => false
-    :told(by, _) | :sent(by, _, _) | :used(by) =>
-      is_first_source(world, earlier, by, event.fact, link)
+    :witnessed(_) | :enters(_) | :leaves(_) => false
+    :told(by, _) | :sent(by, _, _) | :used(by) => is_first_source(world, earlier, by, fact, link)
   }
 }
 

@@ -38,12 +38,12 @@ fn known_facts(known: Knowledge, edit page: ScenePage, edit next: Page?) {
     if page.sources.is_empty() { return nothing("Nothing yet.") }
     page.fact_row = ui.list("facts", page.sources.size, page.fact_row, row => {
       link = page.sources[row]
-      ui.text(wording.statement(known.world, known.world.event(link).fact))
+      ui.text(wording.statement(known.world, known.world.fact(link)))
       ui.text("  {wording.how_learned(known.world, link)}", style: muted)
     })
 
     if ui.is_pressed(:enter, help: "trace") {
-      fact = known.world.event(page.sources[page.fact_row]).fact
+      fact = known.world.fact(page.sources[page.fact_row])
       next = :fact(FactPage.new(known, person, fact, Point.entering(page.scene)))
       page.is_on_events = false
     }

@@ -18,12 +18,15 @@ pub Place is Shown {
 }
 
 pub type Act =
-  | witnessed(by: List<Person>)
+  | witnessed(by: List<Person>?)  // With no names, everyone in the room sees it.
   | told(by: Person, to: List<Person>?)  // A whisper names who hears it. Otherwise it's said aloud.
   | sent(by: Person, to: Person, arrives: Date?)  // A lost letter has no date.
   | used(by: Person)  // They mention it or act on it, and nobody learns it from that.
+  | enters(List<Person>)
+  | leaves(List<Person>)
 
-pub data Event { fact: Fact, act: Act, line: Int }
+pub data Event { fact: Fact?, act: Act, line: Int }
+  where (fact is none) == (act is :enters(_) | :leaves(_))
 
 pub type Scene {
   pub readonly date: Date,
@@ -32,8 +35,9 @@ pub type Scene {
   pub readonly title: Text,
   pub readonly book: Text,
   pub readonly place: Place,
-  pub readonly present: List<Person>,
-  pub readonly events: List<Event>,  // in the order that they happen
+  pub readonly present: List<Person>,  // in the room at the start
+  pub readonly events: List<Event>,    // in the order that they happen
+  pub readonly has_moves: Bool,        // whether anyone enters or leaves
 }
   where every event in events {
     if event.act is :sent(_, _, some(arrives)) { not arrives.is_before(date) }
@@ -55,8 +59,10 @@ pub fn Scene.new(
     }
   }
 
+  has_moves = events.any(event => event.act is :enters(_) | :leaves(_))
+
   // allow(slow-guard): it looks at each event just once.
-  Scene { date, over_by, title, book, place, present, events }
+  Scene { date, over_by, title, book, place, present, events, has_moves }
 }
 
 pub type World {
@@ -101,26 +107,15 @@ pub fn Point.entering(scene: Size) -> Point { Point { scene, step: 0 } }
 
 pub fn World.event(self, point: Point) -> read Event { @scenes[point.scene].events[point.step] }
 
+pub fn World.fact(self, point: Point) -> read Fact {
+  @event(point).fact else panic("an entrance or an exit is no part of a fact's history")
+}
+
 // The person who has to know the fact already. A witness needs no source.
 pub fn Act.speaker(self) -> Person? {
   match self {
-    :witnessed(_) => none
+    :witnessed(_) | :enters(_) | :leaves(_) => none
     :told(by, _) | :sent(by, _, _) | :used(by) => by
-  }
-}
-
-// The people whom an event is meant to inform.
-pub fn World.audience(self, point: Point) -> List<Person> {
-  claim every person: Person {
-    result.has(person) == rules.addresses(self, point, person, @event(point).fact)
-  }
-
-  match @event(point).act {
-    :witnessed(witnesses) => witnesses
-    :told(teller, none) => @scenes[point.scene].present.filter(person => person != teller)
-    :told(_, some(hearers)) => hearers
-    :sent(_, to, _) => [to]
-    :used(_) => []
   }
 }
 

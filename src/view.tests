@@ -166,6 +166,16 @@ test "witnesses are named, unless they're everyone in the scene" {
   expect type_into(app, ["\r"]).text().contains("Al, Cy witness: F")
 }
 
+test "entrances and exits are shown in their places, and have nothing to trace" {
+  story = "fact f, F\nscene 1-1-1, A\npresent Al, Bo\nleaves Bo\nenters Cy, Di\nwitnessed f\n"
+  app = App.new(world_of([story + "witnessed f by Al, Cy\nleaves Al, Cy\nenters Bo"]))
+  scene = type_into(app, ["\r"]).text()
+  expect flatten(scene).contains(
+    "Bo leaves Cy, Di enter Everyone in the room witnesses: F Al, Cy witness: F Al, Cy leave Bo enters"
+  )
+  expect type_into(app, ["\r", "\r"]).text() == scene
+}
+
 test "a whisper is shown with its names, and a chain says that it was whispered" {
   story =
     "fact f, F\nscene 1-1-1, A\npresent Al, Bo, Cy\nwitnessed f by Al\ntold f by Al, to Cy, Bo"

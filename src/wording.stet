@@ -14,20 +14,36 @@ pub fn who_is_present(scene: Scene) -> Text {
 }
 
 pub fn event(world: World, point: Point) -> Text {
-  "{action(world.event(point).act, world.scenes[point.scene])}: {statement(world, world.event(point).fact)}"
+  what = action(world.event(point).act, world.scenes[point.scene])
+  if world.event(point).fact is some(fact) { "{what}: {statement(world, fact)}" } else { what }
 }
 
 fn action(act: Act, scene: Scene) -> Text {
   match act {
-    :witnessed([witness]) => "{witness} witnesses"
-    :witnessed(witnesses) if witnesses.size == scene.present.size => "Everyone present witnesses"
-    :witnessed(witnesses) => "{names(witnesses)} witness"
+    :witnessed(witnesses) => witnessing(witnesses, scene)
     :told(by, none) => "{by} says aloud"
     :told(by, some(hearers)) => "{by} whispers to {names(hearers)}"
     :sent(by, to, some(arrives)) => "{by} writes to {to} (arrives {arrives})"
     :sent(by, to, none) => "{by} writes to {to} (never arrives)"
     :used(by) => "{by} uses"
+    :enters(people) => doing(people, "enters", "enter")
+    :leaves(people) => doing(people, "leaves", "leave")
   }
+}
+
+fn doing(people: [Person], singular: Str, plural: Str) -> Text {
+  "{names(people)} {if people.size == 1 { singular } else { plural }}"
+}
+
+// If people come or go, "everyone present" could be taken for all who are listed above the scene.
+fn witnessing(named: List<Person>?, scene: Scene) -> Text {
+  if scene.has_moves and named is none { return "Everyone in the room witnesses" }
+  witnesses = named else scene.present
+  if not scene.has_moves and witnesses.size == scene.present.size and witnesses.size > 1 {
+    return "Everyone present witnesses"
+  }
+
+  doing(witnesses, "witnesses", "witness")
 }
 
 fn arrival(world: World, link: Point) -> Date {
@@ -42,7 +58,7 @@ pub fn how_learned(world: World, link: Point) -> Text {
     :told(by, none) => "heard it from {by} on {date}"
     :told(by, some(_)) => "heard it in a whisper from {by} on {date}"
     :sent(by, _, _) => "read it in a letter from {by} that arrived on {date}"
-    :used(_) => panic("a use informs nobody")
+    :used(_) | :enters(_) | :leaves(_) => panic("that informs nobody")
   }
 }
 

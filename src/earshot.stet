@@ -1,0 +1,50 @@
+// Who is in the room as a scene goes on, and so whom each of its lines reaches.
+import ./rules
+import ./story { Act, Person }
+
+// Brings the set of people in the room up to date with one more line.
+pub fn follow(edit room: Set<Person>, act: Act) {
+  claim every person: Person {
+    room.has(person) == rules.is_in_room_after(act, person, (old room).has(person))
+  }
+
+  match act {
+    :enters(people) => room.extend(people)
+    :leaves(people) => for person in people { room.swap_remove(person) }
+    else => {}
+  }
+}
+
+// The people whom a line is meant to inform, given who is in the room for it.
+pub fn audience(act: Act, room: Set<Person>) -> List<Person> {
+  claim every person: Person {
+    result.has(person) == rules.reaches(act, person, room.has(person))
+  }
+
+  match act {
+    :witnessed(none) => room.keys()
+    :told(teller, none) => room.keys().filter(person => person != teller)
+    :witnessed(some(people)) | :told(_, some(people)) => people
+    :sent(_, to, _) => [to]
+    :used(_) | :enters(_) | :leaves(_) => []
+  }
+}
+
+// The next two follow one person, so that a search for them needn't keep track of the whole room.
+pub fn is_in_room_after(act: Act, person: Person, was_in_room: Bool) -> Bool {
+  match act {
+    :enters(people) => was_in_room or people.has(person)
+    :leaves(people) => was_in_room and not people.has(person)
+    else => was_in_room
+  }
+}
+
+pub fn reaches(act: Act, person: Person, is_in_room: Bool) -> Bool {
+  match act {
+    :witnessed(none) => is_in_room
+    :told(teller, none) => is_in_room and person != teller
+    :witnessed(some(people)) | :told(_, some(people)) => people.has(person)
+    :sent(_, to, _) => person == to
+    :used(_) | :enters(_) | :leaves(_) => false
+  }
+}
