@@ -101,7 +101,7 @@ fn scenes_with(world: World, character: Person?) -> List<Size> {
 
   var scenes = List<Size>()
   for index, scene in world.scenes {
-    if character is some(person) and not scene.present.has(person) { continue }
+    if character is some(person) and not scene.features(person) { continue }
     scenes.push(index)
   }
 
@@ -140,7 +140,7 @@ pub fn App.open_selected_scene(edit self) {
   }
 
   scene = @selected_scene() else return
-  person = @character else @known.world.scenes[scene].present.first()
+  person = @character else @known.world.scenes[scene].people().first()
   @opened.push(:scene(ScenePage.new(@known, scene, person)))
 }
 

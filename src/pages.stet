@@ -64,17 +64,14 @@ pub fn ScenePage.look_at(edit self, known: Knowledge, take person: Person?) {
   @fact_row = 0
 }
 
-// Moves to the next person who is present if `step` is 1, or to the previous one if it's -1.
+// Moves to the next person in the scene if `step` is 1, or to the previous one if it's -1.
 pub fn ScenePage.cycle_person(edit self, known: Knowledge, step: Int) {
   claim if (old self).is_right(known.world) { @is_right(known.world) and @scene == old @scene }
 
-  present = known.world.scenes[@scene].present
-  if present.is_empty() { return }
-  current = present.find_where(person => person == @person)
-  @look_at(
-    known,
-    present[if current is some(at) { (at + step).floor_mod(present.size) } else { 0 }],
-  )
+  people = known.world.scenes[@scene].people()
+  if people.is_empty() { return }
+  current = people.find_where(person => person == @person)
+  @look_at(known, people[if current is some(at) { (at + step).floor_mod(people.size) } else { 0 }])
 }
 
 // How a fact reached one person by some point, or why it didn't.

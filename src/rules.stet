@@ -309,11 +309,15 @@ pub spec fn explains(
   }
 }
 
+pub spec fn ever_enters(events: [Event], person: Person) -> Bool {
+  any event in events { event.act is :enters(people) and people.has(person) }
+}
+
 // Whether the character is in this scene. With no character, any scene will do.
 pub spec fn features(world: World, scene: Size, character: Person?) -> Bool {
   if scene >= world.scenes.size { return false }
   person = character else return true
-  world.scenes[scene].present.has(person)
+  world.scenes[scene].present.has(person) or ever_enters(world.scenes[scene].events, person)
 }
 
 // Whether these are all the scenes that feature the character, once each and in order.

@@ -19,7 +19,7 @@ pub fn show(known: Knowledge, edit page: ScenePage, edit next: Page?) {
   known_facts(known, edit page, edit next)
   events(known, edit page, edit next)
   ui.autofocus(if page.is_on_events or page.sources.is_empty() { "events" } else { "facts" })
-  if not scene.present.is_empty() {
+  if not scene.people().is_empty() {
     if ui.is_pressed(:right, help: "next person") { page.cycle_person(known, 1) }
     if ui.is_pressed(:left) { page.cycle_person(known, -1) }
   }
@@ -27,7 +27,7 @@ pub fn show(known: Knowledge, edit page: ScenePage, edit next: Page?) {
 
 fn known_facts(known: Knowledge, edit page: ScenePage, edit next: Page?) {
   person = page.person else return
-  is_present = known.world.scenes[page.scene].present.has(person)
+  is_present = known.world.scenes[page.scene].features(person)
   title = if is_present {
     "What {person} knows on entering"
   } else {

@@ -35,14 +35,18 @@ pub type Scene {
   pub readonly title: Text,
   pub readonly book: Text,
   pub readonly place: Place,
-  pub readonly present: List<Person>,  // in the room at the start
-  pub readonly events: List<Event>,    // in the order that they happen
-  pub readonly has_moves: Bool,        // whether anyone enters or leaves
+  pub readonly present: List<Person>,     // in the room at the start
+  pub readonly latecomers: List<Person>,  // everyone else who is ever in it, by first entrance
+  pub readonly events: List<Event>,       // in the order that they happen
+  pub readonly has_moves: Bool,           // whether anyone enters or leaves
 }
   where every event in events {
     if event.act is :sent(_, _, some(arrives)) { not arrives.is_before(date) }
   }
   claim rules.is_end_of_scene(@over_by, @date, @events)
+  claim every person: Person {
+    @latecomers.has(person) == (rules.ever_enters(@events, person) and not @present.has(person))
+  }
 
 pub fn Scene.new(
   date: Date,
@@ -59,10 +63,27 @@ pub fn Scene.new(
     }
   }
 
+  latecomers = find_latecomers(present, events)
   has_moves = events.any(event => event.act is :enters(_) | :leaves(_))
 
   // allow(slow-guard): it looks at each event just once.
-  Scene { date, over_by, title, book, place, present, events, has_moves }
+  Scene { date, over_by, title, book, place, present, latecomers, events, has_moves }
+}
+
+fn find_latecomers(present: [Person], events: [Event]) -> List<Person> {
+  var entrants = Set<Person>()
+  for event in events {
+    if event.act is :enters(people) { entrants.extend(people) }
+  }
+
+  if entrants.is_empty() { [] } else { entrants.difference(Set.of(present)).into_list() }
+}
+
+// Everyone who is in the room at any point.
+pub fn Scene.people(self) -> List<Person> { @present + @latecomers }
+
+pub fn Scene.features(self, person: Person) -> Bool {
+  @present.has(person) or @latecomers.has(person)
 }
 
 pub type World {

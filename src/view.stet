@@ -125,7 +125,7 @@ fn timeline_title(app: App) -> Text {
 
 fn timeline_cell(app: App, index: Size, column: Size) {
   scene = app.known.world.scenes[index]
-  style = Style { dim: app.character is some(person) and not scene.present.has(person) }
+  style = Style { dim: app.character is some(person) and not scene.features(person) }
   match column {
     0 => date_cell(scene.date, style)
     1 => ui.label(scene.title, style: style)

@@ -1,6 +1,7 @@
 // A Session runs the view with no terminal.
 import extra/tui { Frame }
 import ./helpers { world_of }
+import ./reader { StoryFile }
 import ./story { Person }
 
 const salt_crown: Str = embed "../sample/salt-crown.story"
@@ -76,6 +77,13 @@ test "the picker finds a name that's typed as a file may write it" {
 }
 
 const heir = "fact heir, Pip is the queen's son\n"
+
+// The ticket's cases are in a.story, below the fact.
+fn app_of(story: Str) -> App {
+  App.new(reader.read([StoryFile { name: "a.story", contents: concat([heir, story]) }]))
+}
+
+fn screen_of(story: Str, groups: [Str]) -> Text { flatten(type_into(app_of(story), groups).text()) }
 
 // The rows of the picker, after these keys have been typed into it.
 fn picker_rows(app: App, typed: Str) -> List<Text> {
@@ -174,6 +182,59 @@ test "entrances and exits are shown in their places, and have nothing to trace" 
     "Bo leaves Cy, Di enter Everyone in the room witnesses: F Al, Cy witness: F Al, Cy leave Bo enters"
   )
   expect type_into(app, ["\r", "\r"]).text() == scene
+}
+
+const aside_at_feast = """
+  scene 412-03-28, The feast
+  present Corvin, Ysolde, Maren, Pip
+  witnessed heir by Corvin
+  told heir by Corvin, to Ysolde
+  leaves Maren, Pip
+  enters Oda
+  told heir by Ysolde
+  enters Maren
+  scene 412-04-01, Next week
+  present Pip, Maren, Ysolde, Oda
+  used heir by Pip
+  used heir by Maren
+  used heir by Ysolde
+  used heir by Oda
+  """
+
+test "a latecomer is in the scene, after the others, and is marked as entering later" {
+  people = "Present: Corvin, Ysolde, Maren, Pip · Entering later: Oda"
+  timeline = screen_of(aside_at_feast, ["c", "oda\r"])
+  expect timeline.contains("The feast") and timeline.contains("Next week")
+  expect timeline.contains("{people} ╰")
+    and screen_of(aside_at_feast, ["\r"]).contains("{people} ╭")
+  for presses, name in ["Corvin", "Ysolde", "Maren", "Pip", "Oda", "Corvin"] {
+    scene = screen_of(aside_at_feast, ["\r", right.repeat(presses)])
+    expect scene.contains("What {name} knows on entering") and scene.contains("Nothing yet.")
+  }
+
+  expect screen_of(aside_at_feast, ["\r", left]).contains("What Oda knows on entering")
+}
+
+const tower = """
+  scene 412-03-14, The tower
+  enters T’Kal, Oda
+  witnessed heir by T'Kal
+  leaves Oda
+  sent heir by T'Kal, to Oda, arrives 412-03-20
+  leaves T'Kal
+  scene 412-03-21, The gate
+  present Bo
+  enters Oda
+  used heir by Oda
+  """
+
+test "a scene may begin empty, and a letter reaches someone who has left it" {
+  expect screen_of(tower, []).contains("Every use has a source")
+  expect picker_rows(app_of(tower), "") == ["(everyone)", "Bo", "Oda", "T'Kal"]
+  opened = screen_of(tower, ["\r"])
+  expect opened.contains("a.story:2 Entering later: T'Kal, Oda ╭ What T'Kal knows on entering")
+  gate = screen_of(tower, [end, "\r", right])
+  expect gate.contains("What Oda knows on entering") and gate.contains("in a letter from T'Kal")
 }
 
 test "a whisper is shown with its names, and a chain says that it was whispered" {

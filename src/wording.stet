@@ -10,7 +10,10 @@ pub fn statement(world: World, fact: Fact) -> Str {
 fn names(people: [Person]) -> Text { people.map(person => Text(person)).join(", ") }
 
 pub fn who_is_present(scene: Scene) -> Text {
-  if scene.present.is_empty() { "Nobody is present." } else { "Present: {names(scene.present)}" }
+  var groups = List<Text>()
+  if not scene.present.is_empty() { groups.push("Present: {names(scene.present)}") }
+  if not scene.latecomers.is_empty() { groups.push("Entering later: {names(scene.latecomers)}") }
+  if groups.is_empty() { "Nobody is present." } else { groups.join(" · ") }
 }
 
 pub fn event(world: World, point: Point) -> Text {
