@@ -77,7 +77,9 @@ fn date_of(when: When) -> Date {
 
 fn people(group: [Text]) -> List<Person> { group.map(name => Person(name)) }
 
-fn fact_of(line: Line) -> Fact? { Fact(line.fact) }
+fn fact_of(line: Line) -> Fact? {
+  if line.is_move() { none } else { Fact(line.fact) }
+}
 
 fn act_of(line: Line) -> Act {
   match line.deed {
@@ -85,10 +87,14 @@ fn act_of(line: Line) -> Act {
     :sees(witnesses) => :witnessed(people(witnesses))
     :says => :told(Person(line.who), none)
     :whispers(to) => :told(Person(line.who), people(to))
+    :enters(group) => :enters(people(group))
+    :leaves(group) => :leaves(people(group))
     :uses => :used(Person(line.who))
     :writes(to, arrives) => :sent(Person(line.who), Person(to), arrives.map(when => date_of(when)))
   }
 }
+
+const event_words: List<Str> = ["enters", "leaves", "witnessed", "told", "sent", "used"]
 
 // The numbers of the lines that begin with one of these words.
 fn Manuscript.places(self, keywords: [Str]) -> List<Place> {
@@ -105,14 +111,14 @@ test "all that's written is read, with the file and line that it's on" (seed: u3
   expect scenes.flat_map(scene => scene.events.map(event => Place {
     ..scene.place,
     line: event.line,
-  })) == files.flat_map(file => file.places(["witnessed", "told", "sent", "used"]))
+  })) == files.flat_map(file => file.places(event_words))
 
   expect world.statements.size == 3
     and world.statements.all((fact, text) => text == "Secret of the {fact}")
   for scene in scenes {
     sketch = model.sketches[scene.title.to_int() else panic("a title is a number")]
     expect scene.date == date_of(sketch.when) and scene.book == "B{sketch.book}"
-    expect scene.present == people(sketch.present)
+    expect scene.present == people(sketch.present) and scene.people() == people(sketch.people())
     expect scene.events.map(event => (event.fact, event.act))
       == sketch.lines.map(line => (fact_of(line), act_of(line)))
   }
@@ -125,6 +131,8 @@ const bad_lines: List<Text> = [
   "book",
   "fact heir",
   "present",
+  "enters",
+  "leaves Nobody",
   "witnessed heir by Nobody",
   "told heir",
   "told heir by Ann, to",
@@ -161,7 +169,7 @@ const notes: List<Text> = [" # hiding", " #hiding", "# 2 doors off", " #", " ##3
 test "a note after any name is refused, with that name and its line" (seed: u32) {
   var rng = random.new(seed), files = manuscripts(seed)
   index = rng.below(files.size)
-  for place in files[index].places(["present", "witnessed", "told", "sent", "used"]) {
+  for place in files[index].places(event_words + ["present"]) {
     line = copy files[index].lines[place.line - 1]
     var parts = line.utf8_lossy().split(',').map(part => Text(part))
 
@@ -191,7 +199,7 @@ test "no word of a line is ignored, so adding or dropping one always shows" (see
   var rng = random.new(seed), files = manuscripts(seed)
   world = read(files, seed)
   index = rng.below(files.size)
-  keywords: List<Str> = ["book", "fact", "scene", "present", "witnessed", "told", "sent", "used"]
+  keywords = event_words + ["book", "fact", "scene", "present"]
   at = pick(edit rng, files[index].places(keywords)).line - 1
   words = files[index].lines[at].utf8_lossy().words().map(word => Text(word))
   for cut in 0..=words.size {

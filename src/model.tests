@@ -19,15 +19,23 @@ const minutes = [0, 1, 9 * 60 + 5, 9 * 60 + 59, 10 * 60, 23 * 60 + 58, 23 * 60 +
 
 pub data When { year: Int, month: Int, day: Int, minute: Int? = none }
 
-// With no witnesses named, everyone present sees it.
+// With no witnesses named, everyone in the room sees it.
 pub type Deed =
   | sees(witnesses: List<Text>)
   | says
   | whispers(to: List<Text>)
   | uses
   | writes(to: Text, arrives: When?)
+  | enters(List<Text>)
+  | leaves(List<Text>)
 
+// For an entrance or an exit, `who` and `fact` are empty.
 pub data Line { who: Text, deed: Deed, fact: Text }
+
+pub fn Line.is_move(self) -> Bool { @deed is :enters(_) | :leaves(_) }
+
+pub fn Line.needs_source(self) -> Bool { not @is_move() and @deed is not :sees(_) }
+
 pub data Sketch { when: When, book: Int, file: Int, present: List<Text>, lines: List<Line> }
 
 // A scene's position in the model, and a line's in that scene.
@@ -85,27 +93,68 @@ fn random_calendar(edit rng: random.Rng) -> List<When> {
   calendar
 }
 
-fn random_sketch(edit rng: random.Rng, calendar: [When], topics: [Text]) -> Sketch {
-  when = pick(edit rng, calendar)
-  present = rng.sample(names, pick(edit rng, [1, 1, 2, 2, 2, 2, 3, 4]))
-  arrivals = calendar.filter(date => not date.precedes(when))
-  var lines = List<Line>()
-  for _ in 0..rng.below(5) {
-    arrives: When? = if rng.below(5) == 0 { none } else { pick(edit rng, arrivals) }
-    who = pick(edit rng, present)
-    others = present.filter(name => name != who)
-    deed: Deed = match rng.below(10) {
-      0 => :sees(rng.sample(present, rng.below(present.size + 1)))
-      1 => :uses
-      2 | 3 if not others.is_empty() => :whispers(some_of(edit rng, others))
-      2..=6 => :says
-      else => :writes(pick(edit rng, names), arrives)
-    }
+fn random_deed(edit rng: random.Rng, who: Str, room: [Text], arrivals: [When]) -> Deed {
+  arrives: When? = if rng.below(5) == 0 { none } else { pick(edit rng, arrivals) }
+  others = room.filter(name => name != who)
+  match rng.below(10) {
+    0 => :sees(rng.sample(room, rng.below(room.size + 1)))
+    1 => :uses
+    2 | 3 if not others.is_empty() => :whispers(some_of(edit rng, others))
+    2..=6 => :says
+    else => :writes(pick(edit rng, names), arrives)
+  }
+}
 
-    lines.push(Line { who, deed, fact: pick(edit rng, topics) })
+fn random_move(edit rng: random.Rng, room: [Text]) -> Line {
+  outside = names.filter(name => not room.has(name))
+  is_entrance = room.is_empty() or (not outside.is_empty() and rng.below(2) == 0)
+  deed: Deed = if is_entrance {
+    :enters(some_of(edit rng, outside))
+  } else {
+    :leaves(some_of(edit rng, room))
   }
 
-  Sketch { when, book: rng.below(3), file: rng.below(3), present, lines }
+  Line { who: "", deed, fact: "" }
+}
+
+// In half of the scenes, nobody comes or goes.
+fn random_sketch(edit rng: random.Rng, calendar: [When], topics: [Text]) -> Sketch {
+  when = pick(edit rng, calendar)
+  has_moves = rng.below(2) == 0
+  is_empty = has_moves and rng.below(4) == 0
+  present = rng.sample(names, if is_empty { 0 } else { pick(edit rng, [1, 1, 2, 2, 2, 2, 3, 4]) })
+  arrivals = calendar.filter(date => not date.precedes(when))
+  var sketch = Sketch { when, book: rng.below(3), file: rng.below(3), present, lines: [] }
+  for step in 0..rng.below(if has_moves { 9 } else { 5 }) {
+    room = names.filter(name => sketch.is_in_room(name, step))
+    if room.is_empty() or (has_moves and rng.below(3) == 0) {
+      sketch.lines.push(random_move(edit rng, room))
+    } else {
+      who = pick(edit rng, room)
+      deed = random_deed(edit rng, who, room, arrivals)
+      sketch.lines.push(Line { who, deed, fact: pick(edit rng, topics) })
+    }
+  }
+
+  sketch
+}
+
+// Someone is in the room at a line if they've come in more often than they've gone out.
+fn Sketch.is_in_room(self, person: Str, step: Int) -> Bool {
+  entrances = @lines[..step].count(line => line.deed is :enters(people) and people.has(person))
+  exits = @lines[..step].count(line => line.deed is :leaves(people) and people.has(person))
+  @present.count(name => name == person) + entrances > exits
+}
+
+// Everyone who is ever in the room, in the order that they first are.
+pub fn Sketch.people(self) -> List<Text> {
+  var people = copy @present
+  for line in @lines {
+    :enters(entrants) = line.deed else continue
+    for name in entrants { people.push_unique(name) }
+  }
+
+  people
 }
 
 // The scene is over by each of these.
@@ -119,8 +168,11 @@ fn Sketch.is_over_before(self, when: When) -> Bool { @ends().any(end => end.prec
 
 // A scene's title is its position in the model.
 fn Sketch.written(self, index: Int, edit rng: random.Rng) -> Text {
-  present = retyped(edit rng, @present.join(", "))
-  var text = "book B{@book}\nscene {@when.written()}, {index}\npresent {present}\n"
+  var text = "book B{@book}\nscene {@when.written()}, {index}\n"
+  if not @present.is_empty() {
+    text.add("present {retyped(edit rng, @present.join(", "))}\n")
+  }
+
   for Line { who: speaker, deed, fact } in @lines {
     who = retyped(edit rng, speaker)
     text.add(match deed {
@@ -128,6 +180,8 @@ fn Sketch.written(self, index: Int, edit rng: random.Rng) -> Text {
       :sees(witnesses) => "witnessed {fact} by {retyped(edit rng, witnesses.join(", "))}\n"
       :says => "told {fact} by {who}\n"
       :whispers(to) => "told {fact} by {who}, to {retyped(edit rng, to.join(", "))}\n"
+      :enters(people) => "enters {retyped(edit rng, people.join(", "))}\n"
+      :leaves(people) => "leaves {retyped(edit rng, people.join(", "))}\n"
       :uses => "used {fact} by {who}\n"
       :writes(to, arrives) => {
         arrival: Text = if arrives is some(when) {
@@ -173,24 +227,25 @@ pub fn Model.world(self) -> World { world_of(@files().map(file => file[..])) }
 // Everyone who is in a scene or is written to.
 pub fn Model.cast(self) -> List<Text> {
   names.filter(name => @sketches.any(sketch => {
-    sketch.present.has(name) or sketch.lines.any(line => line.deed is :writes(to, _) and to == name)
+    sketch.people().has(name)
+      or sketch.lines.any(line => line.deed is :writes(to, _) and to == name)
   }))
 }
 
 pub fn Model.is_sound(self, scene: Int, step: Int) -> Bool {
   line = @sketches[scene].lines[step]
-  line.deed is :sees(_) or @known.has((scene, step, line.who, line.fact))
+  not line.needs_source() or @known.has((scene, step, line.who, line.fact))
 }
 
 // Whether the line at `from` is meant to inform this person.
 fn Model.addresses(self, from: Spot, person: Str) -> Bool {
-  present = @sketches[from.0].present
+  sketch = @sketches[from.0]
   match @line(from).deed {
-    :sees([]) => present.has(person)
+    :sees([]) => sketch.is_in_room(person, from.1)
     :sees(witnesses) => witnesses.has(person)
-    :says => present.has(person) and person != @line(from).who
+    :says => sketch.is_in_room(person, from.1) and person != @line(from).who
     :whispers(to) => to.has(person)
-    :uses => false
+    :uses | :enters(_) | :leaves(_) => false
     :writes(recipient, _) => person == recipient
   }
 }
@@ -215,8 +270,8 @@ fn Model.spread(edit self) {
     for (scene, step) in points {
       if step == @sketches[scene].lines.size or not @is_sound(scene, step) { continue }
       fact = @sketches[scene].lines[step].fact
-      for later in points {
-        for name in names {
+      for name in names.filter(name => @addresses((scene, step), name)) {
+        for later in points {
           if @informs((scene, step), name, later) { @known.add((later.0, later.1, name, fact)) }
         }
       }

@@ -135,7 +135,7 @@ fn Tour.check_uses(edit self) {
 fn Tour.check_timeline(self) -> List<Int> {
   scenes = @model.timeline().filter(scene => {
     name = @filter else return true
-    @shows_all or @model.sketches[scene].present.has(name)
+    @shows_all or @model.sketches[scene].people().has(name)
   })
 
   title: Text = match @filter {
@@ -163,7 +163,7 @@ fn Tour.check_timeline(self) -> List<Int> {
 // Checks what the open scene says that this person knows, and returns the sources that it lists.
 fn Tour.check_facts(self, scene: Int, name: Str) -> List<Spot> {
   expect @screen.contains("{@date(scene)}  {scene}\n")
-  is_present = @model.sketches[scene].present.has(name)
+  is_present = @model.sketches[scene].people().has(name)
   rows =
     @panel("What {name} knows {if is_present { "on entering" } else { "by now (not present)" }}")
   sources = @model.sources(name, (scene, 0))
@@ -218,7 +218,7 @@ fn Tour.check_events(edit self, scene: Int) {
   if @session.focused_name() != "events" { @press("\t") }
   step = @select(lines.size)
   line = lines[step]
-  if line.deed is :sees(_) { return }
+  if not line.needs_source() { return }
   @press("\r")
   if @model.is_sound(scene, step) {
     @check_chain(line.who, line.fact, (scene, step))
@@ -239,16 +239,35 @@ fn Tour.check_near_misses(self, name: Str, fact: Str, to: Spot) {
   }
 }
 
+fn Tour.roll_call(self, scene: Int) -> Text {
+  present = @model.sketches[scene].present
+  late = @model.sketches[scene].people().filter(name => not present.has(name))
+  match (present.join(", "), late.join(", ")) {
+    ("", "") => "Nobody is present."
+    (first, "") => "Present: {first}"
+    ("", later) => "Entering later: {later}"
+    (first, later) => "Present: {first} · Entering later: {later}"
+  }
+}
+
 // Opens a scene, and looks at the next person in it, and then at anyone. It's left open.
 fn Tour.visit(edit self, scenes: [Int]) {
   scene = scenes[@select(scenes.size)]
-  present = @model.sketches[scene].present
-  first = @filter else present[0]
+  people = @model.sketches[scene].people()
+  expect @screen.contains("│ {@roll_call(scene)}  ")
   @press("\r")
+  expect @screen.contains("  {@roll_call(scene)}\n")
+  first = (@filter else people.first()) else return
   @check_scene(scene, first)
   @press(right)
-  @check_scene(scene, present[((present.find(first) else -1) + 1) % present.size])
-  other = @anyone() else panic("a scene has a cast")
+  next = if people.is_empty() {
+    first
+  } else {
+    people[((people.find(first) else -1) + 1) % people.size]
+  }
+
+  @check_scene(scene, next)
+  other = @anyone() else panic("the first is in the cast")
   @choose(other)
   @check_scene(scene, other)
   @check_events(scene)
