@@ -1,6 +1,6 @@
 // Who is in the room as a scene goes on, and so whom each of its lines reaches.
 import ./rules
-import ./story { Act, Person }
+import ./story { Act, Person, Point, World }
 
 // Brings the set of people in the room up to date with one more line.
 pub fn follow(edit room: Set<Person>, act: Act) {
@@ -30,7 +30,7 @@ pub fn audience(act: Act, room: Set<Person>) -> List<Person> {
   }
 }
 
-// The next two follow one person, so that a search for them needn't keep track of the whole room.
+// The rest follow one person, so that a search for them needn't keep track of the whole room.
 pub fn is_in_room_after(act: Act, person: Person, was_in_room: Bool) -> Bool {
   match act {
     :enters(people) => was_in_room or people.has(person)
@@ -47,4 +47,31 @@ pub fn reaches(act: Act, person: Person, is_in_room: Bool) -> Bool {
     :sent(_, to, _) => person == to
     :used(_) | :enters(_) | :leaves(_) => false
   }
+}
+
+// Whether someone who is in the scene misses this line.
+pub fn misses(act: Act, person: Person, is_in_room: Bool) -> Bool {
+  match act {
+    :witnessed(none) => not is_in_room
+    :told(teller, _) => person != teller and not reaches(act, person, is_in_room)
+    else => false
+  }
+}
+
+pub fn missed_steps(world: World, index: Size, person: Person) -> Set<Size> {
+  claim every step: Size {
+    result.has(step) == rules.misses(world, Point { scene: index, step }, person)
+  }
+
+  scene = world.scenes[index]
+  var missed = Set<Size>(), is_in_room = scene.present.has(person)
+  if not scene.features(person) { return missed }
+  for step, event in scene.events {
+    invariant is_in_room == rules.is_in_room(world, Point { scene: index, step }, person)
+
+    if misses(event.act, person, is_in_room) { missed.add(step) }
+    is_in_room = is_in_room_after(event.act, person, is_in_room)
+  }
+
+  missed
 }

@@ -250,6 +250,16 @@ fn Model.addresses(self, from: Spot, person: Str) -> Bool {
   }
 }
 
+pub fn Model.misses(self, spot: Spot, person: Str) -> Bool {
+  @sketches[spot.0].people().has(person)
+    and not @addresses(spot, person)
+    and match @line(spot).deed {
+      :says | :whispers(_) => person != @line(spot).who
+      :sees(witnesses) => witnesses.is_empty()
+      else => false
+    }
+}
+
 // Whether the line at `from` would have informed this person before the line at `to`.
 fn Model.informs(self, from: Spot, person: Str, to: Spot) -> Bool {
   then = @sketches[to.0].when

@@ -1,4 +1,5 @@
 // The pages that the editor opens from a list. Each works out its rows once, when it's opened.
+import ./earshot
 import ./knowledge { Knowledge }
 import ./leads { Lead }
 import ./rules
@@ -19,6 +20,7 @@ pub type ScenePage {
   pub readonly scene: Size,
   pub readonly person: Person? = none,
   pub readonly sources: List<Point> = [],  // one for each fact that they know
+  pub readonly missed: Set<Size> = Set(),  // the steps of this scene that they miss
   pub fact_row: Size = 0,
   pub event_row: Size = 0,
   pub is_on_events: Bool = false,  // which list has the focus when the page appears
@@ -26,8 +28,11 @@ pub type ScenePage {
 
 pub spec fn ScenePage.is_right(self, world: World) -> Bool {
   if @scene >= world.scenes.size { return false }
-  person = @person else return @sources.size == 0
+  person = @person else return @sources.size == 0 and @missed.size == 0
   rules.lists_knowledge(world, @sources, person, Point { scene: @scene, step: 0 })
+    and every step: Size {
+      @missed.has(step) == rules.misses(world, Point { scene: @scene, step }, person)
+    }
 }
 
 pub fn ScenePage.new(known: Knowledge, scene: Size, take person: Person?) -> ScenePage {
@@ -54,10 +59,12 @@ pub fn ScenePage.look_at(edit self, known: Knowledge, take person: Person?) {
   require @scene < known.world.scenes.size
   claim @is_right(known.world) and @scene == old @scene and @person == old person
 
-  @sources = if person is some(chosen) {
-    known.sources_of(chosen, Point.entering(@scene))
+  if person is some(chosen) {
+    @sources = known.sources_of(chosen, Point.entering(@scene))
+    @missed = earshot.missed_steps(known.world, @scene, chosen)
   } else {
-    []
+    @sources.clear()
+    @missed.clear()
   }
 
   @person = person

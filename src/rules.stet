@@ -320,6 +320,16 @@ pub spec fn features(world: World, scene: Size, character: Person?) -> Bool {
   world.scenes[scene].present.has(person) or ever_enters(world.scenes[scene].events, person)
 }
 
+// Whether this is a telling, or a witnessing with no names, that doesn't reach someone in its
+// scene.
+pub spec fn misses(world: World, link: Point, person: Person) -> Bool {
+  fact = fact_at(world, link) else return false
+  world.scenes[link.scene].events[link.step].act is :told(_, _) | :witnessed(none)
+    and features(world, link.scene, person)
+    and not addresses(world, link, person, fact)
+    and not relies_on(world, link, person, fact)
+}
+
 // Whether these are all the scenes that feature the character, once each and in order.
 pub spec fn lists_scenes(world: World, scenes: [Size], character: Person?) -> Bool {
   every i in 1..scenes.size { scenes[i - 1] < scenes[i] }

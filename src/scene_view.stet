@@ -4,7 +4,7 @@ import extra/tui { Run }
 import ./knowledge { Knowledge }
 import ./pages { FactPage, Page, ScenePage }
 import ./story { Point }
-import ./widgets { alarm, muted, nothing, strong }
+import ./widgets { alarm, caution, muted, nothing, strong }
 import ./wording
 
 // Sets `next` if the editor opens another page.
@@ -55,7 +55,7 @@ fn events(known: Knowledge, edit page: ScenePage, edit next: Page?) {
   ui.panel("What happens", padding: (1, 0), () => {
     if count == 0 { return nothing("No facts come up.") }
     page.event_row = ui.list("events", count, page.event_row, step => {
-      event_line(known, Point { scene: page.scene, step })
+      event_line(known, Point { scene: page.scene, step }, page.missed.has(step))
     })
 
     point = Point { scene: page.scene, step: page.event_row }
@@ -66,9 +66,10 @@ fn events(known: Knowledge, edit page: ScenePage, edit next: Page?) {
   })
 }
 
-fn event_line(known: Knowledge, point: Point) {
+fn event_line(known: Knowledge, point: Point, is_missed: Bool) {
   ui.styled_text([
     Run { text: if known.unsourced.has(point) { "NO SOURCE " } else { "" }, style: alarm },
+    Run { text: if is_missed { "MISSED " } else { "" }, style: caution },
     Run { text: wording.event(known.world, point) },
   ])
 }

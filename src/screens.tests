@@ -160,10 +160,16 @@ fn Tour.check_timeline(self) -> List<Int> {
   scenes
 }
 
-// Checks what the open scene says that this person knows, and returns the sources that it lists.
+// Checks what the open scene says that this person knows and misses, and returns their sources.
 fn Tour.check_facts(self, scene: Int, name: Str) -> List<Spot> {
   expect @screen.contains("{@date(scene)}  {scene}\n")
   is_present = @model.sketches[scene].people().has(name)
+  lines = @model.sketches[scene].lines
+  if not lines.is_empty() {
+    expect @panel("What happens").map(row => row.contains("MISSED"))
+      == List.filled_by(lines.size, step => @model.misses((scene, step), name))
+  }
+
   rows =
     @panel("What {name} knows {if is_present { "on entering" } else { "by now (not present)" }}")
   sources = @model.sources(name, (scene, 0))

@@ -215,6 +215,27 @@ test "a latecomer is in the scene, after the others, and is marked as entering l
   expect screen_of(aside_at_feast, ["\r", left]).contains("What Oda knows on entering")
 }
 
+test "what happens marks the lines that the chosen character missed" {
+  (name, whisper, aloud) = each(
+    ("Corvin", "", ""),
+    ("Ysolde", "", ""),
+    ("Maren", "MISSED ", "MISSED "),
+    ("Pip", "MISSED ", "MISSED "),
+    ("Oda", "MISSED ", ""),
+  )
+  secret = "Pip is the queen's son"
+  expect screen_of(aside_at_feast, ["\r", "c", "{name}\r"]).contains(
+    "╮ Corvin witnesses: {secret} {whisper}Corvin whispers to Ysolde: {secret} Maren, Pip leave "
+      + "Oda enters {aloud}Ysolde says aloud: {secret} Maren enters ╰"
+  )
+}
+
+test "nothing is marked for someone who is never in the scene" {
+  story = aside_at_feast + "\nenters Cy"
+  scene = screen_of(story, ["\r", left, "c", "cy\r"])
+  expect scene.contains("What Cy knows by now (not present)") and not scene.contains("MISSED")
+}
+
 const tower = """
   scene 412-03-14, The tower
   enters T’Kal, Oda
@@ -235,6 +256,11 @@ test "a scene may begin empty, and a letter reaches someone who has left it" {
   expect opened.contains("a.story:2 Entering later: T'Kal, Oda ╭ What T'Kal knows on entering")
   gate = screen_of(tower, [end, "\r", right])
   expect gate.contains("What Oda knows on entering") and gate.contains("in a letter from T'Kal")
+}
+
+test "a letter, or what named witnesses see, isn't missed" {
+  scene = screen_of(tower, ["\r", right])
+  expect scene.contains("What Oda knows on entering") and not scene.contains("MISSED")
 }
 
 test "a whisper is shown with its names, and a chain says that it was whispered" {

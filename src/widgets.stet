@@ -8,6 +8,7 @@ import ./wording
 pub const strong = Style { bold: true }
 pub const muted = Style { dim: true }
 pub const alarm = Style { color: :red, bold: true }
+pub const caution = Style { color: :yellow, bold: true }
 
 const usual_date_width = 16
 
