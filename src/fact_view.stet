@@ -23,15 +23,21 @@ pub fn show(known: Knowledge, edit page: FactPage, edit next: Page?) {
 
 fn near_misses(known: Knowledge, edit page: FactPage, edit next: Page?) {
   ui.panel("{page.person} has no source", padding: (1, 0), border_style: alarm, children: () => {
-    if page.near_misses.is_empty() { return nothing(wording.no_leads(page.person)) }
-    page.row = ui.list("leads", page.near_misses.size, page.row, row => {
-      lead = page.near_misses[row]
-      ui.text(wording.near_miss(known.world, page.person, lead))
-      cite(known.world, lead.link, "  ")
+    var links = page.near_misses.map(lead => lead.link)
+    if page.first_miss is some(missed) { links.push(missed) }
+    if links.is_empty() { return nothing(wording.no_leads(page.person)) }
+    if page.near_misses.is_empty() { ui.text(wording.no_leads(page.person)) }
+    page.row = ui.list("leads", links.size, page.row, row => {
+      if page.near_misses.get(row) is some(lead) {
+        ui.text(wording.near_miss(known.world, page.person, lead))
+        cite(known.world, lead.link, "  ")
+      } else {
+        ui.text(wording.miss(known.world, page.person, links[row]))
+      }
     })
 
     if ui.is_pressed(:enter, help: "open its scene") {
-      next = :scene(ScenePage.at_event(known, page.near_misses[page.row].link, page.person))
+      next = :scene(ScenePage.at_event(known, links[page.row], page.person))
     }
   })
 }

@@ -110,3 +110,29 @@ fn reason_for(known: Knowledge, link: Point, point: Point) -> Reason? {
   if end.is_before(arrives) { return :on_the_road }
   if link.scene == point.scene { :sent_in_scene } else { :unordered }
 }
+
+// The first line in the timeline that would have informed the person by `point`, had they heard it.
+pub fn first_miss(known: Knowledge, person: Person, fact: Fact, point: Point) -> Point? {
+  require point.scene < known.world.scenes.size
+  claim rules.is_first_miss(known.world, result, person, fact, point)
+
+  for index, scene in known.world.scenes[..point.scene + 1] {
+    if not scene.features(person) { continue }
+    var is_in_room = scene.present.has(person)
+    for step, event in scene.events {
+      invariant is_in_room == rules.is_in_room(known.world, Point { scene: index, step }, person)
+
+      link = Point { scene: index, step }
+      if earshot.misses(event.act, person, is_in_room)
+          and event.fact == fact
+          and not known.unsourced.has(link)
+          and known.world.arrives_by(link, point) {
+        return link
+      }
+
+      is_in_room = earshot.is_in_room_after(event.act, person, is_in_room)
+    }
+  }
+
+  none
+}

@@ -365,6 +365,19 @@ pub fn Model.leads(self, person: Str, fact: Str, to: Spot) -> List<(Reason, Spot
   })
 }
 
+// The first line where the person missed the fact, of those that could have been their source.
+pub fn Model.first_miss(self, person: Str, fact: Str, to: Spot) -> Spot? {
+  @spots().first_where(spot => {
+    is_earlier = if spot.0 == to.0 {
+      spot.1 < to.1
+    } else {
+      @sketches[spot.0].is_over_before(@sketches[to.0].when)
+    }
+
+    is_earlier and @line(spot).fact == fact and @misses(spot, person) and @is_sound(spot.0, spot.1)
+  })
+}
+
 fn in_model(known: Knowledge, point: Point) -> Spot {
   (known.world.scenes[point.scene].title.to_int() else panic("a title is a number"), point.step)
 }
@@ -401,6 +414,8 @@ fn check_leads(model: Model, known: Knowledge, point: Point) {
   Line { who, fact, .. } = model.line(to)
   found = leads.find(known, Person(who), Fact(fact), point)
   expect found.map(lead => (lead.reason, in_model(known, lead.link))) == model.leads(who, fact, to)
+  missed = leads.first_miss(known, Person(who), Fact(fact), point)
+  expect missed.map(link => in_model(known, link)) == model.first_miss(who, fact, to)
 
   // With no leads, the editor is told that they never learn it.
   if found.is_empty() {
@@ -465,4 +480,18 @@ test "the random worlds have long chains, news that overtakes other news, and ev
   }
 
   expect long_chains >= 20 and overtaken >= 20 and reasons.size == Reason.all.size
+}
+
+test "they also have slips that come of missing a whisper, a telling and a witnessing" {
+  var missed = List<Deed>()
+  for seed in 0..1000 {
+    model = random_model(seed)
+    for to in model.spots().filter(spot => not model.is_sound(spot.0, spot.1)) {
+      Line { who, fact, .. } = model.line(to)
+      if model.first_miss(who, fact, to) is some(spot) { missed.push(model.line(spot).deed) }
+    }
+  }
+
+  expect missed.count(deed => deed is :whispers(_)) >= 20
+  expect missed.count(deed => deed is :says) >= 20 and missed.count(deed => deed is :sees(_)) >= 20
 }

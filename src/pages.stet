@@ -88,12 +88,16 @@ pub type FactPage {
   pub readonly point: Point,
   pub readonly links: List<Point>,
   pub readonly near_misses: List<Lead>,  // only if there are no links
+  pub readonly first_miss: Point?,       // the same
   pub row: Size = 0,
 }
 
 pub spec fn FactPage.is_right(self, world: World) -> Bool {
   rules.is_trace(world, @links, @person, @fact, @point)
-    and (@links.size > 0 or rules.explains(world, @near_misses, @person, @fact, @point))
+    and if @links.size == 0 {
+      rules.explains(world, @near_misses, @person, @fact, @point)
+        and rules.is_first_miss(world, @first_miss, @person, @fact, @point)
+    }
 }
 
 pub fn FactPage.new(
@@ -107,7 +111,8 @@ pub fn FactPage.new(
 
   links = known.chain(person, fact, point)
   near_misses = if links.is_empty() { leads.find(known, person, fact, point) } else { [] }
-  FactPage { person, fact, point, links, near_misses }
+  first_miss = if links.is_empty() { leads.first_miss(known, person, fact, point) } else { none }
+  FactPage { person, fact, point, links, near_misses, first_miss }
 }
 
 // Traces the source of whoever tells, sends or uses a fact in this event, if anyone does.

@@ -330,6 +330,36 @@ pub spec fn misses(world: World, link: Point, person: Person) -> Bool {
     and not relies_on(world, link, person, fact)
 }
 
+// Whether this person missed the fact at `link`, where it came from a witness, before `point`.
+pub spec fn is_missed_chance(
+  world: World,
+  link: Point,
+  person: Person,
+  fact: Fact,
+  point: Point,
+) -> Bool {
+  misses(world, link, person)
+    and fact_at(world, link) == fact
+    and is_grounded(world, link)
+    and is_in_time(world, link, point)
+}
+
+// Whether `first` is the first of those in the timeline, or is none because there isn't one.
+pub spec fn is_first_miss(
+  world: World,
+  first: Point?,
+  person: Person,
+  fact: Fact,
+  point: Point,
+) -> Bool {
+  (if first is some(link) { is_missed_chance(world, link, person, fact, point) })
+    and every other: Point {
+      if is_missed_chance(world, other, person, fact, point) {
+        first is some(link) and not is_listed_before(other, link)
+      }
+    }
+}
+
 // Whether these are all the scenes that feature the character, once each and in order.
 pub spec fn lists_scenes(world: World, scenes: [Size], character: Person?) -> Bool {
   every i in 1..scenes.size { scenes[i - 1] < scenes[i] }

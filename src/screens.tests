@@ -63,6 +63,24 @@ fn Tour.how_learned(self, spot: Spot) -> Text {
   }
 }
 
+// The sentence on where this person first missed the fact, if they did.
+fn Tour.miss(self, name: Str, fact: Str, to: Spot) -> List<Text> {
+  spot = @model.first_miss(name, fact, to) else return []
+  line = @model.line(spot)
+  how: Text = match line.deed {
+    :whispers(hearers) => "{line.who} whispered it to {hearers.join(", ")}"
+    :says => "{name} was out of the room when {line.who} said it"
+    else => "{name} was out of the room when it was witnessed"
+  }
+
+  // The scene's line is found by its title, and its events come after any line of who is present.
+  sketch = @model.sketches[spot.0]
+  start = @model.files()[sketch.file].lines().find_where(text => text.ends_with(", {spot.0}"))
+    else panic("every scene is written")
+  number = start + (if sketch.present.is_empty() { 2 } else { 3 }) + spot.1
+  ["{how} in {spot.0}, at {sketch.file + 1}.story:{number}."]
+}
+
 // The uses with no source that pass the filter.
 fn Tour.uses(self) -> List<Spot> {
   @model.spots().filter(spot => {
@@ -117,13 +135,13 @@ fn Tour.check_uses(edit self) {
     expect rows[row].starts_with("{@date(spot.0)} {line.who} ") and rows[row].ends_with(line.fact)
   }
 
-  // Below them come two lines on where the selected use is, and then one for each reason.
+  // Below them come two lines on where the selected use is, and then one for each reason and miss.
   spot = uses[@select(uses.size)]
   line = copy @model.line(spot)
   reasons = @model.leads(line.who, line.fact, spot).size
   below = @panel(title)[uses.size..]
   expect below[0] == "{@date(spot.0)} {spot.0}"
-  expect below.size == 2 + max(reasons, 1)
+  expect below[2 + max(reasons, 1)..] == @miss(line.who, line.fact, spot)
   expect below[2].starts_with("{line.who} never learns it") == (reasons == 0)
   @press("\r")
   _ = @check_facts(spot.0, line.who)
@@ -236,7 +254,9 @@ fn Tour.check_events(edit self, scene: Int) {
 }
 
 fn Tour.check_near_misses(self, name: Str, fact: Str, to: Spot) {
-  rows = @panel("{name} has no source")
+  var rows = @panel("{name} has no source")
+  miss = @miss(name, fact, to)
+  expect rows.split_off(rows.size - miss.size) == miss
   cited = @model.leads(name, fact, to).map(((_, spot)) => "{@date(spot.0)} {spot.0}")
   if cited.is_empty() {
     expect rows == ["{name} never learns it, in any of these files."]

@@ -35,4 +35,5 @@ fn explain(world: World, diagnosis: FactPage) {
   cite(world, diagnosis.point, "")
   if diagnosis.near_misses.is_empty() { ui.text(wording.no_leads(diagnosis.person)) }
   for lead in diagnosis.near_misses { ui.text(wording.near_miss(world, diagnosis.person, lead)) }
+  if diagnosis.first_miss is some(link) { ui.text(wording.miss(world, diagnosis.person, link)) }
 }

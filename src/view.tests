@@ -363,6 +363,94 @@ test "the list says so if the news only comes during the scene, or after it" {
   expect type_into(App.new(world_of([story])), ["u"]).text().contains(sentence)
 }
 
+// Checks that the list of uses and the page that traces one both explain it by just these
+// sentences.
+fn check_explanation(story: Str, row: Int, line: Int, sentences: [Str]) {
+  expect screen_of(story, ["u", down.repeat(row)])
+    .contains("a.story:{line} {sentences.join(" ")} ╰")
+  page = type_into(app_of(story), ["u", down.repeat(row), "\r", "\r"]).text().lines()
+  rows = page.filter(text => text.starts_with("│") and not text.starts_with("│  "))
+  expect flatten(rows.join(" ")) == sentences.join(" ")
+}
+
+test "a slip is explained by the whisper that was missed" {
+  expect screen_of(aside_at_feast, []).contains("2 uses with no source")
+  (row, line, name) = each((0, 12, "Pip"), (1, 13, "Maren"))
+  check_explanation(aside_at_feast, row, line, [
+    "{name} never learns it, in any of these files.",
+    "Corvin whispered it to Ysolde in The feast, at a.story:5.",
+  ])
+  opened = type_into(app_of(aside_at_feast), ["u", "\r", "\r", "\r"])
+  expect ui.highlighted_text(opened).contains("Corvin whispers to Ysolde")
+}
+
+test "someone who came in for the telling is traced through the whisper" {
+  expect screen_of(aside_at_feast, [end, "\r", end, "\r"]).contains(
+    "╮ ● Oda heard it from Ysolde on 412-03-28 ┊ 412-03-28 The feast ┊ a.story · a.story:8 "
+      + "● Ysolde heard it in a whisper from Corvin on 412-03-28 "
+      + "┊ 412-03-28 The feast ┊ a.story · a.story:5 "
+      + "◆ Corvin witnessed it on 412-03-28 412-03-28 The feast a.story · a.story:4 ╰"
+  )
+}
+
+test "a slip is explained by what was seen while they were out of the room" {
+  cellar = """
+    scene 412-03-14, The cellar
+    present Oda, Bo
+    leaves Bo
+    witnessed heir
+    told heir by Oda
+    enters Bo
+    used heir by Bo
+    told heir by Oda
+    used heir by Bo
+    """
+  expect screen_of(cellar, []).contains(" 1 use with no source")
+  check_explanation(cellar, 0, 8, [
+    "Bo only learns it later in this scene.",
+    "Bo was out of the room when it was witnessed in The cellar, at a.story:5.",
+  ])
+  expect screen_of(cellar, ["\r", end, "\r"])
+    .contains("a.story:9 ◆ Oda witnessed it on 412-03-14 412-03-14 The cellar a.story · a.story:5")
+}
+
+test "a whisper with no source is marked as missed, but explains no slip" {
+  rumor = """
+    scene 412-03-14, A rumor
+    present Oda, Bo, Cy
+    told heir by Oda, to Bo, Bo
+    used heir by Bo
+    used heir by Cy
+    """
+  expect screen_of(rumor, []).contains("3 uses with no source")
+  check_explanation(rumor, 0, 4, ["Oda never learns it, in any of these files."])
+  check_explanation(rumor, 1, 5, [
+    "Bo heard it in a whisper from Oda on 412-03-14, but Oda had no source.",
+  ])
+  check_explanation(rumor, 2, 6, ["Cy never learns it, in any of these files."])
+  expect screen_of(rumor, ["\r", left]).contains("NO SOURCE MISSED Oda whispers to Bo: Pip")
+}
+
+test "a miss only explains a slip if the dates put it first" {
+  (date, more) = each(
+    ("412-03-15", List<Str>()),
+    ("412-03-14", []),
+    ("412-03-13", ["Oda whispered it to Cy in Aside, at a.story:8."]),
+  )
+  story = """
+    scene 412-03-14, Early
+    present Bo
+    used heir by Bo
+    scene {date}, Aside
+    present Oda, Cy, Bo
+    witnessed heir by Oda
+    told heir by Oda, to Cy
+    """
+  expect screen_of(story, []).contains(" 1 use with no source")
+  never_learns: List<Str> = ["Bo never learns it, in any of these files."]
+  check_explanation(story, 0, 4, never_learns + more)
+}
+
 test "hearsay can be followed back to the scene where it began" {
   expect screen(["u", end, "\r", "\r"]).contains("Brannoch has no source")
   expect selection(["u", end, "\r", "\r", "\r"]).starts_with("NO SOURCE Ysolde says aloud")

@@ -68,8 +68,11 @@ pub fn how_learned(world: World, link: Point) -> Text {
 // The scene of an event, and then where to find it in the files.
 pub fn citation(world: World, point: Point) -> [Text; 2] {
   scene = world.scenes[point.scene]
-  place = Place { ..scene.place, line: world.event(point).line }
-  ["{scene.date} {scene.title}", "{scene.book} · {place}"]
+  ["{scene.date} {scene.title}", "{scene.book} · {place(world, point)}"]
+}
+
+fn place(world: World, point: Point) -> Place {
+  Place { ..world.scenes[point.scene].place, line: world.event(point).line }
 }
 
 // Why an event doesn't count as this person's source.
@@ -91,3 +94,15 @@ fn teller(world: World, lead: Lead) -> Person {
 }
 
 pub fn no_leads(person: Person) -> Text { "{person} never learns it, in any of these files." }
+
+// Where and how this person missed a fact.
+pub fn miss(world: World, person: Person, link: Point) -> Text {
+  how: Text = match world.event(link).act {
+    :told(by, some(hearers)) => "{by} whispered it to {names(hearers)}"
+    :told(by, none) => "{person} was out of the room when {by} said it"
+    :witnessed(none) => "{person} was out of the room when it was witnessed"
+    else => panic("nothing else can be missed")
+  }
+
+  "{how} in {world.scenes[link.scene].title}, at {place(world, link)}."
+}
