@@ -119,6 +119,28 @@ fn load_many_facts_and_names() {
   ])
 }
 
+// No line may look through all who have been in the scene, or all its entrances and exits. In the
+// first story, petitioners see the queen one at a time. In the second, a crowd leaves one by one.
+fn browse_busy_scenes() {
+  opening = "fact heir, Pip is the heir\nscene 1-1-1, Audience\npresent Queen, Bo\nleaves Bo\n"
+  var petitions = "witnessed heir\n", arrivals = "", departures = "witnessed heir\n"
+  for number in 0..repeats {
+    petitions.add("enters P{number}\ntold heir by Queen\nleaves P{number}\n")
+    arrivals.add("enters P{number}\n")
+    departures.add("told heir by Queen, to P{number}\nleaves P{number}\n")
+  }
+
+  for (story, line) in [(petitions, 5), (arrivals + departures, repeats + 5)] {
+    io.save("busy.story", "{opening}{story}enters Bo\nused heir by Bo")
+    drive("busy.story", [
+      ("", "1 use with no source"),
+      ("u", "busy.story:{line}."),
+      ("\r", "MISSED Queen"),
+      ("\x1b[D\x1b[D", "What P{repeats - 1} knows on entering"),
+    ])
+  }
+}
+
 // A pipe gives its story just once, so a reload has to keep what's on the screen.
 fn reload_pipes() {
   io.save(
@@ -137,4 +159,5 @@ fn main() {
   browse_long_story()
   load_repeats()
   load_many_facts_and_names()
+  browse_busy_scenes()
 }
