@@ -27,6 +27,7 @@ pub fn find(known: Knowledge, person: Person, fact: Fact, point: Point) -> List<
   for index, scene in known.world.scenes {
     invariant has_leads_before(known.world, leads, person, fact, point, Point.entering(index))
 
+    if not scene.events.any(event => event.fact == fact) { continue }
     var is_in_room = scene.present.has(person)
     for step, event in scene.events {
       invariant is_in_room == rules.is_in_room(known.world, Point { scene: index, step }, person)
@@ -117,7 +118,7 @@ pub fn first_miss(known: Knowledge, person: Person, fact: Fact, point: Point) ->
   claim rules.is_first_miss(known.world, result, person, fact, point)
 
   for index, scene in known.world.scenes[..point.scene + 1] {
-    if not scene.features(person) { continue }
+    if not scene.has_asides or not scene.features(person) { continue }
     var is_in_room = scene.present.has(person)
     for step, event in scene.events {
       invariant is_in_room == rules.is_in_room(known.world, Point { scene: index, step }, person)

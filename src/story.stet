@@ -38,7 +38,7 @@ pub type Scene {
   pub readonly present: List<Person>,     // in the room at the start
   pub readonly latecomers: List<Person>,  // everyone else who is ever in it, by first entrance
   pub readonly events: List<Event>,       // in the order that they happen
-  pub readonly has_moves: Bool,           // whether anyone enters or leaves
+  pub readonly has_asides: Bool,          // whether anyone enters, leaves or whispers
 }
   where every event in events {
     if event.act is :sent(_, _, some(arrives)) { not arrives.is_before(date) }
@@ -64,10 +64,10 @@ pub fn Scene.new(
   }
 
   latecomers = find_latecomers(present, events)
-  has_moves = events.any(event => event.act is :enters(_) | :leaves(_))
+  has_asides = events.any(event => event.act is :enters(_) | :leaves(_) | :told(_, some(_)))
 
   // allow(slow-guard): it looks at each event just once.
-  Scene { date, over_by, title, book, place, present, latecomers, events, has_moves }
+  Scene { date, over_by, title, book, place, present, latecomers, events, has_asides }
 }
 
 fn find_latecomers(present: [Person], events: [Event]) -> List<Person> {
