@@ -111,8 +111,26 @@ fn scenes_with(world: World, character: Person?) -> List<Size> {
 fn unsourced_by(known: Knowledge, character: Person?) -> List<Point> {
   claim rules.lists_unsourced(known.world, result, character)
 
-  known.unsourced.keys()
-    .filter(point => character is none or known.world.event(point).act.speaker() == character)
+  all = known.unsourced.keys()
+  person = character else return all
+  var points = List<Point>()
+  for at, point in all {
+    invariant rules.is_in_story_order(points)
+    invariant every done in points {
+      every later in at..all.size { rules.is_listed_before(done, all[later]) }
+    }
+
+    invariant every other: Point {
+      points.has(other)
+        == (all[..at].has(other)
+          and rules.fact_at(known.world, other) is some(fact)
+          and rules.relies_on(known.world, other, person, fact))
+    }
+
+    if known.world.event(point).act.speaker() == person { points.push(point) }
+  }
+
+  points
 }
 
 fn diagnose(known: Knowledge, selected: Point?) -> FactPage? {

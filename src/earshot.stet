@@ -68,6 +68,10 @@ pub fn missed_steps(world: World, index: Size, person: Person) -> Set<Size> {
   if not scene.features(person) { return missed }
   for step, event in scene.events {
     invariant is_in_room == rules.is_in_room(world, Point { scene: index, step }, person)
+    invariant every other: Size {
+      missed.has(other)
+        == (other < step and rules.misses(world, Point { scene: index, step: other }, person))
+    }
 
     if misses(event.act, person, is_in_room) { missed.add(step) }
     is_in_room = is_in_room_after(event.act, person, is_in_room)

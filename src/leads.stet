@@ -118,10 +118,21 @@ pub fn first_miss(known: Knowledge, person: Person, fact: Fact, point: Point) ->
   claim rules.is_first_miss(known.world, result, person, fact, point)
 
   for index, scene in known.world.scenes[..point.scene + 1] {
+    invariant has_no_miss_before(known.world, person, fact, point, Point.entering(index))
+
+    prove every link: Point {
+      if link.scene == index and not scene.has_asides {
+        not rules.misses(known.world, link, person)
+      }
+    } by {
+      rules.nothing_open_is_missed(known.world, link, person)
+    }
+
     if not scene.has_asides or not scene.features(person) { continue }
     var is_in_room = scene.present.has(person)
     for step, event in scene.events {
       invariant is_in_room == rules.is_in_room(known.world, Point { scene: index, step }, person)
+      invariant has_no_miss_before(known.world, person, fact, point, Point { scene: index, step })
 
       link = Point { scene: index, step }
       if earshot.misses(event.act, person, is_in_room)
@@ -136,4 +147,16 @@ pub fn first_miss(known: Knowledge, person: Person, fact: Fact, point: Point) ->
   }
 
   none
+}
+
+spec fn has_no_miss_before(
+  world: World,
+  person: Person,
+  fact: Fact,
+  point: Point,
+  end: Point,
+) -> Bool {
+  every link: Point {
+    not (is_listed_before(link, end) and rules.is_missed_chance(world, link, person, fact, point))
+  }
 }

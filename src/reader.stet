@@ -255,6 +255,11 @@ fn Reader.read_scene(edit self, text: Str) {
 }
 
 fn Reader.finish_scene(edit self) {
+  claim @draft is none and @place == old @place
+  claim every place: Place {
+    if is_kept(old @scenes, old @draft, place) { is_kept(@scenes, none, place) }
+  }
+
   Draft { date, title, place, present, events, .. } = @draft.take() else return
   @scenes.push(Scene.new(date, title, @book, place, present, events))
 }

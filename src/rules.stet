@@ -60,8 +60,15 @@ pub spec fn is_in_room_after(act: Act, person: Person, was_in_room: Bool) -> Boo
   was_in_room
 }
 
+// Whether nobody enters, leaves or whispers.
+pub spec fn is_all_in_the_open(events: [Event]) -> Bool {
+  every event in events { event.act is not :enters(_) | :leaves(_) | :told(_, some(_)) }
+}
+
 // Whether this person is in the room once all these events have happened.
 pub spec fn ends_in_room(present: [Person], events: [Event], person: Person) -> Bool {
+  claim if is_all_in_the_open(events) { result == present.has(person) }
+
   last = events.last() else return present.has(person)
   is_in_room_after(last.act, person, ends_in_room(present, events[..events.size - 1], person))
 }
@@ -380,6 +387,11 @@ pub spec fn lists_unsourced(world: World, points: [Point], character: Person?) -
 // News only travels forward through the timeline.
 pub proof fn news_moves_forward(world: World, link: Point, point: Point) {
   claim if is_in_time(world, link, point) { is_listed_before(link, point) }
+}
+
+// In a scene with no entrances, exits or whispers, everyone hears everything.
+pub proof fn nothing_open_is_missed(world: World, link: Point, person: Person) {
+  claim if misses(world, link, person) { not is_all_in_the_open(world.scenes[link.scene].events) }
 }
 
 pub proof fn chains_are_grounded(world: World, links: [Point]) {

@@ -44,6 +44,7 @@ pub type Scene {
     if event.act is :sent(_, _, some(arrives)) { not arrives.is_before(date) }
   }
   claim rules.is_end_of_scene(@over_by, @date, @events)
+  claim @has_asides or rules.is_all_in_the_open(@events)
   claim every person: Person {
     @latecomers.has(person) == (rules.ever_enters(@events, person) and not @present.has(person))
   }
@@ -71,8 +72,16 @@ pub fn Scene.new(
 }
 
 fn find_latecomers(present: [Person], events: [Event]) -> List<Person> {
+  claim every person: Person {
+    result.has(person) == (rules.ever_enters(events, person) and not present.has(person))
+  }
+
   var entrants = Set<Person>()
-  for event in events {
+  for at, event in events {
+    invariant every person: Person {
+      entrants.has(person) == rules.ever_enters(events[..at], person)
+    }
+
     if event.act is :enters(people) { entrants.extend(people) }
   }
 
