@@ -1,6 +1,36 @@
 // Who is in the room as a scene goes on, and so whom each of its lines reaches.
 import ./rules
-import ./story { Act, Person, Point, World }
+import ./story { Act, Event, Person, Point, World }
+
+// The lines of a scene so far, and whom they leave in the room.
+pub type Stage {
+  pub readonly present: List<Person> = [],
+  pub readonly events: List<Event> = [],
+  pub readonly room: Set<Person> = Set(),
+}
+  claim every person: Person {
+    @room.has(person) == rules.ends_in_room(@present, @events, person)
+  }
+  claim rules.are_in_room_to_take_part(@present, @events)
+
+pub fn Stage.new() -> Stage { Stage {} }
+
+pub fn Stage.add_present(edit self, take person: Person) {
+  require @events.is_empty()
+
+  if @room.add(person) { @present.push(person) }
+}
+
+pub fn Stage.add_event(edit self, take event: Event) {
+  proved require every person: Person {
+    if rules.takes_part(event.act, person) { @room.has(person) }
+  }
+
+  follow(edit @room, event.act)
+  @events.push(event)
+}
+
+pub fn Stage.finish(take self) -> (List<Person>, List<Event>) { (@present, @events) }
 
 // Brings the set of people in the room up to date with one more line.
 pub fn follow(edit room: Set<Person>, act: Act) {

@@ -303,6 +303,38 @@ pub proof fn unsourced_is_exact(known: Knowledge, link: Point, person: Person, f
   }
 }
 
+// The harm: but for a letter, nobody learns a fact where they couldn't have heard or seen it.
+pub proof fn nothing_is_learned_out_of_earshot(
+  known: Knowledge,
+  person: Person,
+  fact: Fact,
+  point: Point,
+) {
+  require point.scene < known.world.scenes.size
+  claim if known.source(person, fact, point) is some(link) {
+    rules.is_letter(known.world, link) or rules.is_in_earshot(known.world, link, person)
+  }
+}
+
+// Nor is anyone who heard a teller with a source taken not to know, from the next line on.
+pub proof fn hearing_is_knowing(
+  known: Knowledge,
+  link: Point,
+  person: Person,
+  fact: Fact,
+  point: Point,
+) {
+  require point.scene < known.world.scenes.size
+  claim if fact_at(known.world, link) == fact
+      and known.world.event(link).act is :told(_, _)
+      and not known.unsourced.has(link)
+      and rules.is_in_earshot(known.world, link, person)
+      and not rules.relies_on(known.world, link, person, fact)
+      and rules.is_in_time(known.world, link, point) {
+    known.source(person, fact, point) is not none
+  }
+}
+
 // The source that a scene gives for a fact is where that fact's chain begins.
 pub proof fn chain_begins_at_source(known: Knowledge, person: Person, point: Point) {
   require point.scene < known.world.scenes.size

@@ -1,7 +1,8 @@
 // Reads story files into a World. README.md describes the format.
 import unicode
 import ./date { Date }
-import ./earshot
+import ./earshot { Stage }
+import ./rules
 import ./spelling
 import ./story { Act, Event, Fact, Person, Place, Scene, World }
 
@@ -22,9 +23,7 @@ data Draft {
   date: Date,
   title: Text,
   place: Place,
-  present: List<Person> = [],
-  events: List<Event> = [],
-  room: Set<Person> = Set(),        // who is there after those events
+  stage: Stage = Stage.new(),
   exits: Map<Person, Int> = Map(),  // the line where each person last left
 }
 
@@ -39,6 +38,10 @@ type Reader {
 }
   claim every fact, written in @statements { @labels.get(spelling.key(written.text)) == fact }
 
+spec fn Reader.is_in_room(self, person: Person) -> Bool {
+  @draft is some(open) and open.stage.room.has(person)
+}
+
 // Whether the scene that begins at `start`, or one of its events, was written at `place`.
 spec fn has_line(start: Place, events: [Event], place: Place) -> Bool {
   start.file == place.file
@@ -47,7 +50,7 @@ spec fn has_line(start: Place, events: [Event], place: Place) -> Bool {
 
 spec fn is_kept(scenes: [Scene], draft: Draft?, place: Place) -> Bool {
   (any scene in scenes { has_line(scene.place, scene.events, place) })
-    or (draft is some(open) and has_line(open.place, open.events, place))
+    or (draft is some(open) and has_line(open.place, open.stage.events, place))
 }
 
 // Whether the line at `place` may be passed over, or sets something up, or else has been kept.
@@ -260,7 +263,8 @@ fn Reader.finish_scene(edit self) {
     if is_kept(old @scenes, old @draft, place) { is_kept(@scenes, none, place) }
   }
 
-  Draft { date, title, place, present, events, .. } = @draft.take() else return
+  Draft { date, title, place, stage, .. } = @draft.take() else return
+  (present, events) = stage.finish()
   @scenes.push(Scene.new(date, title, @book, place, present, events))
 }
 
@@ -269,13 +273,13 @@ fn Reader.scene(self) -> edit Draft fails Mistake {
 }
 
 fn Reader.read_present(edit self, names: Str) {
-  if not @scene().events.is_empty() {
+  if not @scene().stage.events.is_empty() {
     fail @mistake("say who is present before anything happens, and use \"enters\" for a latecomer")
   }
 
   for name in names.split(',') {
     person = @read_name(name)
-    if @scene().room.add(person) { @scene().present.push(person) }
+    @scene().stage.add_present(person)
   }
 }
 
@@ -284,7 +288,7 @@ fn Reader.read_enters(edit self, names: Str) {
   var people = Set<Person>()
   for name in names.split(',') {
     person = @read_name(name)
-    if @scene().room.has(person) {
+    if @scene().stage.room.has(person) {
       since = @last_exit(person).map(exit => ", having come back since leaving at {exit}")
       fail @mistake("\"{person}\" is already in the room{since else ""}")
     }
@@ -308,7 +312,7 @@ fn Reader.last_exit(self, person: Person) -> Place? {
 
 fn Reader.read_witnessed(edit self, text: Str) {
   if not text.is_empty() and not text.has(' ') {
-    if @scene().room.is_empty() { fail @mistake("nobody is present to witness this") }
+    if @scene().stage.room.is_empty() { fail @mistake("nobody is present to witness this") }
     return @add_event(Fact(text), :witnessed(none))
   }
 
@@ -350,9 +354,12 @@ fn Reader.read_sent(edit self, text: Str) {
 }
 
 fn Reader.add_event(edit self, take fact: Fact?, take act: Act) {
-  earshot.follow(edit @scene().room, act)
+  proved require every person: Person {
+    if rules.takes_part(act, person) { @is_in_room(person) }
+  }
+
   event = Event { fact, act, line: @place.line }
-  @scene().events.push(event)
+  @scene().stage.add_event(event)
 }
 
 fn Reader.read_date(self, text: Str) -> Date {
@@ -372,14 +379,20 @@ fn Reader.read_name(edit self, text: Str) -> Person {
 }
 
 fn Reader.read_present_name(self, text: Str) -> Person {
+  claim if succeeds { @is_in_room(result) }
+
   person = @person_named(text)
-  if @scene().room.has(person) { return person }
+  if @scene().stage.room.has(person) { return person }
   exit = @last_exit(person) else fail @mistake("\"{person}\" isn't present in this scene")
   fail @mistake("\"{person}\" left the room at {exit}")
 }
 
 // A name that's repeated counts once.
 fn Reader.read_present_names(self, text: Str) -> List<Person> {
+  claim if succeeds {
+    every person in result { @is_in_room(person) }
+  }
+
   Set.of(text.split(',').map(name => @read_present_name(name))).keys()
 }
 

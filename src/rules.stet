@@ -80,6 +80,25 @@ pub spec fn is_in_room(world: World, point: Point, person: Person) -> Bool {
     and ends_in_room(scene.present, scene.events[..point.step], person)
 }
 
+// Whether the line has this person witness, tell, send or use a fact, or be whispered to, by name.
+pub spec fn takes_part(act: Act, person: Person) -> Bool {
+  match act {
+    :witnessed(some(witnesses)) => witnesses.has(person)
+    :told(by, some(hearers)) => by == person or hearers.has(person)
+    :told(by, none) | :sent(by, _, _) | :used(by) => by == person
+    :witnessed(none) | :enters(_) | :leaves(_) => false
+  }
+}
+
+// Whether everyone who takes part in one of these events is in the room for it.
+pub spec fn are_in_room_to_take_part(present: [Person], events: [Event]) -> Bool {
+  every step in 0..events.size {
+    every person: Person {
+      if takes_part(events[step].act, person) { ends_in_room(present, events[..step], person) }
+    }
+  }
+}
+
 pub spec fn reaches(act: Act, person: Person, is_there: Bool) -> Bool {
   match act {
     :witnessed(witnesses) => if witnesses is some(named) { named.has(person) } else { is_there }
@@ -95,6 +114,15 @@ pub spec fn addresses(world: World, link: Point, person: Person, fact: Fact) -> 
   if not is_event(world, link) { return false }
   event = world.scenes[link.scene].events[link.step]
   event.fact == fact and reaches(event.act, person, is_in_room(world, link, person))
+}
+
+// Whether this person is in the room at `link`, and is named if it's a whisper.
+pub spec fn is_in_earshot(world: World, link: Point, person: Person) -> Bool {
+  is_event(world, link)
+    and is_in_room(world, link, person)
+    and if world.scenes[link.scene].events[link.step].act is :told(_, some(hearers)) {
+      hearers.has(person)
+    }
 }
 
 // Whether the news at `link` gets there before `point`. This goes by dates, and by the order of

@@ -44,6 +44,7 @@ pub type Scene {
     if event.act is :sent(_, _, some(arrives)) { not arrives.is_before(date) }
   }
   claim rules.is_end_of_scene(@over_by, @date, @events)
+  claim rules.are_in_room_to_take_part(@present, @events)
   claim @has_asides or rules.is_all_in_the_open(@events)
   claim every person: Person {
     @latecomers.has(person) == (rules.ever_enters(@events, person) and not @present.has(person))
@@ -57,6 +58,8 @@ pub fn Scene.new(
   take present: List<Person>,
   take events: List<Event>,
 ) -> Scene {
+  proved require rules.are_in_room_to_take_part(present, events)
+
   var over_by = date
   for event in events {
     if event.act is :sent(_, _, some(arrives)) and arrives.latest() < over_by.latest() {
