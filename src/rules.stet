@@ -470,8 +470,6 @@ pub proof fn traces_have_no_circle(
     chains_keep_ahead(world, links, point, at)
   }
 
-  prove every at in 0..links.size { is_grounded(world, links[at]) }
-
   prove every at in 0..links.size { not relies_on(world, links[at], person, fact) }
 
   if world.scenes[links[0].scene].events[links[0].step].act is :told(teller, _)
