@@ -284,6 +284,8 @@ fn Reader.read_present(edit self, names: Str) {
 }
 
 fn Reader.read_enters(edit self, names: Str) {
+  claim if fails Mistake(mistake) { mistake.place == old @place }
+
   if names.is_empty() { fail @mistake("write: enters NAME, NAME") }
   var people = Set<Person>()
   for name in names.split(',') {
@@ -380,6 +382,7 @@ fn Reader.read_name(edit self, text: Str) -> Person {
 
 fn Reader.read_present_name(self, text: Str) -> Person {
   claim if succeeds { @is_in_room(result) }
+  claim if fails Mistake(mistake) { mistake.place == @place }
 
   person = @person_named(text)
   if @scene().stage.room.has(person) { return person }
@@ -389,6 +392,7 @@ fn Reader.read_present_name(self, text: Str) -> Person {
 
 // A name that's repeated counts once.
 fn Reader.read_present_names(self, text: Str) -> List<Person> {
+  claim if fails Mistake(mistake) { mistake.place == @place }
   claim if succeeds {
     every person in result { @is_in_room(person) }
   }
