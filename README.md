@@ -18,7 +18,7 @@ to see the authors' four slips.
 | Esc or Backspace | Go back |
 | `c` | Filter to a character. In an open scene, see what anyone knows by then, even if absent |
 | `a` | With a filter, list all the scenes, or just that character's |
-| Left, Right | In an open scene, switch among the people present |
+| Left, Right | In an open scene, switch among the people in it |
 | Tab | In an open scene, switch between what's known and what happens |
 | `u` | List the uses with no source, and why each has none |
 | `r` | Read the files again |
@@ -34,7 +34,9 @@ is read once. Indenting is optional, and a line that begins with `#` is a commen
     scene 412-03-14 21:00, The midwife's confession
       present Oda, Maren, Old Tam
       witnessed heir by Oda
-      told heir by Oda
+      told heir by Oda, to Maren
+      leaves Oda
+      enters Pip
       sent heir by Maren, to Corvin, arrives 412-04-02
       used heir by Old Tam
 
@@ -43,11 +45,19 @@ is read once. Indenting is optional, and a line that begins with `#` is a commen
 | `book TITLE` | The scenes below are from this book. Until then, the file's name stands in |
 | `fact LABEL, STATEMENT` | A secret, and the one word by which scenes in any file refer to it |
 | `scene DATE, TITLE` | Begins a scene. The lines in it happen in the order written |
-| `present NAME, NAME` | Who is there. This comes before anything happens |
-| `witnessed FACT` | Everyone present learns it at first hand. Add `by NAME, NAME` if only some do |
-| `told FACT by NAME` | Said aloud, so everyone present hears it |
+| `present NAME, NAME` | Who is in the room at the start, if anyone. This comes before anything happens |
+| `enters NAME, NAME` | They come into the room, for the first time or again |
+| `leaves NAME, NAME` | They go out, and keep what they've learned |
+| `witnessed FACT` | Everyone in the room learns it at first hand. Add `by NAME, NAME` if only some do |
+| `told FACT by NAME` | Said aloud, so everyone in the room hears it |
+| `told FACT by NAME, to NAME, NAME` | A whisper, which only those named hear |
 | `sent FACT by NAME, to NAME, arrives DATE` | A letter. For a lost one, end with `never arrives` |
 | `used FACT by NAME` | They allude to it or act on it, and nobody learns it from that |
+
+Anyone who is in the room at any point is in the scene, and latecomers are listed as entering later.
+"What happens" says MISSED beside each telling or witnessing that the chosen character was out of
+the room for, or that was whispered to others. A use with no source is explained by the first such
+line that would have given it one. A witnessing with `by` is never missed, and nor is a letter.
 
 A date is `YEAR-MONTH-DAY` in your own calendar, so `396-13-40` and `-20-1-1` are fine, and may be
 followed by a 24-hour time. **News passes from one scene to another only if the dates show which
@@ -69,6 +79,8 @@ These hold for every answer, on any scenes. src/rules.stet says what their words
 - A chain that's found ends at a witness. Each teller in it learned the fact before passing it on,
   and each letter in it arrived before it was relied on. Nobody is in it twice, and everyone in it
   knows the fact by the scene that it's traced from.
+- But for letters, nobody learns a fact while they're out of the room, or from a whisper that doesn't
+  name them. Whoever hears a teller who has a source knows the fact from the next line on.
 - If any such chain exists, one is found. Whether one exists depends on the story's dates and the
   order of lines within a scene, and not on the order of the books.
 - At every step, a chain follows the news from a witness that arrived first. Nothing in it is dated
@@ -80,11 +92,15 @@ These hold for every answer, on any scenes. src/rules.stet says what their words
 - Telling, sending or using a fact is marked as having no source exactly when it has no chain.
 - Each reason given for a missing source is true of the event that it cites. "Never learns it" is
   only said if no news of it from a witness ever reaches that person.
+- The missed line that's given for a missing source is the first in the timeline that had a source
+  and came in time. If there's such a line, one is given.
 
 **The lists and pages,** after any keys, changes of filter and reloads
 - The timeline holds exactly the scenes that pass the filter, in date order. The list of uses holds
   exactly those with no source that pass it, in the timeline's order, and each scene's count agrees
   with that list. The explanation below it is for the selected use.
+- A scene is a character's exactly if they're present at its start or enter it. An open scene marks
+  exactly the lines that its character missed, and none if they're never in it.
 - Every open page holds the answers above for the person, scene and fact that it names, in the
   world that was loaded last.
 
@@ -92,8 +108,9 @@ These proofs stop at what the lists and pages hold. Drawing them, their wording,
 does are only tested.
 
 **The files**
-- If the files load, each line was blank, a comment, or began with one of the eight words above.
+- If the files load, each line was blank, a comment, or began with one of the ten words above.
   Each scene and each event is in the world, under its file and line.
+- Whoever is named as witnessing, telling, sending, using or being whispered to is in the room then.
 - No world has two facts with the same statement, whatever order its files are given in. That
   statements count as the same if they differ only in case, apostrophes or hyphens is only tested.
 - A reload only reads what it has just found to be a plain file.
@@ -104,19 +121,21 @@ scene an event is put in, that nothing is read twice, that a good file is accept
 mistake names.
 
 ## What's tested
-Also only tested: the order of scenes whose dates tie, which near misses are chosen and in what
-order, the character picker, and the terminal. It isn't proved that the program never panics.
+Also only tested: the order of scenes whose dates tie, which other near misses are chosen and in
+what order, the order of a scene's people, the character picker, and the terminal. It isn't proved
+that the program never panics.
 - A slow model checks the timeline, every fact list and chain, and the reasons, on random worlds
-  that span years, months and minutes. It checks the cast too. Wherever a name is written, or typed
-  in the picker, it has any of the apostrophes and hyphens.
+  that span years, months and minutes, where people come, go and whisper. It checks the cast too.
+  Wherever a name is written, or typed in the picker, it has any of the apostrophes and hyphens.
 - Tours of those worlds by keys compare the screens with the model, through filters and reloads.
 - Those worlds are written with odd spaces, line breaks and invisible characters, and read back. A
   bad line has to be named wherever it's put, and adding or dropping a word has to show. A note
   after any name has to be refused.
 - Random facts, in any case and with any marks, have to load unless two clash, and then the first
   clash has to be named.
-- A script drives the built program through 100,000 scenes, and through as many facts, names and
-  repeats of news that comes too late. It also tries to reload from pipes.
+- A script drives the built program through 100,000 scenes, and through as many facts, names,
+  entrances, exits and repeats of news that comes too late. It also tries to reload from pipes.
 
-Checked at each load: no letter arrives before it's sent, every fact is stated, whoever
-witnesses, tells, sends or uses one is present, and each `#` in a name has a digit after it.
+Checked at each load: no letter arrives before it's sent, every fact is stated, nobody enters while
+in the room or leaves while out of it, nobody whispers to themselves, an empty room witnesses
+nothing, and each `#` in a name has a digit after it.
