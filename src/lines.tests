@@ -90,7 +90,8 @@ fn act_of(line: Line) -> Act {
     :enters(group) => :enters(people(group))
     :leaves(group) => :leaves(people(group))
     :uses => :used(Person(line.who))
-    :writes(to, arrives) => :sent(Person(line.who), Person(to), arrives.map(when => date_of(when)))
+    :writes(to, some(when)) => :sent(Person(line.who), Person(to), :arrives(date_of(when)))
+    :writes(to, none) => :sent(Person(line.who), Person(to), :lost)
   }
 }
 

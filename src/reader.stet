@@ -4,7 +4,7 @@ import ./date { Date }
 import ./earshot { Stage }
 import ./rules
 import ./spelling
-import ./story { Act, Event, Fact, Person, Place, Scene, World }
+import ./story { Act, Delivery, Event, Fact, Person, Place, Scene, World }
 
 pub data StoryFile { name: Text, contents: List<u8> }
 
@@ -339,20 +339,26 @@ fn Reader.read_used(edit self, text: Str) {
   @add_event(fact, :used(@read_present_name(name)))
 }
 
+const sent_usage = "write: sent FACT by NAME, to NAME, arrives DATE (or: never arrives)"
+
 fn Reader.read_sent(edit self, text: Str) {
-  usage = @mistake("write: sent FACT by NAME, to NAME, arrives DATE (or: never arrives)")
+  usage = @mistake(sent_usage)
   (fact, rest) = cut_at_by(text) else fail usage
-  [writer_name, address, arrival] = rest.split(',').map(part => part.trim()) else fail usage
+  [writer_name, address, ending] = rest.split(',').map(part => part.trim()) else fail usage
   writer = @read_present_name(writer_name)
   recipient = @read_name(address.strip_prefix("to ") else fail usage)
-  if arrival == "never arrives" { return @add_event(fact, :sent(writer, recipient, none)) }
+  @add_event(fact, :sent(writer, recipient, @read_delivery(ending)))
+}
 
-  arrives = @read_date(arrival.strip_prefix("arrives ") else fail usage)
+fn Reader.read_delivery(self, text: Str) -> Delivery {
+  if text == "never arrives" { return :lost }
+
+  arrives = @read_date(text.strip_prefix("arrives ") else fail @mistake(sent_usage))
   if arrives.is_before(@scene().date) {
     fail @mistake("this letter arrives before it's sent, on {@scene().date}")
   }
 
-  @add_event(fact, :sent(writer, recipient, arrives))
+  :arrives(arrives)
 }
 
 fn Reader.add_event(edit self, take fact: Fact?, take act: Act) {

@@ -77,8 +77,8 @@ test "each kind of event is read, in the order written" {
     :witnessed([pip, oda]),
     :told(ash, none),
     :told(ash, [pip, oda]),
-    :sent(ash, bram, Date { year: 412, month: 3, day: 14, time: 18 * 60 }),
-    :sent(oda, pip, none),
+    :sent(ash, bram, :arrives(Date { year: 412, month: 3, day: 14, time: 18 * 60 })),
+    :sent(oda, pip, :lost),
     :used(pip),
     :leaves([pip, oda]),
     :enters([bram, pip]),

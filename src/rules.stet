@@ -24,11 +24,12 @@ pub spec fn ends_sooner(a: Date, b: Date) -> Bool {
 // A scene is over by its own date, and by the time that any letter from it arrives. This says
 // whether `end` is the soonest of those.
 pub spec fn is_end_of_scene(end: Date, date: Date, events: [Event]) -> Bool {
-  (end == date
-      or any event in events { event.act is :sent(_, _, some(arrives)) and arrives == end })
+  (end == date or any event in events {
+    event.act is :sent(_, _, :arrives(arrives)) and arrives == end
+  })
     and not ends_sooner(date, end)
     and every event in events {
-      if event.act is :sent(_, _, some(arrives)) { not ends_sooner(arrives, end) }
+      if event.act is :sent(_, _, :arrives(arrives)) { not ends_sooner(arrives, end) }
     }
 }
 
@@ -130,8 +131,8 @@ pub spec fn is_in_earshot(world: World, link: Point, person: Person) -> Bool {
 pub spec fn is_in_time(world: World, link: Point, point: Point) -> Bool {
   if not is_event(world, link) or point.scene >= world.scenes.size { return false }
   now = world.scenes[point.scene].date
-  if world.scenes[link.scene].events[link.step].act is :sent(_, _, arrives) {
-    return arrives is some(date) and precedes(date, now)
+  if is_letter(world, link) {
+    return arrival_of(world, link) is some(date) and precedes(date, now)
   }
 
   precedes(world.scenes[link.scene].over_by, now)
@@ -203,7 +204,11 @@ pub spec fn knows(world: World, person: Person, fact: Fact, point: Point) -> Boo
 pub spec fn arrival_of(world: World, link: Point) -> Date? {
   if not is_event(world, link) { return none }
   scene = world.scenes[link.scene]
-  if scene.events[link.step].act is :sent(_, _, arrives) { arrives } else { scene.over_by }
+  :sent(_, _, delivery) = scene.events[link.step].act else return scene.over_by
+  match delivery {
+    :arrives(date) => date
+    :lost => none
+  }
 }
 
 // Whether the news at `a` ranks as having arrived before that at `b`. A date with no time counts
@@ -296,9 +301,11 @@ pub spec fn lists_knowledge(world: World, links: [Point], person: Person, point:
 pub spec fn is_in_future(world: World, link: Point, now: Date) -> Bool {
   if not is_event(world, link) { return true }
   if precedes(now, world.scenes[link.scene].date) { return true }
-  :sent(_, _, arrives) = world.scenes[link.scene].events[link.step].act else return false
-  date = arrives else return true
-  precedes(now, date)
+  :sent(_, _, delivery) = world.scenes[link.scene].events[link.step].act else return false
+  match delivery {
+    :arrives(date) => precedes(now, date)
+    :lost => true
+  }
 }
 
 // Whether this is truly why the event at `link` hasn't informed its audience by `point`.

@@ -17,10 +17,13 @@ pub Place is Shown {
   fn text(self) -> Text { "{@file}:{@line}" }
 }
 
+// What a `sent` line says of the letter's arrival.
+pub type Delivery = arrives(Date) | lost
+
 pub type Act =
-  | witnessed(by: List<Person>?)  // With no names, everyone in the room sees it.
+  | witnessed(by: List<Person>?)         // With no names, everyone in the room sees it.
   | told(by: Person, to: List<Person>?)  // A whisper names who hears it. Otherwise it's said aloud.
-  | sent(by: Person, to: Person, arrives: Date?)  // A lost letter has no date.
+  | sent(by: Person, to: Person, Delivery)
   | used(by: Person)  // They mention it or act on it, and nobody learns it from that.
   | enters(List<Person>)
   | leaves(List<Person>)
@@ -41,7 +44,7 @@ pub type Scene {
   pub readonly has_asides: Bool,          // whether anyone enters, leaves or whispers
 }
   where every event in events {
-    if event.act is :sent(_, _, some(arrives)) { not arrives.is_before(date) }
+    if event.act is :sent(_, _, :arrives(arrives)) { not arrives.is_before(date) }
   }
   claim rules.is_end_of_scene(@over_by, @date, @events)
   claim rules.are_in_room_to_take_part(@present, @events)
@@ -62,7 +65,7 @@ pub fn Scene.new(
 
   var over_by = date
   for event in events {
-    if event.act is :sent(_, _, some(arrives)) and arrives.latest() < over_by.latest() {
+    if event.act is :sent(_, _, :arrives(arrives)) and arrives.latest() < over_by.latest() {
       over_by = arrives
     }
   }
@@ -154,12 +157,16 @@ pub fn Act.speaker(self) -> Person? {
 
 // When an event's news gets to its audience, if it ever does.
 pub fn World.arrival(self, point: Point) -> Date? {
-  if @event(point).act is :sent(_, _, arrives) { arrives } else { @scenes[point.scene].date }
+  if @event(point).act is :sent(_, _, _) { @arrived_by(point) } else { @scenes[point.scene].date }
 }
 
 // The same, but as closely as the dates show it. Use this one to compare.
 pub fn World.arrived_by(self, point: Point) -> Date? {
-  if @event(point).act is :sent(_, _, arrives) { arrives } else { @scenes[point.scene].over_by }
+  match @event(point).act {
+    :sent(_, _, :arrives(date)) => date
+    :sent(_, _, :lost) => none
+    else => @scenes[point.scene].over_by
+  }
 }
 
 // Whether the news of the event at `source` is certain to have arrived by `point`.

@@ -26,8 +26,8 @@ fn action(act: Act, scene: Scene) -> Text {
     :witnessed(witnesses) => witnessing(witnesses, scene)
     :told(by, none) => "{by} says aloud"
     :told(by, some(hearers)) => "{by} whispers to {names(hearers)}"
-    :sent(by, to, some(arrives)) => "{by} writes to {to} (arrives {arrives})"
-    :sent(by, to, none) => "{by} writes to {to} (never arrives)"
+    :sent(by, to, :arrives(date)) => "{by} writes to {to} (arrives {date})"
+    :sent(by, to, :lost) => "{by} writes to {to} (never arrives)"
     :used(by) => "{by} uses"
     :enters(people) => doing(people, "enters", "enter")
     :leaves(people) => doing(people, "leaves", "leave")
