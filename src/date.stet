@@ -1,5 +1,5 @@
 // Dates in the story's own calendar. Its months and days can run as high as the authors like, so
-// dates are only ever compared, and never counted.
+// dates are only compared here. calendar.stet counts days, as far as the files allow.
 
 const minutes_in_day = 24 * 60
 
@@ -10,6 +10,10 @@ pub data Date { year: Int, month: Int, day: Int, time: MinuteOfDay? = none }
 
 // Whether this is certain to come before `other`. Two dates can each fail to come before the other.
 pub fn Date.is_before(self, other: Date) -> Bool { @latest() < other.earliest() }
+
+pub fn Date.is_in_month_of(self, other: Date) -> Bool {
+  @year == other.year and @month == other.month
+}
 
 // A key that sorts dates by the first minute that they may stand for.
 pub fn Date.earliest(self) -> (Int, Int, Int, Int) { (@year, @month, @day, @time else 0) }
