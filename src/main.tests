@@ -118,6 +118,34 @@ test "an entrance, an exit or a whisper that can't be right is refused" {
   expect refusal() == "whoknows: a.story:5: {message}"
 }
 
+test "a letter's days that can't be right are refused" {
+  run_as_written()
+  usage = "write: sent FACT by NAME, to NAME, arrives DATE (or: takes N days, or: never arrives)"
+  range = "a letter takes from 1 to 99 days, in digits, not"
+  (ending, message) = each(
+    ("takes 0 days", "{range} \"0\""),
+    ("takes -1 days", "{range} \"-1\""),
+    ("takes +1 days", "{range} \"+1\""),
+    ("takes 100 days", "{range} \"100\""),
+    ("takes 1.5 days", "{range} \"1.5\""),
+    ("takes five days", "{range} \"five\""),
+    ("takes 18446744073709551621 days", "{range} \"18446744073709551621\""),
+    ("takes", Text(usage)),
+    ("takes 5", Text(usage)),
+    ("takes days", Text(usage)),
+    ("takes 2 weeks", Text(usage)),
+    ("takes 5 days, arrives 412-03-15", Text(usage)),
+    ("takes 5 days, never arrives", Text(usage)),
+    ("takes 5 days never arrives", Text(usage)),
+  )
+  write_story([
+    "scene 412-03-10, The desk\npresent Maren\nwitnessed heir",
+    "sent heir by Maren, to Corvin, {ending}",
+    "scene 412-03-16, The gate\npresent Corvin\nused heir by Corvin",
+  ])
+  expect refusal() == "whoknows: a.story:5: {message}"
+}
+
 test "a room may be empty" {
   run_as_written()
   write_story(bo_leaves + ["leaves Oda"])

@@ -1,5 +1,6 @@
 // Reads story files into a World. README.md describes the format.
 import unicode
+import ./calendar { Days }
 import ./date { Date }
 import ./earshot { Stage }
 import ./rules
@@ -339,7 +340,8 @@ fn Reader.read_used(edit self, text: Str) {
   @add_event(fact, :used(@read_present_name(name)))
 }
 
-const sent_usage = "write: sent FACT by NAME, to NAME, arrives DATE (or: never arrives)"
+const sent_usage =
+  "write: sent FACT by NAME, to NAME, arrives DATE (or: takes N days, or: never arrives)"
 
 fn Reader.read_sent(edit self, text: Str) {
   usage = @mistake(sent_usage)
@@ -352,6 +354,7 @@ fn Reader.read_sent(edit self, text: Str) {
 
 fn Reader.read_delivery(self, text: Str) -> Delivery {
   if text == "never arrives" { return :lost }
+  if text.strip_prefix("takes ") is some(length) { return :takes(@read_days(length)) }
 
   arrives = @read_date(text.strip_prefix("arrives ") else fail @mistake(sent_usage))
   if arrives.is_before(@scene().date) {
@@ -359,6 +362,12 @@ fn Reader.read_delivery(self, text: Str) -> Delivery {
   }
 
   :arrives(arrives)
+}
+
+fn Reader.read_days(self, text: Str) -> Days {
+  (number, some("day" | "days")) = text.cut(' ') else fail @mistake(sent_usage)
+  if number.parse_digits(10) is some(count) and Days.of(count) is some(days) { return days }
+  fail @mistake("a letter takes from 1 to 99 days, in digits, not \"{number}\"")
 }
 
 fn Reader.add_event(edit self, take fact: Fact?, take act: Act) {

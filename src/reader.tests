@@ -85,6 +85,12 @@ test "each kind of event is read, in the order written" {
   ]
 }
 
+test "a letter may take from 1 to 99 days, with either word for them" {
+  (count, unit) = (each(1, 2, 99), each("day", "days"))
+  world = world_of([opening + "sent heir by Oda, to Pip, takes {count} {unit}"])
+  expect world.scenes[0].events[0].act == :sent(Person("Oda"), Person("Pip"), :takes(count))
+}
+
 test "a fact may be stated in any file, and again in the same words" {
   expect mistake_in(["scene 1-1-1, A\npresent Oda\nused heir by Oda", opening, opening])
     == "no mistake"
@@ -202,7 +208,7 @@ test "a line that can't be right is refused, and not skipped" {
     ),
     (
       "sent heir by Oda, to Pip",
-      "write: sent FACT by NAME, to NAME, arrives DATE (or: never arrives)",
+      "write: sent FACT by NAME, to NAME, arrives DATE (or: takes N days, or: never arrives)",
     ),
     ("present ODA", `"ODA" is spelled "Oda" at 1.story:3`),
     ("present Pip,", "a name is missing"),
@@ -242,7 +248,7 @@ test "someone who is out of the room is reported with the line where they last l
 }
 
 test "a damaged line is read or refused, and never crashes the reader" (at: u8, damage: Text) {
-  line = "sent heir by Oda, to Pip, arrives 412-3-15 09:30"
+  line = "sent heir by Oda, to Pip, {each("arrives 412-3-15 09:30", "takes 15 days")}"
   cut = at % line.size
   _ = mistake_in([opening + line[..cut] + damage + line[cut + 1..]])
 }

@@ -207,6 +207,7 @@ pub spec fn arrival_of(world: World, link: Point) -> Date? {
   :sent(_, _, delivery) = scene.events[link.step].act else return scene.over_by
   match delivery {
     :arrives(date) => date
+    :takes(days) => world.journeys.get((scene.date, days))
     :lost => none
   }
 }
@@ -304,6 +305,10 @@ pub spec fn is_in_future(world: World, link: Point, now: Date) -> Bool {
   :sent(_, _, delivery) = world.scenes[link.scene].events[link.step].act else return false
   match delivery {
     :arrives(date) => precedes(now, date)
+    :takes(days) => {
+      sent = world.scenes[link.scene].date
+      now.year == sent.year and now.month == sent.month and now.day < sent.day + days
+    }
     :lost => true
   }
 }

@@ -1,5 +1,6 @@
 // What the authors wrote: the scenes of all their books, in one timeline.
 import unicode
+import ./calendar { Calendar, Days }
 import ./date { Date }
 import ./rules
 import ./spelling
@@ -18,7 +19,7 @@ pub Place is Shown {
 }
 
 // What a `sent` line says of the letter's arrival.
-pub type Delivery = arrives(Date) | lost
+pub type Delivery = arrives(Date) | takes(Days) | lost
 
 pub type Act =
   | witnessed(by: List<Person>?)         // With no names, everyone in the room sees it.
@@ -101,10 +102,14 @@ pub fn Scene.features(self, person: Person) -> Bool {
   @present.has(person) or @latecomers.has(person)
 }
 
+// For the letters that take days, by when they're sent and how many: the latest they may arrive.
+pub type Journeys = Map<(Date, Days), Date>
+
 pub type World {
   pub readonly scenes: List<Scene>,
   pub readonly statements: Map<Fact, Text>,  // what each fact says
   pub readonly cast: List<Person>,           // everyone who is in a scene or is written to, by name
+  pub readonly journeys: Journeys,
 }
   // The scenes are in story order.
   claim every j in 0..@scenes.size {
@@ -133,7 +138,39 @@ pub fn World.new(
   scenes.sort_by(scene => (scene.book[..], scene.place.file[..], scene.place.line))
   scenes.sort_by(scene => (scene.date.earliest(), scene.date.time is not none))
   cast.sort_by(person => unicode.name_key(Text(person)))
-  World { scenes, statements, cast }
+  journeys = count_journeys(scenes)
+  World { scenes, statements, cast, journeys }
+}
+
+// This needs all the scenes, since a date in any of them may show how long a month is.
+fn count_journeys(scenes: [Scene]) -> Journeys {
+  var journeys: Journeys = Map()
+  if not scenes.any(scene => scene.events.any(event => event.act is :sent(_, _, :takes(_)))) {
+    return journeys
+  }
+
+  known = Calendar.new(written_dates(scenes))
+  for scene in scenes {
+    for event in scene.events {
+      if event.act is :sent(_, _, :takes(days)) {
+        journeys[(scene.date, days)] = known.latest_after(scene.date, days)
+      }
+    }
+  }
+
+  journeys
+}
+
+fn written_dates(scenes: [Scene]) -> List<Date> {
+  var dates = List<Date>()
+  for scene in scenes {
+    dates.push(scene.date)
+    for event in scene.events {
+      if event.act is :sent(_, _, :arrives(date)) { dates.push(date) }
+    }
+  }
+
+  dates
 }
 
 // The instant just before one of a scene's events. It also stands for that event.
@@ -155,7 +192,8 @@ pub fn Act.speaker(self) -> Person? {
   }
 }
 
-// When an event's news gets to its audience, if it ever does.
+// When an event's news gets to its audience, if it ever does. For a letter that takes days, it's
+// the latest that it may.
 pub fn World.arrival(self, point: Point) -> Date? {
   if @event(point).act is :sent(_, _, _) { @arrived_by(point) } else { @scenes[point.scene].date }
 }
@@ -164,6 +202,7 @@ pub fn World.arrival(self, point: Point) -> Date? {
 pub fn World.arrived_by(self, point: Point) -> Date? {
   match @event(point).act {
     :sent(_, _, :arrives(date)) => date
+    :sent(_, _, :takes(days)) => @journeys[(@scenes[point.scene].date, days)]
     :sent(_, _, :lost) => none
     else => @scenes[point.scene].over_by
   }

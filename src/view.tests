@@ -451,6 +451,141 @@ test "a miss only explains a slip if the dates put it first" {
   check_explanation(story, 0, 4, never_learns + more)
 }
 
+fn ride_from(date: Str) -> Text {
+  """
+    scene {date}, The desk
+    present Maren
+    witnessed heir
+    sent heir by Maren, to Corvin, takes 5 days
+    scene 412-03-14, The road
+    present Corvin
+    used heir by Corvin
+    scene 412-03-15 23:00, The inn
+    present Corvin
+    used heir by Corvin
+    scene 412-03-16, The gate
+    present Corvin
+    used heir by Corvin
+    """
+}
+
+test "a letter arrives its days after its scene, and with no time of day" {
+  date = each("412-03-10", "412-03-10 06:00")
+  story = ride_from(date)
+  expect screen_of(story, []).contains("2 uses with no source")
+  check_explanation(story, 0, 8, [
+    "The letter from Maren to Corvin doesn't arrive until 412-03-15.",
+  ])
+  check_explanation(story, 1, 11, [
+    "Corvin read it in a letter from Maren that arrived on 412-03-15,",
+    "but the dates don't show that it came first. Add times that do.",
+  ])
+  expect screen_of(story, [end, "\r", "\r"]).contains(
+    "╮ ● Corvin read it in a letter from Maren that arrived on 412-03-15 "
+      + "┊ {date} The desk ┊ a.story · a.story:5 "
+      + "◆ Maren witnessed it on {date} {date} The desk a.story · a.story:4 ╰"
+  )
+  expect screen_of(story, ["\r"]).contains("Maren writes to Corvin (takes 5 days): Pip")
+}
+
+test "moving a scene moves its letter" {
+  var app = app_of(ride_from("412-03-10"))
+  app.replace_world(world_of([heir + ride_from("412-03-08")]))
+  expect type_into(app, []).text().contains("Every use has a source")
+  app.replace_world(world_of([heir + ride_from("412-03-11")]))
+  expect type_into(app, []).text().contains("3 uses with no source")
+}
+
+test "a letter that takes days can overtake another, and be passed on" {
+  story = """
+    scene 412-03-10, The desk
+    present Maren
+    witnessed heir
+    sent heir by Maren, to Corvin, arrives 412-03-16
+    sent heir by Maren, to Corvin, takes 2 day
+    scene 412-03-13, The road
+    present Corvin
+    sent heir by Corvin, to Oda, takes 1 days
+    scene 412-03-20, The gate
+    present Oda
+    used heir by Oda
+    """
+  expect screen_of(story, []).contains("Every use has a source")
+  expect screen_of(story, [end, "\r", "\r"]).contains(
+    "╮ ● Oda read it in a letter from Corvin that arrived on 412-03-14 "
+      + "┊ 412-03-13 The road ┊ a.story · a.story:9 "
+      + "● Corvin read it in a letter from Maren that arrived on 412-03-12 "
+      + "┊ 412-03-10 The desk ┊ a.story · a.story:6 "
+      + "◆ Maren witnessed it on 412-03-10 412-03-10 The desk a.story · a.story:4 ╰"
+  )
+  expect screen_of(story, ["\r"]).contains("Maren writes to Corvin (takes 2 days)")
+  expect screen_of(story, [down, "\r"]).contains("Corvin writes to Oda (takes 1 day)")
+}
+
+test "a letter that takes days needs a source too" {
+  story = """
+    scene 412-03-10, The desk
+    present Maren
+    sent heir by Maren, to Corvin, takes 2 days
+    scene 412-03-13, The road
+    present Corvin
+    used heir by Corvin
+    """
+  uses = screen_of(story, ["u"])
+  expect uses.contains("2 uses with no source")
+    and uses.contains("412-03-10 Maren writes to Corvin (takes 2 days): Pip")
+  check_explanation(story, 0, 4, ["Maren never learns it, in any of these files."])
+  check_explanation(story, 1, 7, [
+    "Corvin read it in a letter from Maren that arrived on 412-03-12, but Maren had no source.",
+  ])
+}
+
+// Maren's letter leaves on 412-03-28, and Corvin uses the fact on line 8.
+fn late_ride_to(date: Str) -> Text {
+  """
+    scene 412-03-28 06:00, The desk
+    present Maren
+    witnessed heir
+    sent heir by Maren, to Corvin, takes 5 days
+    scene {date}, The gate
+    present Corvin
+    used heir by Corvin
+    """
+}
+
+test "a letter isn't given a date that its month may not have" {
+  check_explanation(late_ride_to("412-03-30"), 0, 8, [
+    "The letter from Maren to Corvin doesn't arrive until 5 days after 412-03-28.",
+  ])
+  check_explanation(late_ride_to("412-03-01"), 0, 8, [
+    "Later news reaches Corvin 5 days after 412-03-28.",
+  ])
+  expect screen_of(late_ride_to("412-04-06"), [end, "\r", "\r"])
+    .contains("● Corvin read it in a letter from Maren that arrived 5 days after 412-03-28 ┊")
+}
+
+test "after a month's end, a letter is in time only if it would be in any calendar" {
+  (date, more, is_in_time) = each(
+    ("412-04-01", "", false),
+    ("413-01-01", "", false),
+    ("412-04-05 23:59", "", false),
+    ("412-04-06", "", true),
+    ("412-04-03", "scene 412-03-30, Eve", false),
+    ("412-04-04", "scene 412-03-30, Eve", true),
+    ("412-04-01", "scene 412-03-32, Eve", false),
+    ("412-04-01", "scene 412-03-33, Eve", true),
+    (
+      "412-04-01",
+      "scene 1-1-1, A\npresent Al\nwitnessed heir\nsent heir by Al, to Bo, arrives 412-03-33",
+      true,
+    ),
+  )
+  app = App.new(world_of([heir + late_ride_to(date), more]))
+  expect type_into(app, [])
+    .text()
+    .contains(if is_in_time { "Every use has a source" } else { "1 use with no source" })
+}
+
 test "hearsay can be followed back to the scene where it began" {
   expect screen(["u", end, "\r", "\r"]).contains("Brannoch has no source")
   expect selection(["u", end, "\r", "\r", "\r"]).starts_with("NO SOURCE Ysolde says aloud")

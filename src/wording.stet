@@ -27,6 +27,7 @@ fn action(act: Act, scene: Scene) -> Text {
     :told(by, none) => "{by} says aloud"
     :told(by, some(hearers)) => "{by} whispers to {names(hearers)}"
     :sent(by, to, :arrives(date)) => "{by} writes to {to} (arrives {date})"
+    :sent(by, to, :takes(days)) => "{by} writes to {to} (takes {days.with_noun("day")})"
     :sent(by, to, :lost) => "{by} writes to {to} (never arrives)"
     :used(by) => "{by} uses"
     :enters(people) => doing(people, "enters", "enter")
@@ -53,14 +54,27 @@ fn arrival(world: World, link: Point) -> Date {
   world.arrival(link) else panic("a lost letter informs nobody")
 }
 
+// An arrival such as "5 days after 412-03-28", for a letter whose month may end before it comes.
+fn undated_arrival(world: World, link: Point) -> Text? {
+  :sent(_, _, :takes(days)) = world.event(link).act else return none
+  sent = Date { ..world.scenes[link.scene].date, time: none }
+  if arrival(world, link).is_in_month_of(sent) { return none }
+  "{days.with_noun("day")} after {sent}"
+}
+
+// When an event's news arrives, as in "on 412-03-14".
+fn when(world: World, link: Point) -> Text {
+  undated_arrival(world, link) else "on {arrival(world, link)}"
+}
+
 // How and when an event informed someone, as in "heard it from Oda on 412-03-14".
 pub fn how_learned(world: World, link: Point) -> Text {
-  date = arrival(world, link)
+  then = when(world, link)
   match world.event(link).act {
-    :witnessed(_) => "witnessed it on {date}"
-    :told(by, none) => "heard it from {by} on {date}"
-    :told(by, some(_)) => "heard it in a whisper from {by} on {date}"
-    :sent(by, _, _) => "read it in a letter from {by} that arrived on {date}"
+    :witnessed(_) => "witnessed it {then}"
+    :told(by, none) => "heard it from {by} {then}"
+    :told(by, some(_)) => "heard it in a whisper from {by} {then}"
+    :sent(by, _, _) => "read it in a letter from {by} that arrived {then}"
     :used(_) | :enters(_) | :leaves(_) => panic("that informs nobody")
   }
 }
@@ -79,13 +93,16 @@ fn place(world: World, point: Point) -> Place {
 pub fn near_miss(world: World, person: Person, lead: Lead) -> Text {
   match lead.reason {
     :unordered => "{person} {how_learned(world, lead.link)}, but the dates don't show that it came first. Add times that do."
-    :on_the_road => "The letter from {teller(world, lead)} to {person} doesn't arrive until {arrival(world, lead.link)}."
+    :on_the_road => {
+      then = undated_arrival(world, lead.link) else "{arrival(world, lead.link)}"
+      "The letter from {teller(world, lead)} to {person} doesn't arrive until {then}."
+    }
     :hearsay => "{person} {how_learned(world, lead.link)}, but {teller(world, lead)} had no source."
     :lost_letter => "The letter from {teller(world, lead)} to {person} never arrives."
     :later_in_scene => "{person} only learns it later in this scene."
     :sent_in_scene =>
       "The letter from {teller(world, lead)} to {person} is only sent in this scene."
-    :later => "Later news reaches {person} on {arrival(world, lead.link)}."
+    :later => "Later news reaches {person} {when(world, lead.link)}."
   }
 }
 
