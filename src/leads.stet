@@ -7,6 +7,7 @@ import ./story { Fact, Person, Point, World }
 // These are in order of how likely each is to be the author's slip.
 pub type Reason =
   | unordered  // The dates can't say whether the news came first.
+  | uncounted  // A letter's days may not have passed, since the months may be short.
   | on_the_road
   | hearsay  // The teller had no source either.
   | lost_letter
@@ -106,6 +107,11 @@ fn reason_for(known: Knowledge, link: Point, point: Point) -> Reason? {
   if is_still_to_happen { return :later }
   if link.scene == point.scene and known.world.event(link).act is not :sent(_, _, _) {
     return :later_in_scene
+  }
+
+  if known.world.event(link).act is :sent(_, _, :takes(_))
+      and not end.is_in_month_of(known.world.scenes[link.scene].date) {
+    return :uncounted
   }
 
   if end.is_before(arrives) { return :on_the_road }

@@ -25,6 +25,8 @@ test "each kind of near miss is told apart" {
     ("1-1-5", "told heir by Ann", Reason.unordered),
     ("1-1-2", "sent heir by Ann, to Bo, arrives 1-1-5", Reason.unordered),
     ("1-1-2", "sent heir by Ann, to Bo, arrives 1-1-6", Reason.on_the_road),
+    ("1-1-2", "sent heir by Ann, to Bo, takes 3 days", Reason.unordered),
+    ("1-1-2", "sent heir by Ann, to Bo, takes 4 days", Reason.on_the_road),
     ("1-1-2", "told heir by Cy", Reason.hearsay),
     ("1-1-2", "sent heir by Ann, to Bo, never arrives", Reason.lost_letter),
     ("1-1-6", "witnessed heir", Reason.later),
@@ -37,6 +39,11 @@ test "each kind of near miss is told apart" {
 test "a letter that's sent in the same scene isn't blamed on missing times" {
   letter = "sent heir by Ann, to Bo, arrives {each("1-1-5", "1-1-5 12:00")}"
   expect leads_after(letter) == [(:sent_in_scene, 7)]
+}
+
+test "a letter from an earlier month isn't said to be on the road, since it may have come" {
+  letter = "witnessed heir by Ann\nsent heir by Ann, to Bo, takes {each(5, 6, 99)} days"
+  expect leads_after(scene_on("0-12-28", letter)) == [(:uncounted, 10)]
 }
 
 test "what wouldn't have helped isn't a lead" {

@@ -90,8 +90,9 @@ fn act_of(line: Line) -> Act {
     :enters(group) => :enters(people(group))
     :leaves(group) => :leaves(people(group))
     :uses => :used(Person(line.who))
-    :writes(to, some(when)) => :sent(Person(line.who), Person(to), :arrives(date_of(when)))
-    :writes(to, none) => :sent(Person(line.who), Person(to), :lost)
+    :writes(to, _, some(days)) => :sent(Person(line.who), Person(to), :takes(days))
+    :writes(to, some(when), none) => :sent(Person(line.who), Person(to), :arrives(date_of(when)))
+    :writes(to, none, none) => :sent(Person(line.who), Person(to), :lost)
   }
 }
 
@@ -139,6 +140,7 @@ const bad_lines: List<Text> = [
   "told heir by Ann, to",
   "told heir by Ann, to Ann",
   "sent heir by Ann, to Bo",
+  "sent heir by Ann, to Bo, takes 0 days",
   "used unstated by Ann",
   "// not a comment",
   "\u{0}",

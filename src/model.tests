@@ -17,15 +17,19 @@ const years = [-1200, -20, -3, 0, 9, 10, 412, 10191]
 const months_and_days = [0, 1, 2, 9, 10, 13, 40]
 const minutes = [0, 1, 9 * 60 + 5, 9 * 60 + 59, 10 * 60, 23 * 60 + 58, 23 * 60 + 59]
 
+// Most of these lead from one of those days to another, or to the day before it.
+const journeys = [1, 1, 1, 2, 2, 3, 4, 7, 8, 12, 30, 99]
+
 pub data When { year: Int, month: Int, day: Int, minute: Int? = none }
 
-// With no witnesses named, everyone in the room sees it.
+// With no witnesses named, everyone in the room sees it. If a letter takes days, its arrival isn't
+// written, and `count_days` works it out.
 pub type Deed =
   | sees(witnesses: List<Text>)
   | says
   | whispers(to: List<Text>)
   | uses
-  | writes(to: Text, arrives: When?)
+  | writes(to: Text, arrives: When?, takes: Int?)
   | enters(List<Text>)
   | leaves(List<Text>)
 
@@ -47,6 +51,8 @@ fn When.precedes(self, other: When) -> Bool {
   if @day_number() != other.day_number() { return @day_number() < other.day_number() }
   @minute is some(mine) and other.minute is some(theirs) and mine < theirs
 }
+
+fn When.shares_month(self, other: When) -> Bool { (@year, @month) == (other.year, other.month) }
 
 fn When.written(self) -> Text {
   minute = @minute else return "{@year}-{@month}-{@day}"
@@ -96,12 +102,13 @@ fn random_calendar(edit rng: random.Rng) -> List<When> {
 fn random_deed(edit rng: random.Rng, who: Str, room: [Text], arrivals: [When]) -> Deed {
   arrives: When? = if rng.below(5) == 0 { none } else { pick(edit rng, arrivals) }
   others = room.filter(name => name != who)
-  match rng.below(10) {
+  match rng.below(12) {
     0 => :sees(rng.sample(room, rng.below(room.size + 1)))
     1 => :uses
     2 | 3 if not others.is_empty() => :whispers(some_of(edit rng, others))
     2..=6 => :says
-    else => :writes(pick(edit rng, names), arrives)
+    7 | 8 => :writes(pick(edit rng, names), none, pick(edit rng, journeys))
+    else => :writes(pick(edit rng, names), arrives, none)
   }
 }
 
@@ -160,7 +167,7 @@ pub fn Sketch.people(self) -> List<Text> {
 // The scene is over by each of these.
 fn Sketch.ends(self) -> List<When> {
   arrivals =
-    @lines.filter_map(line => if line.deed is :writes(_, arrives) { arrives } else { none })
+    @lines.filter_map(line => if line.deed is :writes(_, arrives, _) { arrives } else { none })
   List.filled(1, @when) + arrivals
 }
 
@@ -183,7 +190,11 @@ fn Sketch.written(self, index: Int, edit rng: random.Rng) -> Text {
       :enters(people) => "enters {retyped(edit rng, people.join(", "))}\n"
       :leaves(people) => "leaves {retyped(edit rng, people.join(", "))}\n"
       :uses => "used {fact} by {who}\n"
-      :writes(to, arrives) => {
+      :writes(to, _, some(days)) => {
+        unit = pick(edit rng, ["day", "days"])
+        "sent {fact} by {who}, to {retyped(edit rng, to)}, takes {days} {unit}\n"
+      }
+      :writes(to, arrives, none) => {
         arrival: Text = if arrives is some(when) {
           "arrives {when.written()}"
         } else {
@@ -210,8 +221,60 @@ pub fn random_model(seed: Int) -> Model {
     sketches: List.filled_by(rng.below(16), _ => random_sketch(edit rng, calendar, topics)),
   }
 
+  model.count_days()
   model.spread()
   model
+}
+
+// Every date that's written in the files.
+fn Model.dates(self) -> List<When> {
+  @sketches.flat_map(
+    sketch => List.filled(1, sketch.when) + sketch.lines.filter_map(line => {
+      if line.deed is :writes(_, arrives, none) { arrives } else { none }
+    })
+  )
+}
+
+// The months that a year must have, or the days that a month must, given those that are written.
+fn numbers_shown(written: [Int]) -> List<Int> {
+  highest = written.max() else return [1]
+  List.filled_by(highest + 1, number => number).filter(number => number > 0 or written.has(0))
+}
+
+// Goes through the shortest calendar that has these dates, until so many days after `sent`.
+fn latest_arrival(dates: [When], sent: When, days: Int) -> When {
+  var later = List<When>(), year = sent.year
+  while later.size < days {
+    in_year = dates.filter(date => date.year == year)
+    if year != 0 or not in_year.is_empty() {
+      for month in numbers_shown(in_year.map(date => date.month)) {
+        in_month = in_year.filter(date => date.month == month)
+        for day in numbers_shown(in_month.map(date => date.day)) {
+          if sent.precedes(When { year, month, day }) { later.push(When { year, month, day }) }
+        }
+      }
+    }
+
+    year += 1
+  }
+
+  later[days - 1]
+}
+
+fn Model.count_days(edit self) {
+  dates = @dates()
+  for edit sketch in @sketches {
+    sent = sketch.when
+    for edit line in sketch.lines {
+      :writes(to, _, some(days)) = line.deed else continue
+      line.deed = :writes(to, latest_arrival(dates, sent, days), days)
+    }
+  }
+}
+
+// Whether the files show that the month of `sent` goes on for so many more days.
+pub fn Model.has_days_left(self, sent: When, days: Int) -> Bool {
+  @dates().any(date => date.shares_month(sent) and date.day >= sent.day + days)
 }
 
 // The model's scenes, written out in three files.
@@ -228,7 +291,7 @@ pub fn Model.world(self) -> World { world_of(@files().map(file => file[..])) }
 pub fn Model.cast(self) -> List<Text> {
   names.filter(name => @sketches.any(sketch => {
     sketch.people().has(name)
-      or sketch.lines.any(line => line.deed is :writes(to, _) and to == name)
+      or sketch.lines.any(line => line.deed is :writes(to, _, _) and to == name)
   }))
 }
 
@@ -246,7 +309,7 @@ fn Model.addresses(self, from: Spot, person: Str) -> Bool {
     :says => sketch.is_in_room(person, from.1) and person != @line(from).who
     :whispers(to) => to.has(person)
     :uses | :enters(_) | :leaves(_) => false
-    :writes(recipient, _) => person == recipient
+    :writes(recipient, _, _) => person == recipient
   }
 }
 
@@ -264,7 +327,7 @@ pub fn Model.misses(self, spot: Spot, person: Str) -> Bool {
 fn Model.informs(self, from: Spot, person: Str, to: Spot) -> Bool {
   then = @sketches[to.0].when
   @addresses(from, person) and match @line(from).deed {
-    :writes(_, arrives) => arrives is some(when) and when.precedes(then)
+    :writes(_, arrives, _) => arrives is some(when) and when.precedes(then)
     else => @sketches[from.0].is_over_before(then) or (from.0 == to.0 and from.1 < to.1)
   }
 }
@@ -311,11 +374,11 @@ pub fn Model.spots(self) -> List<Spot> {
 fn Model.rank(self, spot: Spot) -> (Int, Int, Bool) {
   sketch = @sketches[spot.0]
   dates: List<When> = match @line(spot).deed {
-    :writes(_, arrives) => [arrives else sketch.when]
+    :writes(_, arrives, _) => [arrives else sketch.when]
     else => sketch.ends()
   }
 
-  is_letter = @line(spot).deed is :writes(_, _)
+  is_letter = @line(spot).deed is :writes(_, _, _)
   dates.map(when => (when.day_number(), when.minute else 1439, is_letter)).sorted()[0]
 }
 
@@ -341,18 +404,22 @@ fn Model.fits(self, reason: Reason, from: Spot, person: Str, to: Spot) -> Bool {
   if not @is_sound(from.0, from.1) { return reason is :hearsay and @informs(from, person, to) }
   (now, happens) = (@sketches[to.0], @sketches[from.0].when)
   deed = @line(from).deed
-  arrives: When? = if deed is :writes(_, date) { date } else { happens }
+  arrives: When? = if deed is :writes(_, date, _) { date } else { happens }
   is_unordered =
     arrives is some(when) and not @informs(from, person, to) and not now.is_over_before(when)
   has_happened = not now.is_over_before(happens)
+  if has_happened and deed is :writes(_, _, some(_)) and not happens.shares_month(now.when) {
+    return reason is :uncounted and @addresses(from, person) and not @informs(from, person, to)
+  }
+
   @addresses(from, person) and match reason {
     // Times can put two scenes in order, but not a scene and what happens in it.
     :unordered => is_unordered and has_happened and from.0 != to.0
     :on_the_road => has_happened and arrives is some(when) and now.is_over_before(when)
-    :hearsay => false
+    :hearsay | :uncounted => false
     :lost_letter => has_happened and arrives is none
-    :later_in_scene => from.0 == to.0 and from.1 > to.1 and deed is not :writes(_, _)
-    :sent_in_scene => from.0 == to.0 and is_unordered and deed is :writes(_, _)
+    :later_in_scene => from.0 == to.0 and from.1 > to.1 and deed is not :writes(_, _, _)
+    :sent_in_scene => from.0 == to.0 and is_unordered and deed is :writes(_, _, _)
     :later => not has_happened and arrives is not none
   }
 }
@@ -423,7 +490,7 @@ fn check_leads(model: Model, known: Knowledge, point: Point) {
       model.line(spot).fact == fact
         and model.is_sound(spot.0, spot.1)
         and model.addresses(spot, who)
-        and model.line(spot).deed is not :writes(_, none)
+        and model.line(spot).deed is not :writes(_, none, _)
     })
   }
 }
@@ -494,4 +561,24 @@ test "they also have slips that come of missing a whisper, a telling and a witne
 
   expect missed.count(deed => deed is :whispers(_)) >= 20
   expect missed.count(deed => deed is :says) >= 20 and missed.count(deed => deed is :sees(_)) >= 20
+}
+
+test "and sources that are letters which take days, both within a month and past its end" {
+  var dated = 0, undated = 0
+  for seed in 0..1000 {
+    model = random_model(seed)
+    for to in model.spots() {
+      Line { who, fact, .. } = model.line(to)
+      for link in model.chain(who, fact, to) {
+        :writes(_, _, some(days)) = model.line(link).deed else continue
+        if model.has_days_left(model.sketches[link.0].when, days) {
+          dated += 1
+        } else {
+          undated += 1
+        }
+      }
+    }
+  }
+
+  expect dated >= 20 and undated >= 20
 }

@@ -320,11 +320,16 @@ pub spec fn is_true_reason(world: World, reason: Reason, link: Point, point: Poi
   (now, end) = (world.scenes[point.scene].date, world.scenes[point.scene].over_by)
   is_future = precedes(end, world.scenes[link.scene].date)
   arrival = arrival_of(world, link) else return reason is :lost_letter and not is_future
-  is_on_road = is_letter(world, link) and precedes(end, arrival)
-  is_unordered = not precedes(arrival, now) and not is_on_road
+  sent = world.scenes[link.scene].date
+  is_uncounted = world.scenes[link.scene].events[link.step].act is :sent(_, _, :takes(_))
+    and (sent.year != now.year or sent.month != now.month)
+    and not precedes(arrival, now)
+  is_on_road = is_letter(world, link) and precedes(end, arrival) and not is_uncounted
+  is_unordered = not precedes(arrival, now) and not is_on_road and not is_uncounted
   match reason {
     :hearsay | :lost_letter => false
     :unordered => link.scene != point.scene and not is_future and is_unordered
+    :uncounted => is_uncounted and not is_future
     :on_the_road => is_on_road and not is_future
     :later_in_scene =>
       link.scene == point.scene and not is_letter(world, link) and link.step >= point.step

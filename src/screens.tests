@@ -58,7 +58,18 @@ fn Tour.how_learned(self, spot: Spot) -> Text {
     :sees(_) => "witnessed it on {@date(spot.0)}"
     :says => "heard it from {line.who} on {@date(spot.0)}"
     :whispers(_) => "heard it in a whisper from {line.who} on {@date(spot.0)}"
-    :writes(_, some(when)) => "read it in a letter from {line.who} that arrived on {shown(when)}"
+    :writes(_, _, some(days)) => {
+      sent = When { ..@model.sketches[spot.0].when, minute: none }
+      arrived: Text = if @model.has_days_left(sent, days) {
+        "on {shown(When { ..sent, day: sent.day + days })}"
+      } else {
+        "{days} {if days == 1 { "day" } else { "days" }} after {shown(sent)}"
+      }
+
+      "read it in a letter from {line.who} that arrived {arrived}"
+    }
+    :writes(_, some(when), none) =>
+      "read it in a letter from {line.who} that arrived on {shown(when)}"
     else => panic("that informs nobody")
   }
 }

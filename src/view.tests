@@ -564,6 +564,13 @@ test "a letter isn't given a date that its month may not have" {
     .contains("● Corvin read it in a letter from Maren that arrived 5 days after 412-03-28 ┊")
 }
 
+test "a slip is explained by the months' unknown lengths" {
+  check_explanation(late_ride_to(each("412-04-01", "412-04-05 12:00", "413-01-01")), 0, 8, [
+    "The letter from Maren to Corvin arrives 5 days after 412-03-28,",
+    `but the dates don't show how long the months are. Give its date with "arrives".`,
+  ])
+}
+
 test "after a month's end, a letter is in time only if it would be in any calendar" {
   (date, more, is_in_time) = each(
     ("412-04-01", "", false),

@@ -93,6 +93,7 @@ fn place(world: World, point: Point) -> Place {
 pub fn near_miss(world: World, person: Person, lead: Lead) -> Text {
   match lead.reason {
     :unordered => "{person} {how_learned(world, lead.link)}, but the dates don't show that it came first. Add times that do."
+    :uncounted => "The letter from {teller(world, lead)} to {person} arrives {when(world, lead.link)}, but the dates don't show how long the months are. Give its date with \"arrives\"."
     :on_the_road => {
       then = undated_arrival(world, lead.link) else "{arrival(world, lead.link)}"
       "The letter from {teller(world, lead)} to {person} doesn't arrive until {then}."
