@@ -141,6 +141,31 @@ fn browse_busy_scenes() {
   }
 }
 
+// No letter may look through all the dates. Each day, someone sends the secret on by a letter that
+// takes 99 days, and writes to the fool, who has used it too soon. Every month has 30 days.
+fn browse_long_rides() {
+  var story = "fact heir, Pip is the heir\n"
+  for number in reverse 0..repeats {
+    story.add(
+      "scene 1-{number / 30 + 1}-{number % 30 + 1}, Day {number}\npresent P{number}, Fool\n"
+    )
+    if number == 0 { story.add("used heir by Fool\n") }
+    if number < 100 { story.add("witnessed heir by P{number}\n") }
+    story.add("sent heir by P{number}, to P{number + 100}, takes 99 days\n")
+    story.add("sent heir by P{number}, to Fool, takes {number % 99 + 1} days\n")
+  }
+
+  io.save("rides.story", story)
+  end = "\x1b[F"
+  drive("rides.story", [
+    ("", "1 use with no source"),
+    ("{end}\r\r", "P99899 read it in a letter from P99799 that arrived 99 days after"),
+    (end, "P99 witnessed it"),
+    ("u", "The letter from P0 to Fool doesn't arrive until 1-01-02."),
+    ("r", "Reloaded."),
+  ])
+}
+
 // A pipe gives its story just once, so a reload has to keep what's on the screen.
 fn reload_pipes() {
   io.save(
@@ -160,4 +185,5 @@ fn main() {
   load_repeats()
   load_many_facts_and_names()
   browse_busy_scenes()
+  browse_long_rides()
 }
