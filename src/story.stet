@@ -116,6 +116,10 @@ pub type World {
     every i in 0..j { @scenes[i].date.earliest() <= @scenes[j].date.earliest() }
   }
   claim can_be_told_apart(@statements)
+  claim rules.has_journeys(@scenes, @journeys)
+  claim @journeys.is_empty() or any days: List<Date> {
+    rules.lists_days(@scenes, days) and rules.are_counted(days, @journeys)
+  }
 
 // The screens show statements and not labels, so no two facts may say the same.
 pub spec fn can_be_told_apart(statements: Map<Fact, Text>) -> Bool {
@@ -144,14 +148,32 @@ pub fn World.new(
 
 // This needs all the scenes, since a date in any of them may show how long a month is.
 fn count_journeys(scenes: [Scene]) -> Journeys {
+  claim rules.has_journeys(scenes, result)
+  claim result.is_empty() or any days: List<Date> {
+    rules.lists_days(scenes, days) and rules.are_counted(days, result)
+  }
+
   var journeys: Journeys = Map()
   if not scenes.any(scene => scene.events.any(event => event.act is :sent(_, _, :takes(_)))) {
     return journeys
   }
 
   known = Calendar.new(written_dates(scenes))
-  for scene in scenes {
-    for event in scene.events {
+  prove rules.lists_days(scenes, known.days)
+  for index, scene in scenes {
+    invariant rules.has_journeys(scenes[..index], journeys)
+      and rules.are_counted(known.days, journeys)
+
+    for step, event in scene.events {
+      invariant rules.has_journeys(scenes[..index], journeys)
+        and rules.are_counted(known.days, journeys)
+      invariant every done in scene.events[..step] {
+        if done.act is :sent(_, _, :takes(days)) {
+          journeys.get((scene.date, days)) is some(arrival)
+            and rules.is_days_after(scene.date, days, arrival)
+        }
+      }
+
       if event.act is :sent(_, _, :takes(days)) {
         journeys[(scene.date, days)] = known.latest_after(scene.date, days)
       }
@@ -162,10 +184,23 @@ fn count_journeys(scenes: [Scene]) -> Journeys {
 }
 
 fn written_dates(scenes: [Scene]) -> List<Date> {
+  claim every date: Date { result.has(date) == rules.is_written(scenes, date) }
+
   var dates = List<Date>()
-  for scene in scenes {
+  for index, scene in scenes {
+    invariant every date: Date { dates.has(date) == rules.is_written(scenes[..index], date) }
+
     dates.push(scene.date)
-    for event in scene.events {
+    for step, event in scene.events {
+      invariant every date: Date {
+        dates.has(date)
+          == (rules.is_written(scenes[..index], date)
+            or date == scene.date
+            or any done in scene.events[..step] {
+              done.act is :sent(_, _, :arrives(arrives)) and arrives == date
+            })
+      }
+
       if event.act is :sent(_, _, :arrives(date)) { dates.push(date) }
     }
   }
