@@ -36,7 +36,7 @@ pub fn Calendar.latest_after(self, start: Date, count: Days) -> Date {
 
   var day = Date { ..start, time: none }
   var next = @days.partition_point(known => not day.is_before(known))
-  spec first = next
+  spec first = next  // If the files give `start`, it's just before this.
   for done in 0..count {
     invariant rules.is_days_after(start, done, day) and first <= next <= @days.size
     invariant every at in 0..@days.size { precedes(day, @days[at]) == (at >= next) }
@@ -57,13 +57,7 @@ pub fn Calendar.latest_after(self, start: Date, count: Days) -> Date {
       (to >= next) == (days_shown(@days, first - 1, to) > count)
     }
   } by {
-    if 0 < first <= to + 1 {
-      if to < next {
-        rules.days_add_up(@days, first - 1, to, next - 1)
-      } else {
-        rules.days_add_up(@days, first - 1, next, to)
-      }
-    }
+    if 0 < first <= to + 1 and to < next { rules.days_add_up(@days, first - 1, to, next - 1) }
   }
 
   day

@@ -635,12 +635,10 @@ pub proof fn no_letter_is_early(
   :sent(_, _, :takes(count)) = world.scenes[link.scene].events[link.step].act else return
   start = world.scenes[link.scene].date
   arrival = world.journeys.get((start, count)) else return
-  prove is_written(world.scenes, start) and is_written(world.scenes, world.scenes[point.scene].date)
   prove every days: List<Date> {
     if lists_days(world.scenes, days) and are_counted(days, world.journeys) { now > sent + count }
   } by {
     if lists_days(world.scenes, days) and are_counted(days, world.journeys) {
-      prove is_counted(days, start, count, arrival)
       count_is_real(real, days, start, count, arrival, sent, now)
     }
   }

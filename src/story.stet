@@ -159,11 +159,7 @@ fn count_journeys(scenes: [Scene]) -> Journeys {
   }
 
   known = Calendar.new(written_dates(scenes))
-  prove rules.lists_days(scenes, known.days)
   for index, scene in scenes {
-    invariant rules.has_journeys(scenes[..index], journeys)
-      and rules.are_counted(known.days, journeys)
-
     for step, event in scene.events {
       invariant rules.has_journeys(scenes[..index], journeys)
         and rules.are_counted(known.days, journeys)
@@ -188,8 +184,6 @@ fn written_dates(scenes: [Scene]) -> List<Date> {
 
   var dates = List<Date>()
   for index, scene in scenes {
-    invariant every date: Date { dates.has(date) == rules.is_written(scenes[..index], date) }
-
     dates.push(scene.date)
     for step, event in scene.events {
       invariant every date: Date {
