@@ -4,8 +4,8 @@
 **How long are the months?** The ticket has a letter arrive N days after its scene, but the calendar
 isn't declared. Five days after 412-03-28 is 412-04-03 if that month has 30 days, and 412-03-33 if
 it has 40. A guess could let someone know a secret before the letter arrives, against rule 3. So for
-now only the days that the files show are counted, as below, and a use soon after a month's end may
-be listed though it's fine. Writing `arrives` settles it. Should a file be able to declare the
+now only the days that the files show are counted, as below, and a use in a later month may be
+listed though it's fine. Writing `arrives` settles it. Should a file be able to declare the
 lengths of its months and years? Then every such letter would have an exact date.
 
 ## Rules that must always hold

@@ -52,6 +52,7 @@ is read once. Indenting is optional, and a line that begins with `#` is a commen
 | `told FACT by NAME` | Said aloud, so everyone in the room hears it |
 | `told FACT by NAME, to NAME, NAME` | A whisper, which only those named hear |
 | `sent FACT by NAME, to NAME, arrives DATE` | A letter. For a lost one, end with `never arrives` |
+| `sent FACT by NAME, to NAME, takes N days` | A letter that arrives 1 to 99 days after this scene. `day` will do too |
 | `used FACT by NAME` | They allude to it or act on it, and nobody learns it from that |
 
 Anyone who is in the room at any point is in the scene, and latecomers are listed as entering later.
@@ -63,6 +64,13 @@ A date is `YEAR-MONTH-DAY` in your own calendar, so `396-13-40` and `-20-1-1` ar
 followed by a 24-hour time. **News passes from one scene to another only if the dates show which
 came first.** So for two scenes on one day, or a scene and a letter's arrival, give both a time. A
 scene with no time is taken to be over by the time that any letter from it arrives.
+
+A letter that `takes` days moves with its scene, and arrives with no time of day. For an hour, or
+for the same day, write `arrives`. **Nothing says how long your months are,** so only the days that
+the files show are counted. Five days after `412-03-28` is `412-03-33` if a scene or an `arrives` has
+that day of the month or a later one. Otherwise it's shown as "5 days after 412-03-28", and the month
+may end with the last day that's written for it. If that's the 30th, the letter is in time from
+`412-04-04` on. A use before then is listed, though it may be fine, and `arrives` settles it.
 
 In a name, curled apostrophes and look-alike hyphens count as the plain ones, so `T’Kal` is `T'Kal`.
 A comment needs a line of its own, so `present Bo # hiding` is refused, though `Guard #2` is a name.
@@ -81,6 +89,9 @@ These hold for every answer, on any scenes. src/rules.stet says what their words
   knows the fact by the scene that it's traced from.
 - But for letters, nobody learns a fact while they're out of the room, or from a whisper that doesn't
   name them. Whoever hears a teller who has a source knows the fact from the next line on.
+- A letter that takes days is in time for a scene exactly if the dates in the files show that it's
+  more than that many days after the scene that sends it. So it's never early, in any calendar that
+  has those dates and skips no day, month or year but a 0, however long its months and years are.
 - If any such chain exists, one is found. Whether one exists depends on the story's dates and the
   order of lines within a scene, and not on the order of the books.
 - At every step, a chain follows the news from a witness that arrived first. Nothing in it is dated
@@ -122,11 +133,13 @@ mistake names.
 
 ## What's tested
 Also only tested: the order of scenes whose dates tie, which other near misses are chosen and in
-what order, the order of a scene's people, the character picker, and the terminal. It isn't proved
-that the program never panics.
+what order, whether an arrival is shown as a date, the order of a scene's people, the character
+picker, and the terminal. It isn't proved that the program never panics.
 - A slow model checks the timeline, every fact list and chain, and the reasons, on random worlds
-  that span years, months and minutes, where people come, go and whisper. It checks the cast too.
-  Wherever a name is written, or typed in the picker, it has any of the apostrophes and hyphens.
+  that span years, months and minutes, where people come, go and whisper, and letters take days. It
+  checks the cast too. Wherever a name is written, or typed in the picker, it has any of the
+  apostrophes and hyphens.
+- Days are counted in made-up calendars with uneven months, and compared with the true arrivals.
 - Tours of those worlds by keys compare the screens with the model, through filters and reloads.
 - Those worlds are written with odd spaces, line breaks and invisible characters, and read back. A
   bad line has to be named wherever it's put, and adding or dropping a word has to show. A note
@@ -134,7 +147,8 @@ that the program never panics.
 - Random facts, in any case and with any marks, have to load unless two clash, and then the first
   clash has to be named.
 - A script drives the built program through 100,000 scenes, and through as many facts, names,
-  entrances, exits and repeats of news that comes too late. It also tries to reload from pipes.
+  entrances, exits, letters that take days and repeats of news that comes too late. It also tries to
+  reload from pipes.
 
 Checked at each load: no letter arrives before it's sent, every fact is stated, nobody enters while
 in the room or leaves while out of it, nobody whispers to themselves, an empty room witnesses
