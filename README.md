@@ -87,24 +87,30 @@ These hold for every answer, on any scenes. src/rules.stet says what their words
 - A chain that's found ends at a witness. Each teller in it learned the fact before passing it on,
   and each letter in it arrived before it was relied on. Nobody is in it twice, and everyone in it
   knows the fact by the scene that it's traced from.
-- But for letters, nobody learns a fact while they're out of the room, or from a whisper that doesn't
-  name them. Whoever hears a teller who has a source knows the fact from the next line on.
-- A letter that takes days is in time for a scene exactly if the dates in the files show that it's
-  more than that many days after the scene that sends it. So it's never early, in any calendar that
-  has those dates and skips no day, month or year but a 0, however long its months and years are.
 - If any such chain exists, one is found. Whether one exists depends on the story's dates and the
   order of lines within a scene, and not on the order of the books.
+- Except by letter, nobody learns a fact while they're out of the room, or from a whisper that
+  doesn't name them. Whoever hears a teller who has a source knows the fact for the rest of that
+  scene, and in every scene that the dates show to be later.
+- A letter that takes days is in time for a scene exactly if its last day would be over by then,
+  even with every month and year as short as the files allow. So it's never early, provided that
+  every date in the files is a real one, and your calendar skips no number but 0. It may be counted
+  as late when it isn't, even years on.
 - At every step, a chain follows the news from a witness that arrived first. Nothing in it is dated
   after the scene that it's traced from.
-- Once someone has a source in a scene, a letter that's sent in that scene never replaces it. Nor
-  does any other letter that's too late for the scene, if the scene has a time.
-- A scene lists exactly the facts that have a chain, each once, with the latest news at the top.
-  The source that it gives for a fact is where that fact's chain begins.
+- If someone knows a fact in a scene, a letter sent in that scene never becomes their source for it.
+  If the scene has a time, nor does any other letter that arrives too late for it.
+- A scene lists exactly the facts that its character has a chain for on entering, each once, with
+  the latest news at the top. The source that it gives for a fact is where that fact's chain begins.
 - Telling, sending or using a fact is marked as having no source exactly when it has no chain.
 - Each reason given for a missing source is true of the event that it cites. "Never learns it" is
   only said if no news of it from a witness ever reaches that person.
 - The missed line that's given for a missing source is the first in the timeline that had a source
   and came in time. If there's such a line, one is given.
+
+For "first" and "latest", an arrival that isn't known exactly counts as the latest that it could be.
+So a chain may pass over news that really came sooner, such as a letter shown as "5 days after
+412-03-28". The order of two such letters is only proved if a written date falls between them.
 
 **The lists and pages,** after any keys, changes of filter and reloads
 - The timeline holds exactly the scenes that pass the filter, in date order. The list of uses holds
@@ -126,10 +132,12 @@ does are only tested.
   statements count as the same if they differ only in case, apostrophes or hyphens is only tested.
 - A reload only reads what it has just found to be a plain file.
 
-The first proof begins once a file is split into lines and those are tidied. That part is only
-tested, and so are what's read from within a line, the effect of `book`, `fact` and `present`, which
-scene an event is put in, that nothing is read twice, that a good file is accepted, and which line a
-mistake names.
+The rest of reading is only tested:
+- That every file you name is read, just once, and that a good one is accepted.
+- How a file is split into lines, and how spaces and invisible characters are tidied.
+- The names, dates and numbers of days that are read from a line.
+- What `book`, `fact` and `present` do, and which scene an event is put in.
+- Which line a mistake names.
 
 ## What's tested
 Also only tested: the order of scenes whose dates tie, which other near misses are chosen and in
