@@ -1,5 +1,64 @@
 # Reviews
 
+## 2027-01-07, a second look
+I looked where the review below didn't, and found two small bugs. I found none in who knows what.
+That review's bug is still open. Inputs are written as they are there.
+
+### Bug 1: a story can't be piped in on standard input
+- **Input:** at a terminal, `cat sample/*.story | tmp/main /dev/stdin`
+- **Right answer:** the sample's timeline, with 4 uses that have no source. NOTES.md says "A story
+  may come from a pipe", and `tmp/main <(cat sample/*.story)` shows just that.
+- **What it did:** it exits with code 1, and says "whoknows: can't use the terminal: the path or the
+  operation is invalid". Nothing is wrong with the terminal or the path.
+
+`tmp/main /dev/stdin < a.story` ends the same way, and so does a plain file when standard input is
+redirected, as in `ls a.story | while read f; do tmp/main $f; done`. `-` is refused as a file name.
+
+### Bug 2: a name with a dotless ı, in capitals, makes a second person
+- **Input:** `scene 412-03-10, The desk` / `present Işık` / `witnessed heir` /
+  `scene 412-03-11, The gate` / `present IŞIK` / `used heir by IŞIK`
+- **Right answer:** refused at `a.story:6`, as `ÉOWYN` is after `Éowyn`. README.md says that two
+  names that differ only in case are refused, and `IŞIK` is `Işık` in capitals.
+- **What it did:** it loads, lists line 7, and says "IŞIK never learns it, in any of these files."
+
+`fact a, Işık lives` and `fact b, IŞIK LIVES` load together too, against rule 10. And with `İpek` in
+the cast, typing `ipek` in the picker gives "Nobody has that name." It takes Turkish letters, so it
+may be enough to say so in README.md.
+
+### For the owner to decide
+1. **A lost `scene` line can hide a slip.** Take `scene 412-03-10, The desk` / `present Oda, Bo` /
+   `scene 412-05-01, Cut` / `present Cy` / `witnessed heir` / `scene 412-03-11, The gate` /
+   `present Bo` / `used heir by Bo`. Bo's use is rightly listed. Put `#` before Cut's `scene` line,
+   and "Every use has a source", since its lines join The desk. A second `present` is accepted if
+   nothing has happened yet in the scene.
+2. **A time after a comma becomes part of the title, and still looks like a time.**
+   `scene 412-03-10, 21:00, Night` is cited as "412-03-10 21:00, Night", but has no time. A use there
+   of a fact from `scene 412-03-10, 09:00, Morn` is listed, with "Add times that do."
+3. **"Never learns it" is said of someone who is told, when only the order is in doubt.** In three
+   scenes on one day with no times, Oda witnesses a fact, she tells Bo, and Bo uses it. His whole
+   explanation is "Bo never learns it, in any of these files." Two of the three scenes are about how
+   he learns it, and adding times is all that's needed.
+4. **The picker parts the spellings that it's meant to catch.** README.md sends the editor there to
+   check the cast, but it lists `Eowyn`, `Faramir`, `Zed` and then `Éowyn`.
+5. **One fact, stated again with a curled apostrophe, stops the load.** The message is `"heir" says
+   something else`, of two lines that look alike. Under two labels, those same lines "say the same".
+   The look-alikes ticket kept this on purpose.
+6. **An open scene cuts its heading short.** At 80 columns it gives its people three lines, so with
+   twelve long names, "Entering later" is lost behind the "…". With a long path and no `book` line,
+   its file and line are lost too.
+
+### What I tried
+All of it was on the built program, in a terminal.
+- Pipes, redirected input and output, a folder, UTF-16, an empty file, and odd file names.
+- The focus through Tab, Left, Right, the picker and nested pages, keys typed ahead, and a paste.
+- 625 random moves and reloads in long lists of wrapped rows, in 25 worlds. The highlighted use was
+  always the one that was explained, opened and traced, and was still selected on coming back.
+- A failed reload with pages open, and a filtered character who is cut and then put back.
+- Ctrl-Z and `fg`, Ctrl-C, SIGTERM, NO_COLOR, and screens down to 20 by 5.
+- Scenes with nobody in them, a letter across year 0, long statements, and escape codes in titles.
+- 5,000 scenes, each with 100 people and 20 tellings, in a file of 5 MB. It loads in 4 seconds and
+  0.8 GB, and keys stay quick. A reload peaks at 2.5 GB, and each of seven more kept another 7 MB.
+
 ## 2027-01-07, after `takes N days`
 I found one small bug, and none in who knows what or in counting a letter's days.
 
