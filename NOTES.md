@@ -1,12 +1,7 @@
 # Notes
 
 ## Open questions
-**How long are the months?** The ticket has a letter arrive N days after its scene, but the calendar
-isn't declared. Five days after 412-03-28 is 412-04-03 if that month has 30 days, and 412-03-33 if
-it has 40. A guess could let someone know a secret before the letter arrives, against rule 3. So for
-now only the days that the files show are counted, as below, and a use in a later month may be
-listed though it's fine. Writing `arrives` settles it. Should a file be able to declare the
-lengths of its months and years? Then every such letter would have an exact date.
+None.
 
 ## Rules that must always hold
 1. Knowledge follows the order of events in the story, whatever order the books came out in.
@@ -26,6 +21,8 @@ lengths of its months and years? Then every such letter would have an exact date
 13. A file with no entrances, exits or whispers gives the answers that it gave before there were any.
 14. A letter's days are counted from the scene that sends it, so changing that scene's date is all it
     takes to move the letter.
+15. Files don't declare the lengths of months. A letter that takes days is in time only if it would
+    be however long the months and years are.
 
 ## Other rules
 - Nothing passes between two things that the dates can't put in order, such as two scenes on one day
@@ -35,10 +32,10 @@ lengths of its months and years? Then every such letter would have an exact date
 - Telling, whispering or sending a fact counts as a use, even if nobody hears or the letter is lost.
 - A scene takes no time, whoever comes and goes. A letter that arrives at the very minute of a scene
   is too late for it, even for a latecomer, and so is one that's sent in that scene.
-- A letter that takes days is in time only if it would be however long the months and years are. A
-  month is taken to have at least the highest day that any scene or `arrives` gives it in that year,
-  and a year at least its highest month. Each one in between has at least a day. A day, month or year
-  numbered 0 is only counted if a date has it. So a date in another file can give a use its source.
+- In counting a letter's days, a month is taken to have at least the highest day that any scene or
+  `arrives` gives it in that year, and a year at least its highest month. Each one in between has at
+  least a day. A day, month or year numbered 0 is only counted if a date has it. So a date in another
+  file can give a use its source.
 - Such a letter's arrival is shown as a date if its own month is shown to have that day, and otherwise
   as "5 days after 412-03-28". Against other news, it counts as the latest that it could be.
 - If it may not have come by a scene in a later month, the explanation says that the dates don't show

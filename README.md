@@ -70,7 +70,9 @@ for the same day, write `arrives`. **Nothing says how long your months are,** so
 the files show are counted. Five days after `412-03-28` is `412-03-33` if a scene or an `arrives` has
 that day of the month or a later one. Otherwise it's shown as "5 days after 412-03-28", and the month
 may end with the last day that's written for it. If that's the 30th, the letter is in time from
-`412-04-04` on. A use before then is listed, though it may be fine, and `arrives` settles it.
+`412-04-04` on. A use before then is listed, though it may be fine, and `arrives` settles it. Where
+the files show few days, that can go on for years. And a mistyped date in any scene, such as
+`412-03-41`, lengthens its month, which can hide a slip.
 
 In a name, curled apostrophes and look-alike hyphens count as the plain ones, so `T’Kal` is `T'Kal`.
 A comment needs a line of its own, so `present Bo # hiding` is refused, though `Guard #2` is a name.
