@@ -146,6 +146,25 @@ test "a letter's days that can't be right are refused" {
   expect refusal() == "whoknows: a.story:5: {message}"
 }
 
+const cut_scene = """
+  scene 412-03-10, The desk
+  present Oda, Bo
+  scene 412-05-01, Cut
+  present Cy
+  witnessed heir
+  scene 412-03-11, The gate
+  present Bo
+  used heir by Bo
+  """
+
+const second_present = `this scene already has a "present" line, at a.story:3: a "scene" line may be missing, or else put the names on one line`
+
+test "a scene whose first line is lost doesn't join the one above" {
+  run_as_written()
+  write_story([cut_scene.replace("scene 412-05-01", "#scene 412-05-01")])
+  expect refusal() == "whoknows: a.story:5: {second_present}"
+}
+
 test "a room may be empty" {
   run_as_written()
   write_story(bo_leaves + ["leaves Oda"])
@@ -226,6 +245,16 @@ test "so does one that finds a second label for a statement, or a note after a n
   screen = screen_after_reloading(story + added)
   expect screen.contains("Not reloaded: {message}")
   expect screen.contains("1-01-01  The wreck") and not screen.contains("The wake")
+}
+
+test "so does one that finds a scene's first line lost" {
+  run_as_written()
+  story = "fact heir, Pip is the queen's son\n{cut_scene}"
+  Fs.files["b.story"] = copy story.bytes
+  Env.arguments = ["b.story"]
+  screen = screen_after_reloading(story.replace("scene 412-05-01", "#scene 412-05-01"))
+  expect screen.contains(`Not reloaded: b.story:5: this scene already has a "present" line`)
+  expect screen.contains("1 use with no source") and screen.contains("412-03-10  The desk")
 }
 
 test "a file that's named twice is read once" {
