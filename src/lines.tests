@@ -219,3 +219,33 @@ test "no word of a line is ignored, so adding or dropping one always shows" (see
     expect is_noticed(files, seed, world)
   }
 }
+
+// The first line after the one at `place` that says who is present.
+fn Manuscript.present_after(self, place: Place) -> Place {
+  @places(["present"]).first_where(other => other.line > place.line) else panic("there's none")
+}
+
+// README.md says that it can only go unnoticed in the cases that are passed over here.
+test "whichever scene loses its first line, those present in it never join another" (seed: u32) {
+  (model, files) = (random_model(seed), manuscripts(seed))
+  for index, file in files {
+    sketches = model.sketches.filter(sketch => sketch.file == index)
+    (books, starts) = (file.places(["book"]), file.places(["scene"]))
+    for at in 1..sketches.size {
+      above = sketches[at - 1]
+      is_above_empty = above.present.is_empty() and above.lines.is_empty()
+      if sketches[at].present.is_empty() or is_above_empty { continue }
+
+      // Each scene has a line for its book too, which would end the one above.
+      var damaged = copy file
+      for lost in [books[at].line, starts[at].line] { damaged.lines[lost - 1].insert(0, '#') }
+      mistake = mistake_in([damaged], seed) else panic("the loss of {starts[at]} went unnoticed")
+      expect mistake.place == file.present_after(starts[at])
+      if not above.present.is_empty() {
+        expect mistake.message.contains(
+          "{file.present_after(starts[at - 1])}: a \"scene\" line may be missing"
+        )
+      }
+    }
+  }
+}
