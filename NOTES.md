@@ -18,7 +18,8 @@ None.
 11. Nobody learns anything from what's said or seen while they're out of the room, or from a whisper
     that doesn't name them.
 12. Whoever hears a teller who has a source knows the fact from the next line on.
-13. A file with no entrances, exits or whispers gives the answers that it gave before there were any.
+13. A file with no entrances, exits or whispers gives the answers that it gave before there were any,
+    except where another rule here refuses it, or reads or explains it differently.
 14. A letter's days are counted from the scene that sends it, so changing that scene's date is all it
     takes to move the letter.
 15. Files don't declare the lengths of months. A letter that takes days is in time only if it would
@@ -70,6 +71,9 @@ None.
 - Whoever witnesses, tells, sends, uses, is whispered to or leaves has to be in the room, and whoever
   enters has to be out of it. If they've left in that scene, the message gives the line where they
   last did. A letter's recipient may be anywhere.
+- A second `present` line in a scene is refused. The message gives the first one's line, and says
+  that a `scene` line may be missing, or else to put the names on one line. If anything has happened
+  in between, it also suggests `enters`.
 - Nobody whispers to themselves, and an empty room witnesses nothing. A name that's repeated in a
   line counts once.
 - The first mistake in the files stops the load, with its file and line, and exit code 1. If that

@@ -45,7 +45,7 @@ is read once. Indenting is optional, and a line that begins with `#` is a commen
 | `book TITLE` | The scenes below are from this book. Until then, the file's name stands in |
 | `fact LABEL, STATEMENT` | A secret, and the one word by which scenes in any file refer to it |
 | `scene DATE, TITLE` | Begins a scene. The lines in it happen in the order written |
-| `present NAME, NAME` | Who is in the room at the start, if anyone. This comes before anything happens |
+| `present NAME, NAME` | Who is in the room at the start, if anyone. One such line, before anything happens |
 | `enters NAME, NAME` | They come into the room, for the first time or again |
 | `leaves NAME, NAME` | They go out, and keep what they've learned |
 | `witnessed FACT` | Everyone in the room learns it at first hand. Add `by NAME, NAME` if only some do |
@@ -59,6 +59,11 @@ Anyone who is in the room at any point is in the scene, and latecomers are liste
 "What happens" says MISSED beside each telling or witnessing that the chosen character was out of
 the room for, or that was whispered to others. A use with no source is explained by the first such
 line that would have given it one. A witnessing with `by` is never missed, and nor is a letter.
+
+If a `scene` line is deleted or commented out, the lines below it fall into the scene above, and
+their `present` is refused. **The loss can still go unnoticed** if the lost scene has no `present`
+line, as when it begins with `enters`, or if the scene above has no `present` line and no events.
+So to cut a scene, cut all of its lines.
 
 A date is `YEAR-MONTH-DAY` in your own calendar, so `396-13-40` and `-20-1-1` are fine, and may be
 followed by a 24-hour time. **News passes from one scene to another only if the dates show which
@@ -153,7 +158,7 @@ picker, and the terminal. It isn't proved that the program never panics.
 - Tours of those worlds by keys compare the screens with the model, through filters and reloads.
 - Those worlds are written with odd spaces, line breaks and invisible characters, and read back. A
   bad line has to be named wherever it's put, and adding or dropping a word has to show. A note
-  after any name has to be refused.
+  after any name has to be refused, and so does the loss of a `scene` line, but for the cases above.
 - Random facts, in any case and with any marks, have to load unless two clash, and then the first
   clash has to be named.
 - A script drives the built program through 100,000 scenes, and through as many facts, names,

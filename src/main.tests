@@ -110,7 +110,6 @@ test "an entrance, an exit or a whisper that can't be right is refused" {
     ("enters Cy,", "a name is missing"),
     ("enters bo", `"bo" is spelled "Bo" at a.story:3`),
     ("enters Cy # late", `"Cy # late" isn't a name: a comment needs a line of its own`),
-    ("present Cy", `say who is present before anything happens, and use "enters" for a latecomer`),
     ("told heir by Oda, to Oda", `"Oda" can't whisper to themselves`),
     ("told heir by Oda, to", "write: told FACT by NAME, or told FACT by NAME, to NAME, NAME"),
   )
@@ -163,6 +162,12 @@ test "a scene whose first line is lost doesn't join the one above" {
   run_as_written()
   write_story([cut_scene.replace("scene 412-05-01", "#scene 412-05-01")])
   expect refusal() == "whoknows: a.story:5: {second_present}"
+}
+
+test "once something has happened, a second line of who is present may be meant for a latecomer" {
+  run_as_written()
+  write_story(bo_leaves + ["present Cy"])
+  expect refusal() == "whoknows: a.story:5: {second_present}, or use \"enters\" for a latecomer"
 }
 
 test "a room may be empty" {

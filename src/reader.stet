@@ -25,6 +25,7 @@ data Draft {
   title: Text,
   place: Place,
   stage: Stage = Stage.new(),
+  roll_call: Place? = none,         // its `present` line
   exits: Map<Person, Int> = Map(),  // the line where each person last left
 }
 
@@ -274,10 +275,21 @@ fn Reader.scene(self) -> edit Draft fails Mistake {
 }
 
 fn Reader.read_present(edit self, names: Str) {
-  if not @scene().stage.events.is_empty() {
+  has_begun = not @scene().stage.events.is_empty()
+
+  // If this is the next scene's, its events would be shown to the people in this one.
+  if @scene().roll_call is some(first) {
+    advice = if has_begun { `, or use "enters" for a latecomer` } else { "" }
+    fail @mistake(
+      "this scene already has a \"present\" line, at {first}: a \"scene\" line may be missing, or else put the names on one line{advice}"
+    )
+  }
+
+  if has_begun {
     fail @mistake("say who is present before anything happens, and use \"enters\" for a latecomer")
   }
 
+  @scene().roll_call = @place
   for name in names.split(',') {
     person = @read_name(name)
     @scene().stage.add_present(person)

@@ -56,8 +56,7 @@ const opening = "fact heir, Pip is the heir\nscene 412-3-14, The wreck\npresent 
 
 test "each kind of event is read, in the order written" {
   world = world_of([
-    opening + """
-      present Oda, Pip
+    opening.replace("Ash\n", "Ash, Oda, Pip\n") + """
       witnessed heir
       witnessed heir by Pip, Oda, Pip
       told heir by Heir to Ash
@@ -210,8 +209,6 @@ test "a line that can't be right is refused, and not skipped" {
       "sent heir by Oda, to Pip",
       "write: sent FACT by NAME, to NAME, arrives DATE (or: takes N days, or: never arrives)",
     ),
-    ("present ODA", `"ODA" is spelled "Oda" at 1.story:3`),
-    ("present Pip,", "a name is missing"),
     ("told heir", told_usage),
     ("told heir by Oda, to", told_usage),
     ("told heir by Oda,", told_usage),
@@ -234,8 +231,16 @@ test "an event needs a scene, and its cast first" {
   expect mistake_in([opening + "book Two\npresent Pip"]) == "1.story:5: this line isn't in a scene"
   expect mistake_in(["scene 1-1-1, A\nwitnessed heir"])
     == "1.story:2: nobody is present to witness this"
-  expect mistake_in([opening + "witnessed heir\npresent Pip"])
-    .starts_with("1.story:5: say who is present")
+  expect mistake_in(["scene 1-1-1, A\nenters Oda\npresent Pip"])
+    == `1.story:3: say who is present before anything happens, and use "enters" for a latecomer`
+}
+
+test "the names of those present are checked" {
+  (line, message) = each(
+    ("present ODA", `"ODA" is spelled "Oda" at 1.story:3`),
+    ("present Pip,", "a name is missing"),
+  )
+  expect mistake_in([opening + "scene 412-3-15, The shore\n" + line]) == "1.story:5: {message}"
 }
 
 test "someone who is out of the room is reported with the line where they last left that scene" {

@@ -104,12 +104,13 @@ fn load_repeats() {
 
 // No fact or name may be compared with all the others. At the end, a name is pasted in the picker.
 fn load_many_facts_and_names() {
-  var story = "scene 1-1-1, Muster\n"
+  var story = "scene 1-1-1, Muster\n", names = List<Text>()
   for number in 0..repeats {
     story.add("fact f{number}, The queen’s secret {number}\n")
-    story.add("present T’Kal\u{2011}Ell #{number}, T'Kal-Ell #{number}\n")
+    names.push("T’Kal\u{2011}Ell #{number}, T'Kal-Ell #{number}")
   }
 
+  story.add("present {names.join(", ")}\n")
   io.save("many.story", story + "used f7 by T\u{2bc}Kal\u{2013}Ell #31416")
   drive("many.story", [
     ("", "1 use with no source"),
