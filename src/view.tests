@@ -451,6 +451,66 @@ test "a miss only explains a slip if the dates put it first" {
   check_explanation(story, 0, 4, never_learns + more)
 }
 
+fn three_scenes(times: [Str; 3], telling: Str) -> Text {
+  """
+    scene 412-03-10{times[0]}, One
+    present Oda
+    witnessed heir
+    scene 412-03-10{times[1]}, Two
+    present Oda, Bo
+    {telling}
+    scene 412-03-10{times[2]}, Three
+    present Bo
+    used heir by Bo
+    """
+}
+
+const in_doubt = "but Oda had no source, and the dates don't show that it came first."
+
+test "someone who may have been told in time isn't said never to learn it" {
+  (telling, how) = each(
+    ("told heir by Oda", "heard it from Oda"),
+    ("told heir by Oda, to Bo", "heard it in a whisper from Oda"),
+  )
+  story = three_scenes(["", "", ""], telling)
+  expect screen_of(story, []).contains("2 uses with no source")
+  check_explanation(story, 0, 7, [
+    "Oda witnessed it on 412-03-10, but the dates don't show that it came first. Add times that do.",
+  ])
+  check_explanation(story, 1, 10, ["Bo {how} on 412-03-10, {in_doubt}"])
+  expect screen_of(three_scenes([" 09:00", " 10:00", " 11:00"], telling), [])
+    .contains("Every use has a source")
+}
+
+test "nor is someone whose letter may have come in time, though its writer had no source" {
+  letter = "Bo read it in a letter from Oda that arrived"
+  (ending, date, sentence) = each(
+    ("arrives 412-03-10", "412-03-10", "{letter} on 412-03-10, {in_doubt}"),
+    ("arrives 412-03-09", "412-03-10", "{letter} on 412-03-09, but Oda had no source."),
+    ("arrives 412-03-11", "412-03-10", Text("Bo never learns it, in any of these files.")),
+    ("takes 2 days", "412-03-10", "{letter} on 412-03-10, {in_doubt}"),
+    ("takes 3 days", "412-03-10", Text("Bo never learns it, in any of these files.")),
+    ("takes 3 days", "412-04-01", "{letter} 3 days after 412-03-08, {in_doubt}"),
+  )
+  story = """
+    scene 412-03-08, The desk
+    present Oda
+    sent heir by Oda, to Bo, {ending}
+    scene {date}, The gate
+    present Bo
+    used heir by Bo
+    """
+  expect screen_of(story, []).contains("2 uses with no source")
+  check_explanation(story, 0, 4, ["Oda never learns it, in any of these files."])
+  check_explanation(story, 1, 7, [sentence])
+}
+
+test "news with no source that surely came in time is given in place of any that may have" {
+  story = three_scenes(["", "", ""], "told heir by Oda")
+    .replace("present Bo\n", "present Bo, Cy\ntold heir by Cy\n")
+  check_explanation(story, 2, 11, ["Bo heard it from Cy on 412-03-10, but Cy had no source."])
+}
+
 fn ride_from(date: Str) -> Text {
   """
     scene {date}, The desk
