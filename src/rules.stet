@@ -418,6 +418,21 @@ pub spec fn is_in_future(world: World, link: Point, now: Date) -> Bool {
   }
 }
 
+// Whether the news at `link` may get there before `point`, for all that the files show.
+pub spec fn may_be_in_time(world: World, link: Point, point: Point) -> Bool {
+  if is_in_time(world, link, point) { return true }
+  point.scene < world.scenes.size
+    and link.scene != point.scene
+    and not is_in_future(world, link, world.scenes[point.scene].over_by)
+}
+
+// Whether it would mislead to say that those whom `link` addresses never learn the fact. That's so
+// if it ever brings it from a witness, or may bring it by `point` from anyone at all.
+pub spec fn belies_never(world: World, link: Point, point: Point) -> Bool {
+  (is_grounded(world, link) and arrival_of(world, link) is not none)
+    or may_be_in_time(world, link, point)
+}
+
 // Whether this is truly why the event at `link` hasn't informed its audience by `point`.
 pub spec fn is_true_reason(world: World, reason: Reason, link: Point, point: Point) -> Bool {
   if not is_event(world, link) or point.scene >= world.scenes.size { return false }
@@ -444,7 +459,7 @@ pub spec fn is_true_reason(world: World, reason: Reason, link: Point, point: Poi
 }
 
 // Whether each lead is about this person and fact, and gives a true reason. If there are none, the
-// editor is told that the person never learns it, so then no news from a witness may ever arrive.
+// editor is told that the person never learns it, so then no news may belie that.
 pub spec fn explains(
   world: World,
   leads: [Lead],
@@ -454,9 +469,7 @@ pub spec fn explains(
 ) -> Bool {
   if leads.size == 0 {
     return every link: Point {
-      if addresses(world, link, person, fact) and is_grounded(world, link) {
-        arrival_of(world, link) is none
-      }
+      if addresses(world, link, person, fact) { not belies_never(world, link, point) }
     }
   }
 
