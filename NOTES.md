@@ -1,7 +1,10 @@
 # Notes
 
 ## Open questions
-None.
+**Is a letter that arrives at the very minute of a scene surely too late for it, or in doubt?** It
+informs nobody in that scene either way. With a source, it has always been explained by "the dates
+don't show that it came first". So with no source it's taken to be in doubt too, and the editor isn't
+told "never learns it".
 
 ## Rules that must always hold
 1. Knowledge follows the order of events in the story, whatever order the books came out in.
@@ -24,6 +27,8 @@ None.
     takes to move the letter.
 15. Files don't declare the lengths of months. A letter that takes days is in time only if it would
     be however long the months and years are.
+16. I'm never told that someone never learns a secret if news of it may have reached them in time,
+    whoever it came from.
 
 ## Other rules
 - Nothing passes between two things that the dates can't put in order, such as two scenes on one day
@@ -50,9 +55,12 @@ None.
   a date with no time counts for that as the latest that it could be. In a tie, a letter is last.
 - A use with no source is explained by the first near miss of each kind. Adding times is only
   suggested for news from another scene, since they can't hurry a letter that's sent in this one.
-- It's also explained by the first line in the timeline where that person missed the fact. That has
-  to be a witnessing or a telling with a source, and earlier in the scene or in one that the dates put
-  before it. A whisper is given as a whisper, even if they were out of the room too.
+- A telling, whisper or letter with no source is a near miss if it came in time. If none surely did,
+  the first that may have is given, with "and the dates don't show that it came first". That takes in
+  a letter whose days may not have passed. One that surely came too late isn't mentioned.
+- A use is also explained by the first line in the timeline where that person missed the fact. That
+  has to be a witnessing or a telling with a source, and earlier in the scene or in one that the dates
+  put before it. A whisper is given as a whisper, even if they were out of the room too.
 - The timeline puts a scene with no time first in its day, and settles ties by book, file and line.
   That order passes on no knowledge.
 - Characters and the calendar aren't declared. Two names that differ only in case, once their marks

@@ -111,7 +111,8 @@ These hold for every answer, on any scenes. src/rules.stet says what their words
   the latest news at the top. The source that it gives for a fact is where that fact's chain begins.
 - Telling, sending or using a fact is marked as having no source exactly when it has no chain.
 - Each reason given for a missing source is true of the event that it cites. "Never learns it" is
-  only said if no news of it from a witness ever reaches that person.
+  only said if no news of it from a witness ever reaches that person, and none from anyone may have
+  reached them in time.
 - The missed line that's given for a missing source is the first in the timeline that had a source
   and came in time. If there's such a line, one is given.
 

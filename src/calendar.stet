@@ -33,12 +33,14 @@ pub fn Calendar.new(dates: [Date]) -> Calendar {
 pub fn Calendar.latest_after(self, start: Date, count: Days) -> Date {
   claim rules.is_days_after(start, count, result)
   claim rules.is_counted(@days, start, count, result)
+  claim rules.keeps_to_month(@days, start, count, result)
 
   var day = Date { ..start, time: none }
   var next = @days.partition_point(known => not day.is_before(known))
   spec first = next  // If the files give `start`, it's just before this.
   for done in 0..count {
     invariant rules.is_days_after(start, done, day) and first <= next <= @days.size
+    invariant rules.keeps_to_month(@days, start, done, day)
     invariant every at in 0..@days.size { precedes(day, @days[at]) == (at >= next) }
     invariant if first > 0 and is_day_of(@days[first - 1], start) {
       days_shown(@days, first - 1, next - 1) <= done

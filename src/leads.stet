@@ -9,7 +9,8 @@ pub type Reason =
   | unordered  // The dates can't say whether the news came first.
   | uncounted  // A letter's days may not have passed, since the months may be short.
   | on_the_road
-  | hearsay  // The teller had no source either.
+  | hearsay            // The teller had no source either.
+  | unordered_hearsay  // The same, and the dates can't say whether it came first.
   | lost_letter
   | later_in_scene
   | sent_in_scene  // No times could make this letter arrive first.
@@ -18,6 +19,7 @@ pub type Reason =
 pub data Lead { reason: Reason, link: Point }
 
 // For each reason, the first event that would have informed the person by `point` but for that.
+// The two kinds of hearsay count as one reason, and news that surely came in time is preferred.
 pub fn find(known: Knowledge, person: Person, fact: Fact, point: Point) -> List<Lead> {
   require point.scene < known.world.scenes.size
   claim if not rules.knows(known.world, person, fact, point) {
@@ -53,7 +55,12 @@ pub fn find(known: Knowledge, person: Person, fact: Fact, point: Point) -> List<
     (Int(lead.reason), date.latest(), known.world.event(lead.link).act is :sent(_, _, _))
   })
 
-  leads.dedup_by(lead => lead.reason)
+  leads.dedup_by(lead => if lead.reason is :unordered_hearsay {
+    Reason.hearsay
+  } else {
+    lead.reason
+  })
+
   leads
 }
 
@@ -69,7 +76,7 @@ spec fn has_leads_before(
   if leads.size == 0 {
     return every link: Point {
       if is_listed_before(link, end) and addresses(world, link, person, fact) {
-        not is_late(world, link, point)
+        not is_near_miss(world, link, point)
       }
     }
   }
@@ -77,11 +84,10 @@ spec fn has_leads_before(
   rules.explains(world, leads, person, fact, point)
 }
 
-// Whether this news comes from a witness and does arrive, but not by `point`.
-spec fn is_late(world: World, link: Point, point: Point) -> Bool {
-  rules.is_grounded(world, link)
-    and rules.arrival_of(world, link) is not none
-    and not rules.is_in_time(world, link, point)
+// Whether this news needs explaining, since it doesn't inform its audience by `point`.
+spec fn is_near_miss(world: World, link: Point, point: Point) -> Bool {
+  rules.belies_never(world, link, point)
+    and not (rules.is_grounded(world, link) and rules.is_in_time(world, link, point))
 }
 
 // None if the event did inform them, or if it's wrong in too many ways to be a near miss.
@@ -91,26 +97,30 @@ fn reason_for(known: Knowledge, link: Point, point: Point) -> Reason? {
     (result == reason) == is_true_reason(known.world, reason, link, point)
   }
 
-  claim if is_late(known.world, link, point) { result is not none }
+  claim if is_near_miss(known.world, link, point) { result is not none }
 
-  is_in_time = known.world.arrives_by(link, point)
-  if known.unsourced.has(link) {
-    return if is_in_time { :hearsay } else { none }
+  is_hearsay = known.unsourced.has(link)
+  if known.world.arrives_by(link, point) {
+    return if is_hearsay { :hearsay } else { none }
   }
 
-  if is_in_time { return none }
+  reason = why_not_in_time(known.world, link, point)
+  if not is_hearsay { return reason }
+  if reason is some(:unordered | :uncounted) { :unordered_hearsay } else { none }
+}
 
-  end = known.world.scenes[point.scene].over_by
-  is_still_to_happen = end.is_before(known.world.scenes[link.scene].date)
-  arrives = known.world.arrival(link)
-    else return if is_still_to_happen { none } else { :lost_letter }
+// None for a letter that's lost, and isn't even sent until later.
+fn why_not_in_time(world: World, link: Point, point: Point) -> Reason? {
+  end = world.scenes[point.scene].over_by
+  is_still_to_happen = end.is_before(world.scenes[link.scene].date)
+  arrives = world.arrival(link) else return if is_still_to_happen { none } else { :lost_letter }
   if is_still_to_happen { return :later }
-  if link.scene == point.scene and known.world.event(link).act is not :sent(_, _, _) {
+  if link.scene == point.scene and world.event(link).act is not :sent(_, _, _) {
     return :later_in_scene
   }
 
-  if known.world.event(link).act is :sent(_, _, :takes(_))
-      and not end.is_in_month_of(known.world.scenes[link.scene].date) {
+  if world.event(link).act is :sent(_, _, :takes(_))
+      and not end.is_in_month_of(world.scenes[link.scene].date) {
     return :uncounted
   }
 

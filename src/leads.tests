@@ -28,6 +28,9 @@ test "each kind of near miss is told apart" {
     ("1-1-2", "sent heir by Ann, to Bo, takes 3 days", Reason.unordered),
     ("1-1-2", "sent heir by Ann, to Bo, takes 4 days", Reason.on_the_road),
     ("1-1-2", "told heir by Cy", Reason.hearsay),
+    ("1-1-5", "told heir by Cy", Reason.unordered_hearsay),
+    ("1-1-2", "sent heir by Cy, to Bo, arrives 1-1-5 12:00", Reason.unordered_hearsay),
+    ("0-12-28", "sent heir by Cy, to Bo, takes 99 days", Reason.unordered_hearsay),
     ("1-1-2", "sent heir by Ann, to Bo, never arrives", Reason.lost_letter),
     ("1-1-6", "witnessed heir", Reason.later),
     ("1-1-5 15:00", "sent heir by Ann, to Bo, arrives 1-1-5", Reason.later),
@@ -51,6 +54,8 @@ test "what wouldn't have helped isn't a lead" {
     ("1-1-2", "sent heir by Ann, to Cy, arrives 1-1-3"),
     ("1-1-2", "used heir by Ann"),
     ("1-1-6", "told heir by Cy"),
+    ("1-1-5 12:01", "sent heir by Cy, to Bo, arrives 1-1-5"),
+    ("1-1-2", "sent heir by Cy, to Bo, never arrives"),
     ("1-1-6", "sent heir by Ann, to Bo, never arrives"),
   )
   expect leads_after(scene_on(date, line)).is_empty()

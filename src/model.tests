@@ -399,9 +399,26 @@ pub fn Model.chain(self, person: Str, fact: Str, to: Spot) -> List<Spot> {
   List.filled(1, first) + @chain(@line(first).who, fact, first)
 }
 
+// Whether the line at `from` may have reached this person before the line at `to`, or else did.
+fn Model.may_inform(self, from: Spot, person: Str, to: Spot) -> Bool {
+  if from.0 == to.0 { return @informs(from, person, to) }
+  (now, happens) = (@sketches[to.0], @sketches[from.0].when)
+  @addresses(from, person) and not now.is_over_before(happens) and match @line(from).deed {
+    // Its month may be long enough for it to come before the next.
+    :writes(_, _, some(days)) =>
+      not now.is_over_before(When { ..happens, day: happens.day + days, minute: none })
+    :writes(_, arrives, none) => arrives is some(when) and not now.is_over_before(when)
+    else => true
+  }
+}
+
 // Whether what the editor is told for this reason is true of the line at `from`.
 fn Model.fits(self, reason: Reason, from: Spot, person: Str, to: Spot) -> Bool {
-  if not @is_sound(from.0, from.1) { return reason is :hearsay and @informs(from, person, to) }
+  if not @is_sound(from.0, from.1) {
+    if @informs(from, person, to) { return reason is :hearsay }
+    return reason is :unordered_hearsay and @may_inform(from, person, to)
+  }
+
   (now, happens) = (@sketches[to.0], @sketches[from.0].when)
   deed = @line(from).deed
   arrives: When? = if deed is :writes(_, date, _) { date } else { happens }
@@ -416,7 +433,7 @@ fn Model.fits(self, reason: Reason, from: Spot, person: Str, to: Spot) -> Bool {
     // Times can put two scenes in order, but not a scene and what happens in it.
     :unordered => is_unordered and has_happened and from.0 != to.0
     :on_the_road => has_happened and arrives is some(when) and now.is_over_before(when)
-    :hearsay | :uncounted => false
+    :hearsay | :unordered_hearsay | :uncounted => false
     :lost_letter => has_happened and arrives is none
     :later_in_scene => from.0 == to.0 and from.1 > to.1 and deed is not :writes(_, _, _)
     :sent_in_scene => from.0 == to.0 and is_unordered and deed is :writes(_, _, _)
@@ -424,10 +441,13 @@ fn Model.fits(self, reason: Reason, from: Spot, person: Str, to: Spot) -> Bool {
   }
 }
 
-// For each reason, the first news that it's true of.
+// For each reason, the first news that it's true of. Hearsay that's in doubt gives way to any that
+// surely came in time.
 pub fn Model.leads(self, person: Str, fact: Str, to: Spot) -> List<(Reason, Spot)> {
   news = @spots().filter(spot => @line(spot).fact == fact).sorted_by(spot => @rank(spot))
+  has_hearsay = news.any(spot => @fits(:hearsay, spot, person, to))
   Reason.all.filter_map(reason => {
+    if reason is :unordered_hearsay and has_hearsay { return none }
     (reason, try news.first_where(spot => @fits(reason, spot, person, to)))
   })
 }
@@ -486,6 +506,8 @@ fn check_leads(model: Model, known: Knowledge, point: Point) {
 
   // With no leads, the editor is told that they never learn it.
   if found.is_empty() {
+    expect not model.spots()
+      .any(spot => model.line(spot).fact == fact and model.may_inform(spot, who, to))
     expect not model.spots().any(spot => {
       model.line(spot).fact == fact
         and model.is_sound(spot.0, spot.1)

@@ -94,6 +94,18 @@ pub spec fn is_counted(days: [Date], sent: Date, count: Int, arrival: Date) -> B
   }
 }
 
+// Whether `date` shows that the month of `sent` goes on for `count` more days.
+pub spec fn shows_room(date: Date, sent: Date, count: Int) -> Bool {
+  date.year == sent.year and date.month == sent.month and date.day >= sent.day + count
+}
+
+// Whether `arrival` stays in the month of `sent`, if one of these days shows that there's room.
+pub spec fn keeps_to_month(days: [Date], sent: Date, count: Int, arrival: Date) -> Bool {
+  every day in days {
+    if shows_room(day, sent, count) { arrival.year == sent.year and arrival.month == sent.month }
+  }
+}
+
 // Whether `arrival` has no time, and is `count` days after `sent` or else in a later month. It may
 // also be the last day that can be written, which is before no scene.
 pub spec fn is_days_after(sent: Date, count: Int, arrival: Date) -> Bool {
@@ -123,7 +135,9 @@ pub spec fn has_journeys(scenes: [Scene], journeys: Journeys) -> Bool {
 
 // Whether those arrivals are all counted by these days.
 pub spec fn are_counted(days: [Date], journeys: Journeys) -> Bool {
-  every (sent, count), arrival in journeys { is_counted(days, sent, count, arrival) }
+  every (sent, count), arrival in journeys {
+    is_counted(days, sent, count, arrival) and keeps_to_month(days, sent, count, arrival)
+  }
 }
 
 // Whether these days follow one another in some calendar. Its months and years may have any
@@ -436,7 +450,19 @@ pub spec fn belies_never(world: World, link: Point, point: Point) -> Bool {
 // Whether this is truly why the event at `link` hasn't informed its audience by `point`.
 pub spec fn is_true_reason(world: World, reason: Reason, link: Point, point: Point) -> Bool {
   if not is_event(world, link) or point.scene >= world.scenes.size { return false }
-  if not is_grounded(world, link) { return reason is :hearsay and is_in_time(world, link, point) }
+  if not is_grounded(world, link) {
+    if is_in_time(world, link, point) { return reason is :hearsay }
+    return reason is :unordered_hearsay
+      and (is_true_of_dates(world, :unordered, link, point)
+        or is_true_of_dates(world, :uncounted, link, point))
+  }
+
+  is_true_of_dates(world, reason, link, point)
+}
+
+// The same, whether or not the news has a source.
+spec fn is_true_of_dates(world: World, reason: Reason, link: Point, point: Point) -> Bool {
+  if not is_event(world, link) or point.scene >= world.scenes.size { return false }
   (now, end) = (world.scenes[point.scene].date, world.scenes[point.scene].over_by)
   is_future = precedes(end, world.scenes[link.scene].date)
   arrival = arrival_of(world, link) else return reason is :lost_letter and not is_future
@@ -447,7 +473,7 @@ pub spec fn is_true_reason(world: World, reason: Reason, link: Point, point: Poi
   is_on_road = is_letter(world, link) and precedes(end, arrival) and not is_uncounted
   is_unordered = not precedes(arrival, now) and not is_on_road and not is_uncounted
   match reason {
-    :hearsay | :lost_letter => false
+    :hearsay | :unordered_hearsay | :lost_letter => false
     :unordered => link.scene != point.scene and not is_future and is_unordered
     :uncounted => is_uncounted and not is_future
     :on_the_road => is_on_road and not is_future

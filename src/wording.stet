@@ -99,6 +99,7 @@ pub fn near_miss(world: World, person: Person, lead: Lead) -> Text {
       "The letter from {teller(world, lead)} to {person} doesn't arrive until {then}."
     }
     :hearsay => "{person} {how_learned(world, lead.link)}, but {teller(world, lead)} had no source."
+    :unordered_hearsay => "{person} {how_learned(world, lead.link)}, but {teller(world, lead)} had no source, and the dates don't show that it came first."
     :lost_letter => "The letter from {teller(world, lead)} to {person} never arrives."
     :later_in_scene => "{person} only learns it later in this scene."
     :sent_in_scene =>
