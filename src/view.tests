@@ -538,7 +538,7 @@ test "a letter arrives its days after its scene, and with no time of day" {
   ])
   check_explanation(story, 1, 11, [
     "Corvin read it in a letter from Maren that arrived on 412-03-15,",
-    "but the dates don't show that it came first. Add times that do.",
+    `but the dates don't show that it came first. Write "arrives" for this letter, and add times that do.`,
   ])
   expect screen_of(story, [end, "\r", "\r"]).contains(
     "╮ ● Corvin read it in a letter from Maren that arrived on 412-03-15 "
@@ -546,6 +546,30 @@ test "a letter arrives its days after its scene, and with no time of day" {
       + "◆ Maren witnessed it on {date} {date} The desk a.story · a.story:4 ╰"
   )
   expect screen_of(story, ["\r"]).contains("Maren writes to Corvin (takes 5 days): Pip")
+}
+
+fn letter_to_gate(ending: Str) -> Text {
+  """
+    scene 412-03-10 09:00, The desk
+    present Maren
+    witnessed heir
+    sent heir by Maren, to Corvin, {ending}
+    scene 412-03-15 23:59, The gate
+    present Corvin
+    used heir by Corvin
+    """
+}
+
+test "times alone aren't advised for a letter that takes days, since it can't be given one" {
+  (ending, advice) = each(
+    ("takes 5 days", `Write "arrives" for this letter, and add times that do.`),
+    ("arrives 412-03-15", "Add times that do."),
+  )
+  check_explanation(letter_to_gate(ending), 0, 8, [
+    "Corvin read it in a letter from Maren that arrived on 412-03-15,",
+    "but the dates don't show that it came first. {advice}",
+  ])
+  expect screen_of(letter_to_gate("arrives 412-03-15 18:00"), []).contains("Every use has a source")
 }
 
 test "moving a scene moves its letter" {
