@@ -572,6 +572,51 @@ test "times alone aren't advised for a letter that takes days, since it can't be
   expect screen_of(letter_to_gate("arrives 412-03-15 18:00"), []).contains("Every use has a source")
 }
 
+// Does just what the explanation says, to a story whose news and use are both on 412-03-15.
+fn follow_advice(story: Str, explanation: Str) -> Text {
+  var mended = Text(story)
+  if explanation.contains(`Write "arrives"`) {
+    expect story.contains("takes")
+    mended = mended.replace("takes 5 days", "arrives 412-03-15")
+  }
+
+  expect explanation.lower_ascii().contains("add times that do.")
+  mended.lines()
+    .map(line => {
+      if line.ends_with("Desk") { return "{line[.."scene 412-03-15".size]} 00:00, Desk" }
+      if line.ends_with("Gate") { return Text("scene 412-03-15 23:59, Gate") }
+      if line.cut_text("arrives") is (start, some(_)) {
+        "{start}arrives 412-03-15 00:01"
+      } else {
+        Text(line)
+      }
+    })
+    .join("\n")
+}
+
+test "whatever news the dates leave in doubt, following the advice gives the use its source" {
+  (day, news) = each(
+    (15, "witnessed heir"),
+    (15, "told heir by Maren"),
+    (15, "told heir by Maren, to Corvin"),
+    (15, "sent heir by Maren, to Corvin, arrives 412-03-15"),
+    (10, "sent heir by Maren, to Corvin, arrives 412-03-15"),
+    (10, "sent heir by Maren, to Corvin, arrives 412-03-15 12:00"),
+    (10, "sent heir by Maren, to Corvin, takes 5 days"),
+  )
+  story = """
+    scene 412-03-{day}{each("", " 12:00")}, Desk
+    present Maren, Corvin
+    witnessed heir by Maren
+    {news}
+    scene 412-03-15{each("", " 12:00")}, Gate
+    present Corvin
+    used heir by Corvin
+    """
+  mended = follow_advice(story, screen_of(story, ["u"]))
+  expect screen_of(mended, []).contains("Every use has a source")
+}
+
 test "moving a scene moves its letter" {
   var app = app_of(ride_from("412-03-10"))
   app.replace_world(world_of([heir + ride_from("412-03-08")]))
