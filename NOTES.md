@@ -55,6 +55,7 @@ told "never learns it".
   a date with no time counts for that as the latest that it could be. In a tie, a letter is last.
 - A use with no source is explained by the first near miss of each kind. Adding times is only
   suggested for news from another scene, since they can't hurry a letter that's sent in this one.
+  For a letter that takes days, the advice is to write `arrives` for it as well.
 - A telling, whisper or letter with no source is a near miss if it came in time. If none surely did,
   the first that may have is given, with "and the dates don't show that it came first". That takes in
   a letter whose days may not have passed. One that surely came too late isn't mentioned.

@@ -92,7 +92,7 @@ fn place(world: World, point: Point) -> Place {
 // Why an event doesn't count as this person's source.
 pub fn near_miss(world: World, person: Person, lead: Lead) -> Text {
   match lead.reason {
-    :unordered => "{person} {how_learned(world, lead.link)}, but the dates don't show that it came first. Add times that do."
+    :unordered => "{person} {how_learned(world, lead.link)}, but the dates don't show that it came first. {how_to_order(world, lead.link)}"
     :uncounted => "The letter from {teller(world, lead)} to {person} arrives {when(world, lead.link)}, but the dates don't show how long the months are. Give its date with \"arrives\"."
     :on_the_road => {
       then = undated_arrival(world, lead.link) else "{arrival(world, lead.link)}"
@@ -105,6 +105,15 @@ pub fn near_miss(world: World, person: Person, lead: Lead) -> Text {
     :sent_in_scene =>
       "The letter from {teller(world, lead)} to {person} is only sent in this scene."
     :later => "Later news reaches {person} {when(world, lead.link)}."
+  }
+}
+
+// A letter that takes days has no time of day, so it needs a date before it can be given one.
+fn how_to_order(world: World, link: Point) -> Str {
+  if world.event(link).act is :sent(_, _, :takes(_)) {
+    `Write "arrives" for this letter, and add times that do.`
+  } else {
+    "Add times that do."
   }
 }
 
