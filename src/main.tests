@@ -170,6 +170,40 @@ test "once something has happened, a second line of who is present may be meant 
   expect refusal() == "whoknows: a.story:5: {second_present}, or use \"enters\" for a latecomer"
 }
 
+fn write_night(line: Str) {
+  write_story([
+    "scene 412-03-10 09:00, Morn\npresent Oda\nwitnessed heir",
+    line,
+    "present Oda\nused heir by Oda",
+  ])
+}
+
+test "a time that's after the comma is refused" {
+  run_as_written()
+  (title, time) = each(
+    ("21:00, Night", "21:00"),
+    ("21:00 Night", "21:00"),
+    ("9:30, Night", "9:30"),
+    ("21:00", "21:00"),
+  )
+  write_night("scene 412-03-10, {title}")
+  expect refusal()
+    == "whoknows: a.story:5: a time goes before the comma, so write: scene 412-03-10 {time}, TITLE"
+}
+
+test "a title may have a time later on, or begin with one if its scene has its own" {
+  run_as_written()
+  write_night(
+    each(
+      "scene 412-03-10 21:00, Night",
+      "scene 412-03-10 21:00, 3:10 to Harbor",
+      "scene 412-03-11, The 21:00 bell",
+    )
+  )
+  Stdin.after(1s, "q")
+  expect main() == 0 and Stdout.out.contains("Every use has a source")
+}
+
 test "a room may be empty" {
   run_as_written()
   write_story(bo_leaves + ["leaves Oda"])
