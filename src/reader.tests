@@ -20,6 +20,25 @@ test "a scene with no time is first in its day, even before one at midnight" {
   expect world.scenes.map(scene => scene.title) == ["Sometime", "Midnight"]
 }
 
+const times: List<Text> = ["0:00", "00:00", "9:30", "09:30", "21:00", "23:59"]
+
+const other_words: List<Text> = [
+  "Night", "21", "1,000", "3:1", "24:00", "9:60", "21:00s", "Act3:10",
+]
+
+// A scene is shown as its date and then its title, so "412-03-10 21:00" has to mean that time.
+test "a scene is refused just if it would seem to have a time that it doesn't" {
+  (own_time, word) = (each("", " 8:15"), each(times + other_words))
+  title = word + each("", ",", " Night", ", Night", ",Night", " , Night", " 21:00")
+  story = "scene 412-03-10{own_time}{each(",", ", ", " ,\u{a0}")}{title}"
+  if own_time.is_empty() and times.has(word) {
+    expect mistake_in([story]).starts_with("1.story:1: ")
+    expect mistake_in([story]).ends_with("write: scene 412-03-10 {word}, TITLE")
+  } else {
+    expect world_of([story]).scenes[0].title == title
+  }
+}
+
 test "comments, blank lines, odd spaces, CR LF and a byte-order mark are allowed" {
   world = world_of(["\u{feff}# Draft\r\n\r\n\tscene  1-1-1 ,  The\u{a0}end \r\n"])
   expect world.scenes.map(scene => "{scene.book}, {scene.place}, {scene.title}")
