@@ -80,6 +80,8 @@ told "never learns it".
 - Whoever witnesses, tells, sends, uses, is whispered to or leaves has to be in the room, and whoever
   enters has to be out of it. If they've left in that scene, the message gives the line where they
   last did. A letter's recipient may be anywhere.
+- A scene with no time is refused if its title is a time up to the first space or comma. The message
+  shows the line with that time in its place. What no date could have, such as `24:00`, isn't a time.
 - A second `present` line in a scene is refused. The message gives the first one's line, and says
   that a `scene` line may be missing, or else to put the names on one line. If anything has happened
   in between, it also suggests `enters`.

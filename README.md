@@ -68,7 +68,9 @@ So to cut a scene, cut all of its lines.
 A date is `YEAR-MONTH-DAY` in your own calendar, so `396-13-40` and `-20-1-1` are fine, and may be
 followed by a 24-hour time. **News passes from one scene to another only if the dates show which
 came first.** So for two scenes on one day, or a scene and a letter's arrival, give both a time. A
-scene with no time is taken to be over by the time that any letter from it arrives.
+scene with no time is taken to be over by the time that any letter from it arrives. The time goes
+before the comma, so `scene 412-03-10, 21:00, Night` is refused. Only a scene that has a time may
+have a title that begins with one.
 
 A letter that `takes` days moves with its scene, and arrives with no time of day. For an hour, or
 for the same day, write `arrives`. **Nothing says how long your months are,** so only the days that

@@ -41,7 +41,8 @@ pub fn parse(text: Str) -> Date? {
   Date { ..date, time: try parse_time(time) }
 }
 
-fn parse_time(text: Str) -> MinuteOfDay? {
+// Reads a time such as "09:30" or "9:30".
+pub fn parse_time(text: Str) -> MinuteOfDay? {
   (hour_text, some(minute_text)) = text.cut(':') else return none
   hour = try number(hour_text)
   minute = try number(minute_text)

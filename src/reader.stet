@@ -255,8 +255,16 @@ fn Reader.read_fact(edit self, text: Str) {
 fn Reader.read_scene(edit self, text: Str) {
   (date_text, title) = cut_at_comma(text)
   if title.is_empty() { fail @mistake("write: scene DATE, TITLE") }
+  when = @read_date(date_text)
+
+  // A title is shown straight after its date, where this would pass for the scene's time.
+  word = title.cut(' ').0.cut(',').0
+  if when.time is none and date.parse_time(word) is not none {
+    fail @mistake("a time goes before the comma, so write: scene {date_text} {word}, TITLE")
+  }
+
   @finish_scene()
-  @draft = Draft { date: @read_date(date_text), title, place: @place }
+  @draft = Draft { date: when, title, place: @place }
 }
 
 fn Reader.finish_scene(edit self) {
