@@ -71,6 +71,26 @@ test "names that differ only in case and in their marks are refused" {
   expect refusal() == `whoknows: a.story:5: "t'kal" is spelled "T'Kal" at a.story:3`
 }
 
+test "so are names that differ only in an invisible character" {
+  run_as_written()
+  name = each("Cor\u{200c}vin", "Corvin\u{200c}")
+  write_story([
+    "scene 412-03-10, The desk\npresent Corvin\nwitnessed heir",
+    "scene 412-03-20, The gate\npresent {name}\nused heir by {name}",
+  ])
+  message = refusal()
+  expect message.starts_with(`whoknows: a.story:6: "Cor`)
+  expect message.ends_with(
+    `is spelled "Corvin" at a.story:3: an invisible character is the difference`
+  )
+}
+
+test "so are statements that differ only in an invisible character" {
+  run_as_written()
+  write_story(["fact son, {each("\u{200c}Pip", "Pip\u{200c}")} is the queen's son"])
+  expect refusal() == `whoknows: a.story:2: "son" says the same as "heir" at a.story:1`
+}
+
 test "a note after a name is refused" {
   run_as_written()
   (lines, number, name) = each(

@@ -136,6 +136,38 @@ test "a name is one character whichever hyphen it has, and another with none" {
   expect picker_rows(app, "") == ["(everyone)", "Mar-Ell", "MarEll", "Oda"]
 }
 
+test "an invisible character at the start of a word doesn't make a second person" {
+  unseen = each("\u{200c}", "\u{200d}", "\u{fe0f}", "\u{34f}")
+  story = """
+    scene 412-03-10, The desk
+    present Corvin
+    witnessed heir
+    sent heir by Corvin, to Old {unseen}Tam, arrives 412-03-12
+    scene 412-03-20, The gate
+    present {unseen}Corvin, Old Tam
+    used heir by {unseen}Corvin
+    used heir by Old Tam
+    """
+  expect screen_of(story, []).contains("Every use has a source")
+  expect picker_rows(app_of(story), "") == ["(everyone)", "Corvin", "Old Tam"]
+}
+
+test "a name with a joiner in it is kept, and the picker finds it with or without" {
+  name = "Cor\u{200c}vin"
+  story = """
+    scene 412-03-10, The desk
+    present {name}
+    witnessed heir
+    scene 412-03-20, The gate
+    present {name}
+    used heir by {name}
+    """
+  app = app_of(story)
+  expect app.known.world.cast == [Person(name)]
+    and app.choices(each(name, "corvin")) == [Person(name)]
+  expect screen_of(story, []).contains("Every use has a source")
+}
+
 test "a numbered name, and a title or a statement with a #, are shown as written" {
   story = heir + """
     fact cell, Cell # 9 is empty
