@@ -18,6 +18,9 @@ const line_breaks: List<Text> = [
 
 const spaces: List<Text> = [" ", "  ", "\t", "\u{a0}", " \u{3000}"]
 const unseen: List<Text> = ["\u{ad}", "\u{200b}", "\u{200e}", "\u{202c}", "\u{2060}", "\u{feff}"]
+
+// These join the character before them, so they're only ignored at the start of a word.
+const joiners: List<Text> = ["", "", "\u{200c}", "\u{200d}", "\u{fe0f}", "\u{34f}\u{200c}"]
 const asides: List<Text> = ["", " \t", "#", "# scene 1-1-1, Cut", "  #used heir by Ann", "# “Zoë”…"]
 
 // A file's lines as an editor numbers them, with comments and blank lines among them.
@@ -44,6 +47,8 @@ fn manuscripts(seed: Int) -> List<Manuscript> {
   files
 }
 
+fn gap(edit rng: random.Rng) -> Text { pick(edit rng, spaces) + pick(edit rng, joiners) }
+
 // Writes the files with odd spaces and characters that can't be seen, and reads them.
 fn read(files: [Manuscript], seed: Int) -> World {
   var rng = random.new(seed)
@@ -55,8 +60,8 @@ fn read(files: [Manuscript], seed: Int) -> World {
 
       // An empty line between a CR and an LF would make one line break of them.
       is_fragile = line.is_empty() and index > 0 and file.breaks[index - 1] == "\r"
-      if is_fragile or rng.below(2) == 0 { contents.extend(pick(edit rng, spaces)) }
-      for byte in line.replace(" ", pick(edit rng, spaces)) {
+      if is_fragile or rng.below(2) == 0 { contents.extend(gap(edit rng)) }
+      for byte in line.replace(" ", gap(edit rng)) {
         if byte < 0x80 and rng.below(40) == 0 { contents.extend(pick(edit rng, unseen)) }
         contents.push(byte)
       }

@@ -1,4 +1,5 @@
 import random
+import unicode
 import ./helpers { world_of }
 import ./model { pick, retyped }
 
@@ -179,6 +180,68 @@ test "a character that can't be seen doesn't make a second person" {
   name = each("Ma\u{ad}ren", "Maren\u{200b}", "\u{200e}Maren", "Ma\u{2060}ren", "\u{feff}Maren")
   expect world_of(["scene 1-1-1, A\npresent Maren\nscene 1-1-2, B\npresent {name}"]).cast
     == [Person("Maren")]
+}
+
+// Every invisible character, but for most of the tags and reserved codes at the end.
+fn invisibles() -> List<Char> {
+  List
+    .filled_by(0xe0102, code => code)
+    .filter_map(code => Char.of(u32(code)))
+    .filter(c => unicode.is_default_ignorable(c))
+}
+
+test "no invisible character, anywhere in a name on any line, makes a second person" {
+  line = each(
+    "scene 1-1-2, B\npresent NAME",
+    "scene 1-1-2, B\npresent Bo,NAME",
+    "scene 1-1-2, B\nenters NAME",
+    "witnessed heir by Bo, NAME",
+    "told heir by NAME",
+    "told heir by Bo, to NAME",
+    "sent heir by NAME, to Bo, never arrives",
+    "sent heir by Bo, to NAME, never arrives",
+    "used heir by NAME",
+    "leaves NAME",
+  )
+  name = "Old Tam"
+  for unseen in invisibles() {
+    for at in 0..=name.size {
+      written = line.replace("NAME", "{name[..at]}{unseen}{name[at..]}")
+      story = "fact heir, H\nscene 1-1-1, A\npresent Bo, {name}\n{written}"
+      world = world_of([story]) catch mistake {
+        expect at > 0 and name[at - 1] != ' '
+        expect mistake.message.ends_with("at 1.story:3: an invisible character is the difference")
+        continue
+      }
+
+      expect world.cast == [Person("Bo"), Person(name)]
+    }
+  }
+}
+
+test "nor does one anywhere in a statement make a second secret" {
+  statement = "Zoe\u{308} lives,they say"
+  for unseen in invisibles() {
+    for at in 0..=statement.char_count() {
+      var chars = statement.char_list()
+      chars.insert(at, unseen)
+      expect mistake_in(["fact a, {statement}\nfact b,{Text.from_chars(chars)}"])
+        == `1.story:2: "b" says the same as "a" at 1.story:1`
+    }
+  }
+}
+
+test "one that stands alone between two words leaves just one space" {
+  for unseen in invisibles() {
+    expect world_of(["scene 1-1-1, A\npresent Old {unseen} Tam {unseen}"]).cast
+      == [Person("Old Tam")]
+  }
+}
+
+test "one that follows a time doesn't let it pass for a title" {
+  for unseen in invisibles() {
+    expect mistake_in(["scene 1-1-1, 21:00{unseen}, Night"]).ends_with("scene 1-1-1 21:00, TITLE")
+  }
 }
 
 test "a mark that looks like an apostrophe or a hyphen doesn't make a second person" {

@@ -1,5 +1,6 @@
 // The rules of who can know what, as the claims use them. They're stated apart from the code, and
 // call none of it, so that one slip can't change both.
+import unicode
 import ./date { Date }
 import ./leads { Lead, Reason }
 import ./story { Act, Event, Fact, Journeys, Person, Point, Scene, World }
@@ -149,6 +150,29 @@ spec fn is_calendar(real: [Date]) -> Bool {
     (day.year == eve.year and day.month == eve.month and day.day == eve.day + 1)
       or (day.year == eve.year and day.month == eve.month + 1 and 0 <= day.day <= 1)
       or (is_next_year and 0 <= day.month <= 1 and 0 <= day.day <= 1)
+  }
+}
+
+// The characters of a text that can be seen.
+pub spec fn visible(text: Str) -> [Int] {
+  utf8_chars(text).filter(code => not unicode.is_default_ignorable_spec(code))
+}
+
+// Whether no two of these people differ only in invisible characters.
+pub spec fn has_no_twin_names(cast: [Person]) -> Bool {
+  every person in cast {
+    every other in cast {
+      person == other or visible(Text(person)) != visible(Text(other))
+    }
+  }
+}
+
+// The same for what facts say.
+pub spec fn has_no_twin_statements(statements: Map<Fact, Text>) -> Bool {
+  every fact, statement in statements {
+    every other, other_statement in statements {
+      fact == other or visible(statement) != visible(other_statement)
+    }
   }
 }
 

@@ -116,6 +116,7 @@ pub type World {
     every i in 0..j { @scenes[i].date.earliest() <= @scenes[j].date.earliest() }
   }
   claim can_be_told_apart(@statements)
+  claim rules.has_no_twin_names(@cast) and rules.has_no_twin_statements(@statements)
   claim rules.has_journeys(@scenes, @journeys)
   claim @journeys.is_empty() or any days: List<Date> {
     rules.lists_days(@scenes, days) and rules.are_counted(days, @journeys)
@@ -136,6 +137,7 @@ pub fn World.new(
   take cast: List<Person>,
 ) -> World {
   proved require can_be_told_apart(statements)
+  proved require rules.has_no_twin_names(cast), rules.has_no_twin_statements(statements)
   claim is_permutation(result.scenes, old scenes)
 
   // The second sort is stable, so the first settles its ties, whatever order the files came in.
