@@ -29,6 +29,7 @@ told "never learns it".
     be however long the months and years are.
 16. I'm never told that someone never learns a secret if news of it may have reached them in time,
     whoever it came from.
+17. No world has two characters, or two secrets, that differ only in invisible characters.
 
 ## Other rules
 - Nothing passes between two things that the dates can't put in order, such as two scenes on one day
@@ -72,11 +73,16 @@ told "never learns it".
 - A name with a `#` is refused on any line, unless a digit of any script comes straight after each
   one. The message quotes the name, and says that a comment needs a line of its own.
 - Characters that can't be seen, such as soft hyphens and zero-width spaces, are ignored. One that
-  modifies the letter before it, such as a joiner, counts as spelling.
+  modifies the letter before it, such as a joiner, counts as spelling, but none counts at the start
+  of a word. A word starts a line, or follows a space or a comma.
+- A name that then differs from another only in invisible characters is refused on any line. The
+  message gives where the other was first written, and says that an invisible character is the
+  difference. If the case differs too, it's reported as for case. The picker ignores them all.
 - A fact may be stated again in the same words. One label with two statements is refused.
 - Two labels with one statement are refused, and never merged, even if no scene refers to them. For
-  this, statements are the same if they differ only in case or in the marks above. The mistake is at
-  the line that's read second, and gives both labels and where the other was first stated.
+  this, statements are the same if they differ only in case, in the marks above or in invisible
+  characters. The mistake is at the line that's read second, and gives both labels and where the
+  other was first stated.
 - Whoever witnesses, tells, sends, uses, is whispered to or leaves has to be in the room, and whoever
   enters has to be out of it. If they've left in that scene, the message gives the line where they
   last did. A letter's recipient may be anywhere.

@@ -84,6 +84,11 @@ the files show few days, that can go on for years. And a mistyped date in any sc
 In a name, curled apostrophes and look-alike hyphens count as the plain ones, so `T’Kal` is `T'Kal`.
 A comment needs a line of its own, so `present Bo # hiding` is refused, though `Guard #2` is a name.
 Two names that differ only in case are refused, and so are two labels with the same statement.
+Case goes by Unicode's usual rules, which don't pair Turkish `ı` with `I`, or `i` with `İ`.
+
+Invisible characters are ignored, but for a joiner or the like inside or at the end of a word, which
+some scripts need. Two names, or two labels' statements, that differ only in those are refused. To
+mend one, type it again in both places.
 
 **Characters and the calendar aren't declared.** So any other misspelling makes a new character, as
 does a note such as `Bo (hiding)` or `Bo #1 suspect`, and a swapped day and month passes. The
@@ -140,6 +145,9 @@ does are only tested.
 - Whoever is named as witnessing, telling, sending, using or being whispered to is in the room then.
 - No world has two facts with the same statement, whatever order its files are given in. That
   statements count as the same if they differ only in case, apostrophes or hyphens is only tested.
+- No two names in a world's cast, and no two of its statements, differ only in invisible characters.
+  That the cast has everyone in the scenes is only tested. So is refusing two that also differ in
+  case, in their marks, or in whether an accent is joined to its letter.
 - A reload only reads what it has just found to be a plain file.
 
 The rest of reading is only tested:
@@ -147,6 +155,7 @@ The rest of reading is only tested:
 - How a file is split into lines, and how spaces and invisible characters are tidied.
 - The names, dates and numbers of days that are read from a line.
 - What `book`, `fact` and `present` do, and which scene an event is put in.
+- That a second `present`, or a time after a scene's comma, is refused.
 - Which line a mistake names.
 
 ## What's tested
@@ -162,6 +171,8 @@ picker, and the terminal. It isn't proved that the program never panics.
 - Those worlds are written with odd spaces, line breaks and invisible characters, and read back. A
   bad line has to be named wherever it's put, and adding or dropping a word has to show. A note
   after any name has to be refused, and so does the loss of a `scene` line, but for the cases above.
+- Invisible characters are put at every place in a name and in a statement.
+- For each kind of news that the dates leave in doubt, following the advice has to mend the use.
 - Random facts, in any case and with any marks, have to load unless two clash, and then the first
   clash has to be named.
 - A script drives the built program through 100,000 scenes, and through as many facts, names,

@@ -38,7 +38,12 @@ type Reader {
   book: Text = "",
   draft: Draft? = none,
 }
-  claim every fact, written in @statements { @labels.get(spelling.key(written.text)) == fact }
+  claim every fact, written in @statements {
+    spelling.key(written.text) returns _ and @labels.get(spelling.key(written.text)) == fact
+  }
+  claim every key, written in @names {
+    spelling.key(Text(written.text)) returns _ and spelling.key(Text(written.text)) == key
+  }
 
 spec fn Reader.is_in_room(self, person: Person) -> Bool {
   @draft is some(open) and open.stage.room.has(person)
@@ -97,6 +102,22 @@ pub fn read(files: [StoryFile]) -> World {
   reader.check_facts_are_stated()
   statements = Map.of_pairs(reader.statements.map((fact, written) => (fact, written.text)))
   cast = reader.names.map((_, written) => written.text)
+  prove every person in cast {
+    every other in cast {
+      person == other or rules.visible(Text(person)) != rules.visible(Text(other))
+    }
+  } by {
+    if person != other { spelling.keys_rule_out_twins(Text(person), Text(other)) }
+  }
+
+  prove every fact, statement in statements {
+    every other, other_statement in statements {
+      fact == other or rules.visible(statement) != rules.visible(other_statement)
+    }
+  } by {
+    if fact != other { spelling.keys_rule_out_twins(statement, other_statement) }
+  }
+
   World.new(reader.scenes, statements, cast)
 }
 
@@ -176,15 +197,24 @@ fn decode(bytes: [u8]) -> Text? { tidy(try bytes.utf8()) }
 // Removes differences that an author can't see: characters such as a byte-order mark or a soft
 // hyphen, the kind and amount of whitespace, and how an accent was typed.
 pub fn tidy(text: Str) -> Text {
-  unicode.nfc(unicode.words(without_invisibles(text)).join(" "))
+  unicode.nfc(unicode.words(without_stray_invisibles(text)).join(" "))
 }
 
-// A joiner stays, since it's part of the letter before it, and in some scripts changes its shape.
-fn without_invisibles(text: Str) -> Text {
+// A joiner stays if it's part of the letter before it, since in some scripts it changes its shape.
+// At the start of a word there's no such letter.
+fn without_stray_invisibles(text: Str) -> Text {
   if text.is_ascii() { return text }
-  unicode.graphemes(text)
-    .filter(grapheme => not grapheme.char_list().all(c => unicode.is_default_ignorable(c)))
-    .join("")
+  var kept = "", is_word_start = true
+  for grapheme in unicode.graphemes(text) {
+    if grapheme.char_list().all(c => unicode.is_default_ignorable(c)) { continue }
+    for c in grapheme.chars {
+      if is_word_start and unicode.is_default_ignorable(c) { continue }
+      kept.push_char(c)
+      is_word_start = c.is_space() or c == ','
+    }
+  }
+
+  kept
 }
 
 spec fn Reader.is_in_one_file(self) -> Bool {
@@ -258,7 +288,7 @@ fn Reader.read_scene(edit self, text: Str) {
   when = @read_date(date_text)
 
   // A title is shown straight after its date, where this would pass for the scene's time.
-  word = title.cut(' ').0.cut(',').0
+  word = spelling.without_invisibles(title.cut(' ').0.cut(',').0)
   if when.time is none and date.parse_time(word) is not none {
     fail @mistake("a time goes before the comma, so write: scene {date_text} {word}, TITLE")
   }
@@ -403,16 +433,27 @@ fn Reader.read_date(self, text: Str) -> Date {
   date.parse(text) else fail @mistake("\"{text}\" isn't a date like 412-03-14 or 412-03-14 09:30")
 }
 
-// Adds a new name to the cast. One that differs from another only in case is taken for a slip.
+// Adds a new name to the cast. One that differs from another only in case, or in invisible
+// characters, is taken for a slip.
 fn Reader.read_name(edit self, text: Str) -> Person {
   person = @person_named(text)
   if Text(person).is_empty() { fail @mistake("a name is missing") }
   first = @names.get_or_insert(spelling.key(Text(person)), Written { text: person, place: @place })
-  if first.text != person {
-    fail @mistake("\"{person}\" is spelled \"{first.text}\" at {first.place}")
-  }
+  if first.text == person { return person }
+  @check_for_twin(person)
+  fail @mistake(misspelling(person, first))
+}
 
-  person
+fn misspelling(person: Person, first: Written<Person>) -> Text {
+  "\"{person}\" is spelled \"{first.text}\" at {first.place}"
+}
+
+// If a name looks just like one in the cast, any other message about it would seem to be wrong.
+fn Reader.check_for_twin(self, person: Person) {
+  first = @names.get(spelling.key(Text(person))) else return
+  if spelling.are_twins(Text(person), Text(first.text)) {
+    fail @mistake("{misspelling(person, first)}: an invisible character is the difference")
+  }
 }
 
 fn Reader.read_present_name(self, text: Str) -> Person {
@@ -421,6 +462,7 @@ fn Reader.read_present_name(self, text: Str) -> Person {
 
   person = @person_named(text)
   if @scene().stage.room.has(person) { return person }
+  @check_for_twin(person)
   exit = @last_exit(person) else fail @mistake("\"{person}\" isn't present in this scene")
   fail @mistake("\"{person}\" left the room at {exit}")
 }
