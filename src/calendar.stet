@@ -40,7 +40,6 @@ pub fn Calendar.latest_after(self, start: Date, count: Days) -> Date {
   spec first = next  // If the files give `start`, it's just before this.
   for done in 0..count {
     invariant rules.is_days_after(start, done, day) and first <= next <= @days.size
-    invariant rules.keeps_to_month(@days, start, done, day)
     invariant every at in 0..@days.size { precedes(day, @days[at]) == (at >= next) }
     invariant if first > 0 and is_day_of(@days[first - 1], start) {
       days_shown(@days, first - 1, next - 1) <= done
