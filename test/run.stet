@@ -91,6 +91,8 @@ fn load_repeats() {
     "{scene}{used}sent heir by Ann, to Bo, never arrives\n".repeat(repeats),
     "{scene}{used}sent heir by Ann, to Bo, arrives 2-1-1\n".repeat(repeats),
     scene + "{used}sent heir by Ann, to Bo, arrives 1-1-1\n".repeat(repeats),
+    "scene 1-1-1, Rumor\npresent Cy, Bo\ntold heir by Cy\n".repeat(repeats - 1)
+      + "scene 1-1-1, Slip\npresent Bo\n{used}",
     scene + used.repeat(repeats) + "told heir by Ann\n{used}".repeat(repeats),
   ]
   for story in stories {
@@ -106,8 +108,8 @@ fn load_repeats() {
 fn load_many_facts_and_names() {
   var story = "scene 1-1-1, Muster\n", names = List<Text>()
   for number in 0..repeats {
-    story.add("fact f{number}, The queen’s secret {number}\n")
-    names.push("T’Kal\u{2011}Ell #{number}, T'Kal-Ell #{number}")
+    story.add("fact f{number}, The \u{200c}queen’s\u{200d} secret {number}\n")
+    names.push("T’Kal\u{2011}Ell #{number}, \u{200c}T'Kal-Ell #{number}")
   }
 
   story.add("present {names.join(", ")}\n")
