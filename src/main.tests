@@ -190,6 +190,21 @@ test "once something has happened, a second line of who is present may be meant 
   expect refusal() == "whoknows: a.story:5: {second_present}, or use \"enters\" for a latecomer"
 }
 
+test "the advice for a second line of who is present depends on whether anything has happened" {
+  run_as_written()
+  (between, line, advice) =
+    each(("witnessed heir\n", 5, `, or use "enters" for a latecomer`), ("", 4, ""))
+  write_story(["scene 412-03-10, The desk\npresent Oda\n{between}present Bo"])
+  expect refusal() == "whoknows: a.story:{line}: {second_present}{advice}"
+}
+
+test "a form feed counts as a line break in the line that a mistake names" {
+  run_as_written()
+  (above, line) = each(("\u{c}", 4), ("", 3))
+  write_story([above, "bogus"])
+  expect refusal().starts_with("whoknows: a.story:{line}: a line begins with book")
+}
+
 fn write_night(line: Str) {
   write_story([
     "scene 412-03-10 09:00, Morn\npresent Oda\nwitnessed heir",

@@ -94,6 +94,12 @@ fn picker_rows(app: App, typed: Str) -> List<Text> {
     .filter(row => not row.is_empty())
 }
 
+test "the picker sorts without regard to case, and puts an accented initial after Z" {
+  app = app_of("scene 412-03-10, 24:00 and after\npresent Zed, Éowyn, Faramir, Eowyn, Işık, IŞIK")
+  expect app.known.world.scenes[0].title == "24:00 and after"
+  expect picker_rows(app, "") == ["(everyone)", "Eowyn", "Faramir", "IŞIK", "Işık", "Zed", "Éowyn"]
+}
+
 test "a name is one character whether its apostrophe is curled or plain" {
   confession = heir + """
     scene 412-03-14, The confession
@@ -537,6 +543,52 @@ test "nor is someone whose letter may have come in time, though its writer had n
   check_explanation(story, 1, 7, [sentence])
 }
 
+test "a letter with no source is in doubt at the very minute, or until its days have surely passed" {
+  letter = "Bo read it in a letter from Oda that arrived"
+  noon = "412-03-10 12:00"
+  (ending, date, sentence) = each(
+    ("arrives 412-03-10 11:59", noon, "{letter} on 412-03-10 11:59, but Oda had no source."),
+    ("arrives 412-03-10 12:00", noon, "{letter} on 412-03-10 12:00, {in_doubt}"),
+    ("arrives 412-03-10 12:01", noon, Text("Bo never learns it, in any of these files.")),
+    ("takes 3 days", "412-04-03", "{letter} 3 days after 412-03-08, {in_doubt}"),
+    ("takes 3 days", "412-04-04", "{letter} 3 days after 412-03-08, but Oda had no source."),
+  )
+  story = """
+    scene 412-03-08, The desk
+    present Oda
+    sent heir by Oda, to Bo, {ending}
+    scene {date}, The gate
+    present Bo
+    used heir by Bo
+    """
+  expect screen_of(story, []).contains("2 uses with no source")
+  check_explanation(story, 0, 4, ["Oda never learns it, in any of these files."])
+  check_explanation(story, 1, 7, [sentence])
+}
+
+test "near misses come before the missed line, and only they are cited on the fact's page" {
+  story = """
+    scene 412-03-01, The birth
+    present Oda, Maren, Bo
+    witnessed heir by Oda, Maren
+    told heir by Oda, to Maren
+    sent heir by Oda, to Bo, never arrives
+    sent heir by Maren, to Bo, arrives 412-03-20
+    scene 412-03-10, The gate
+    present Bo
+    used heir by Bo
+    """
+  on_the_road = "The letter from Maren to Bo doesn't arrive until 412-03-20."
+  lost = "The letter from Oda to Bo never arrives."
+  missed = "Oda whispered it to Maren in The birth, at a.story:5."
+  expect screen_of(story, []).contains(" 1 use with no source")
+  check_explanation(story, 0, 10, [on_the_road, lost, missed])
+  birth = "412-03-01 The birth a.story ·"
+  page = screen_of(story, ["u", "\r", "\r"])
+  expect page.contains("Bo has no source")
+  expect page.contains("╮ {on_the_road} {birth} a.story:7 {lost} {birth} a.story:6 {missed} ╰")
+}
+
 test "news with no source that surely came in time is given in place of any that may have" {
   story = three_scenes(["", "", ""], "told heir by Oda")
     .replace("present Bo\n", "present Bo, Cy\ntold heir by Cy\n")
@@ -770,6 +822,17 @@ test "a new world keeps the filter, unless the character has gone" {
     and mended.contains("2 uses with no source")
   app.replace_world(world_of([""]))
   expect app.character is none and type_into(app, [escape]).text().contains("no scenes")
+}
+
+test "a reload keeps the selection's position, though a scene was added above it" {
+  story = "scene 412-03-10, One\npresent Oda\nscene 412-03-12, Two\npresent Oda\n"
+  var app = app_of(story), session = ui.Session.new((80, 24))
+  session.send_keys(down)
+  expect ui.highlighted_text(render(edit session, edit app)).contains("Two")
+  app.replace_world(world_of([heir + story + "scene 412-03-01, Zero\npresent Oda"]))
+  session.send_keys("\r")
+  opened = render(edit session, edit app).text()
+  expect opened.contains("412-03-10  One\n") and opened.contains("What Oda knows on entering")
 }
 
 test "a scene with nobody in it can be opened" {

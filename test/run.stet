@@ -32,9 +32,8 @@ fn long_story() -> Text {
   story + "scene {tellers + 1}-1-1, The crowning\npresent P{tellers}\n"
 }
 
-// Starts the program on these files, which are given as in a shell. For each step it types the keys
-// and waits for the text.
-fn drive(files: Str, steps: [(Str, Str)]) {
+// Runs a shell's command line, in which $0 is the program, on a terminal of its own.
+fn start(line: Str) -> exec.Child {
   program = Env.get("PROGRAM") else panic("PROGRAM isn't set")
   options = exec.Start {
     input: :terminal,
@@ -44,11 +43,17 @@ fn drive(files: Str, steps: [(Str, Str)]) {
     input_permit: exec.any_input(),
   }
 
-  line = `exec "$0" ` + files
   :started(child) = exec.start(
     "bash -c {exec.any_argument(line)} {exec.any_argument("{program}")}",
     options,
   ) else panic("it didn't start")
+  child
+}
+
+// Starts the program on these files, which are given as in a shell. For each step it types the keys
+// and waits for the text.
+fn drive(files: Str, steps: [(Str, Str)]) {
+  child = start(`exec "$0" ` + files)
   terminal = Exec.stream(child, :input) else panic("it has no terminal")
   var screen = tui.Pane.new(80, 24, 0)
   for (keys, expected) in steps {
@@ -182,7 +187,22 @@ fn reload_pipes() {
   }
 }
 
+// Keys come from standard input, so a story can't.
+fn refuse_piped_input() {
+  io.save("a.story", "fact heir, Pip is the queen's son\nscene 412-03-10, One\npresent Oda")
+  for line in [`cat a.story | "$0" /dev/stdin`, `"$0" a.story < /dev/null`] {
+    child = start("{line} 2>&1")
+    terminal = Exec.stream(child, :input) else panic("it has no terminal")
+    var screen = tui.Pane.new(80, 24, 0)
+    wait_for(terminal, edit screen, "can't use the terminal")
+    if not exec.wait_for_end(child) is :exited(1) { panic("it didn't exit with 1") }
+  }
+
+  drive("<(cat a.story)", [("", "Scenes in story order"), ("", "Present: Oda")])
+}
+
 fn main() {
+  refuse_piped_input()
   reload_pipes()
   browse_long_story()
   load_repeats()
