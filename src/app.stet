@@ -1,7 +1,6 @@
 // What the editor is looking at. This module knows nothing about the screen or its keys.
 import ./knowledge { Knowledge }
 import ./pages { FactPage, Page, ScenePage }
-import ./reader
 import ./rules
 import ./spelling
 import ./story { Person, Point, World }
@@ -200,7 +199,7 @@ pub fn App.toggle_every_scene(edit self) { @relist(@known, @character, not @show
 
 // The picker's rows, where none stands for everyone.
 pub fn App.choices(self, typed: Str) -> List<Person?> {
-  key = spelling.key(reader.tidy(typed))
+  key = spelling.key(spelling.tidy(typed))
   var choices: List<Person?> = if key.is_empty() and @opened.is_empty() { [none] } else { [] }
 
   // A name that's typed in full comes first, so that Enter takes Ann and not Aunt Anna.

@@ -1,11 +1,11 @@
 // Reads story files into a World. README.md describes the format.
-import unicode
 import ./calendar { Days }
 import ./date { Date }
 import ./earshot { Stage }
 import ./rules
 import ./spelling
 import ./story { Act, Delivery, Event, Fact, Person, Place, Scene, World }
+import ./text_file { decode, lines_of }
 
 pub data StoryFile { name: Text, contents: List<u8> }
 
@@ -161,60 +161,6 @@ fn Reader.read_file(edit self, file: StoryFile) {
   }
 
   @finish_scene()
-}
-
-// This comes before decoding, so that a line that isn't UTF-8 gets its own number.
-fn lines_of(contents: [u8]) -> List<[u8]> {
-  var lines = List<[u8]>(), start = 0, at = 0
-  while at < contents.size {
-    if line_break_size(contents[at..]) is some(size) {
-      lines.push(contents[start..at])
-      at += size
-      start = at
-    } else {
-      at += 1
-    }
-  }
-
-  lines.push(contents[start..])
-  lines
-}
-
-// Word processors end lines in all of these ways. If they passed for spaces, a comment or a title
-// would swallow the lines after it.
-fn line_break_size(rest: [u8]) -> Size? {
-  match rest {
-    ['\r', '\n', ..] => 2
-    ['\n' | '\r' | 0x0b | 0x0c, ..] => 1
-    [0xc2, 0x85, ..] => 2               // U+0085
-    [0xe2, 0x80, 0xa8 | 0xa9, ..] => 3  // U+2028 and U+2029
-    else => none
-  }
-}
-
-fn decode(bytes: [u8]) -> Text? { tidy(try bytes.utf8()) }
-
-// Removes differences that an author can't see: characters such as a byte-order mark or a soft
-// hyphen, the kind and amount of whitespace, and how an accent was typed.
-pub fn tidy(text: Str) -> Text {
-  unicode.nfc(unicode.words(without_stray_invisibles(text)).join(" "))
-}
-
-// A joiner stays if it's part of the letter before it, since in some scripts it changes its shape.
-// At the start of a word there's no such letter.
-fn without_stray_invisibles(text: Str) -> Text {
-  if text.is_ascii() { return text }
-  var kept = "", is_word_start = true
-  for grapheme in unicode.graphemes(text) {
-    if grapheme.char_list().all(c => unicode.is_default_ignorable(c)) { continue }
-    for c in grapheme.chars {
-      if is_word_start and unicode.is_default_ignorable(c) { continue }
-      kept.push_char(c)
-      is_word_start = c.is_space() or c == ','
-    }
-  }
-
-  kept
 }
 
 spec fn Reader.is_in_one_file(self) -> Bool {

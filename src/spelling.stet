@@ -2,6 +2,29 @@
 import unicode
 import ./rules
 
+// Removes differences that an author can't see: characters such as a byte-order mark or a soft
+// hyphen, the kind and amount of whitespace, and how an accent was typed.
+pub fn tidy(text: Str) -> Text {
+  unicode.nfc(unicode.words(without_stray_invisibles(text)).join(" "))
+}
+
+// A joiner stays if it's part of the letter before it, since in some scripts it changes its shape.
+// At the start of a word there's no such letter.
+fn without_stray_invisibles(text: Str) -> Text {
+  if text.is_ascii() { return text }
+  var kept = "", is_word_start = true
+  for grapheme in unicode.graphemes(text) {
+    if grapheme.char_list().all(c => unicode.is_default_ignorable(c)) { continue }
+    for c in grapheme.chars {
+      if is_word_start and unicode.is_default_ignorable(c) { continue }
+      kept.push_char(c)
+      is_word_start = c.is_space() or c == ','
+    }
+  }
+
+  kept
+}
+
 // Makes plain the apostrophes and hyphens that a word processor puts in.
 pub fn with_plain_marks(text: Str) -> Text {
   if text.is_ascii() { return text }
