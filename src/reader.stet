@@ -1,7 +1,9 @@
 // Reads story files into a World. README.md describes the format.
 import ./calendar { Days }
+import ./cast { Cast }
 import ./date { Date }
 import ./earshot { Stage }
+import ./facts { Facts }
 import ./rules
 import ./spelling
 import ./story { Act, Delivery, Event, Fact, Person, Place, Scene, World }
@@ -16,9 +18,6 @@ pub Mistake is Shown {
   fn text(self) -> Text { "{@place}: {@message}" }
 }
 
-// Some text, and the first place where it was written.
-data Written<T> { text: T, place: Place }
-
 // A scene whose lines are still being read.
 data Draft {
   date: Date,
@@ -31,19 +30,12 @@ data Draft {
 
 type Reader {
   scenes: List<Scene> = [],
-  statements: Map<Fact, Written<Text>> = Map(),
-  labels: Map<Text, Fact> = Map(),            // by the spelling.key of their statements
-  names: Map<Text, Written<Person>> = Map(),  // by spelling.key
+  facts: Facts = Facts.new(),
+  cast: Cast = Cast.new(),
   place: Place = Place { file: "", line: 0 },
   book: Text = "",
   draft: Draft? = none,
 }
-  claim every fact, written in @statements {
-    spelling.key(written.text) returns _ and @labels.get(spelling.key(written.text)) == fact
-  }
-  claim every key, written in @names {
-    spelling.key(Text(written.text)) returns _ and spelling.key(Text(written.text)) == key
-  }
 
 spec fn Reader.is_in_room(self, person: Person) -> Bool {
   @draft is some(open) and open.stage.room.has(person)
@@ -100,32 +92,14 @@ pub fn read(files: [StoryFile]) -> World {
   }
 
   reader.check_facts_are_stated()
-  statements = Map.of_pairs(reader.statements.map((fact, written) => (fact, written.text)))
-  cast = reader.names.map((_, written) => written.text)
-  prove every person in cast {
-    every other in cast {
-      person == other or rules.visible(Text(person)) != rules.visible(Text(other))
-    }
-  } by {
-    if person != other { spelling.keys_rule_out_twins(Text(person), Text(other)) }
-  }
-
-  prove every fact, statement in statements {
-    every other, other_statement in statements {
-      fact == other or rules.visible(statement) != rules.visible(other_statement)
-    }
-  } by {
-    if fact != other { spelling.keys_rule_out_twins(statement, other_statement) }
-  }
-
-  World.new(reader.scenes, statements, cast)
+  World.new(reader.scenes, reader.facts.statements(), reader.cast.people())
 }
 
 // This waits for the last file, since one author may use a fact that another has stated.
 fn Reader.check_facts_are_stated(self) {
   for scene in @scenes {
     for event in scene.events {
-      if event.fact is some(fact) and not @statements.has(fact) {
+      if event.fact is some(fact) and not @facts.has(fact) {
         fail Mistake {
           place: Place { ..scene.place, line: event.line },
           message: "no file has a line \"fact {fact}, STATEMENT\"",
@@ -211,21 +185,7 @@ fn Reader.read_fact(edit self, text: Str) {
     fail @mistake("write: fact LABEL, STATEMENT (a label is one word)")
   }
 
-  // If two authors chose one label for two secrets, learning either would pass for both.
-  fact = Fact(label)
-  if @statements.get(fact) is some(first) {
-    if first.text == statement { return }
-    fail @mistake("\"{label}\" says something else at {first.place}")
-  }
-
-  // If they chose two labels for one secret, the same words could be both known and unknown.
-  key = spelling.key(statement)
-  if @labels.get(key) is some(other) {
-    fail @mistake("\"{label}\" says the same as \"{other}\" at {@statements[other].place}")
-  }
-
-  @labels[key] = fact
-  @statements[fact] = Written { text: statement, place: @place }
+  if @facts.add(Fact(label), statement, @place) is some(clash) { fail @mistake(clash) }
 }
 
 fn Reader.read_scene(edit self, text: Str) {
@@ -379,27 +339,18 @@ fn Reader.read_date(self, text: Str) -> Date {
   date.parse(text) else fail @mistake("\"{text}\" isn't a date like 412-03-14 or 412-03-14 09:30")
 }
 
-// Adds a new name to the cast. One that differs from another only in case, or in invisible
-// characters, is taken for a slip.
+// Adds a new name to the cast.
 fn Reader.read_name(edit self, text: Str) -> Person {
   person = @person_named(text)
   if Text(person).is_empty() { fail @mistake("a name is missing") }
-  first = @names.get_or_insert(spelling.key(Text(person)), Written { text: person, place: @place })
-  if first.text == person { return person }
+  slip = @cast.add(person, @place) else return person
   @check_for_twin(person)
-  fail @mistake(misspelling(person, first))
-}
-
-fn misspelling(person: Person, first: Written<Person>) -> Text {
-  "\"{person}\" is spelled \"{first.text}\" at {first.place}"
+  fail @mistake(slip)
 }
 
 // If a name looks just like one in the cast, any other message about it would seem to be wrong.
 fn Reader.check_for_twin(self, person: Person) {
-  first = @names.get(spelling.key(Text(person))) else return
-  if spelling.are_twins(Text(person), Text(first.text)) {
-    fail @mistake("{misspelling(person, first)}: an invisible character is the difference")
-  }
+  if @cast.twin_message(person) is some(message) { fail @mistake(message) }
 }
 
 fn Reader.read_present_name(self, text: Str) -> Person {
