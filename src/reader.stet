@@ -235,7 +235,7 @@ fn Reader.read_present(edit self, names: Str) {
 
   @scene().roll_call = @place
   for name in names.split(',') {
-    person = @read_name(name)
+    person = @read_name(name, :anyone)
     @scene().stage.add_present(person)
   }
 }
@@ -246,7 +246,7 @@ fn Reader.read_enters(edit self, names: Str) {
   if names.is_empty() { fail @mistake("write: enters NAME, NAME") }
   var people = Set<Person>()
   for name in names.split(',') {
-    person = @read_name(name)
+    person = @read_name(name, :anyone)
     if @scene().stage.room.has(person) {
       since = @last_exit(person).map(exit => ", having come back since leaving at {exit}")
       fail @mistake("\"{person}\" is already in the room{since else ""}")
@@ -260,7 +260,7 @@ fn Reader.read_enters(edit self, names: Str) {
 
 fn Reader.read_leaves(edit self, names: Str) {
   if names.is_empty() { fail @mistake("write: leaves NAME, NAME") }
-  people = @read_present_names(names)
+  people = @read_names_in_room(names)
   for person in people { @scene().exits[person] = @place.line }
   @add_event(none, :leaves(people))
 }
@@ -277,23 +277,25 @@ fn Reader.read_witnessed(edit self, text: Str) {
 
   (fact, names) =
     cut_at_by(text) else fail @mistake("write: witnessed FACT, or witnessed FACT by NAME, NAME")
-  @add_event(fact, :witnessed(@read_present_names(names)))
+  witnesses = @read_names_in_room(names)
+  @add_event(fact, :witnessed(witnesses))
 }
 
 fn Reader.read_told(edit self, text: Str) {
   usage = "write: told FACT by NAME, or told FACT by NAME, to NAME, NAME"
   (fact, rest) = cut_at_by(text) else fail @mistake(usage)
   (name, address) = rest.cut(',')
-  teller = @read_present_name(name)
+  teller = @read_name(name, :in_room)
   whispered = address else return @add_event(fact, :told(teller, none))
-  hearers = @read_present_names(whispered.trim().strip_prefix("to ") else fail @mistake(usage))
+  hearers = @read_names_in_room(whispered.trim().strip_prefix("to ") else fail @mistake(usage))
   if hearers.has(teller) { fail @mistake("\"{teller}\" can't whisper to themselves") }
   @add_event(fact, :told(teller, hearers))
 }
 
 fn Reader.read_used(edit self, text: Str) {
   (fact, name) = cut_at_by(text) else fail @mistake("write: used FACT by NAME")
-  @add_event(fact, :used(@read_present_name(name)))
+  speaker = @read_name(name, :in_room)
+  @add_event(fact, :used(speaker))
 }
 
 const sent_usage =
@@ -303,8 +305,8 @@ fn Reader.read_sent(edit self, text: Str) {
   usage = @mistake(sent_usage)
   (fact, rest) = cut_at_by(text) else fail usage
   [writer_name, address, ending] = rest.split(',').map(part => part.trim()) else fail usage
-  writer = @read_present_name(writer_name)
-  recipient = @read_name(address.strip_prefix("to ") else fail usage)
+  writer = @read_name(writer_name, :in_room)
+  recipient = @read_name(address.strip_prefix("to ") else fail usage, :anyone)
   @add_event(fact, :sent(writer, recipient, @read_delivery(ending)))
 }
 
@@ -339,44 +341,45 @@ fn Reader.read_date(self, text: Str) -> Date {
   date.parse(text) else fail @mistake("\"{text}\" isn't a date like 412-03-14 or 412-03-14 09:30")
 }
 
-// Adds a new name to the cast.
-fn Reader.read_name(edit self, text: Str) -> Person {
-  person = @person_named(text)
-  if Text(person).is_empty() { fail @mistake("a name is missing") }
-  slip = @cast.add(person, @place) else return person
-  @check_for_twin(person)
-  fail @mistake(slip)
+// Whom a line may name: anyone, who then joins the cast, or only someone who is in the room.
+type Whom = anyone | in_room
+
+// Every name on every kind of line is read here.
+fn Reader.read_name(edit self, text: Str, whom: Whom) -> Person {
+  claim if succeeds and whom is :in_room { @is_in_room(result) }
+  claim if fails Mistake(mistake) { mistake.place == old @place }
+
+  name = spelling.with_plain_marks(text.trim())
+  person =
+    Person.of(name) else fail @mistake("\"{name}\" isn't a name: a comment needs a line of its own")
+  objection: Text? = match whom {
+    :anyone if Text(person).is_empty() => fail @mistake("a name is missing")
+    :anyone => @cast.add(person, @place)
+    :in_room => @absence(person)
+  }
+
+  // If a name looks just like one in the cast, any other message about it would seem to be wrong.
+  if objection is some(message) { fail @mistake(@cast.twin_message(person) else message) }
+  person
 }
 
-// If a name looks just like one in the cast, any other message about it would seem to be wrong.
-fn Reader.check_for_twin(self, person: Person) {
-  if @cast.twin_message(person) is some(message) { fail @mistake(message) }
-}
-
-fn Reader.read_present_name(self, text: Str) -> Person {
-  claim if succeeds { @is_in_room(result) }
-  claim if fails Mistake(mistake) { mistake.place == @place }
-
-  person = @person_named(text)
-  if @scene().stage.room.has(person) { return person }
-  @check_for_twin(person)
-  exit = @last_exit(person) else fail @mistake("\"{person}\" isn't present in this scene")
-  fail @mistake("\"{person}\" left the room at {exit}")
+// The message for someone who isn't in the room.
+fn Reader.absence(self, person: Person) -> Text? {
+  if @scene().stage.room.has(person) { return none }
+  exit = @last_exit(person) else return "\"{person}\" isn't present in this scene"
+  "\"{person}\" left the room at {exit}"
 }
 
 // A name that's repeated counts once.
-fn Reader.read_present_names(self, text: Str) -> List<Person> {
-  claim if fails Mistake(mistake) { mistake.place == @place }
+fn Reader.read_names_in_room(edit self, text: Str) -> List<Person> {
+  claim if fails Mistake(mistake) { mistake.place == old @place }
   claim if succeeds {
     every person in result { @is_in_room(person) }
   }
 
-  Set.of(text.split(',').map(name => @read_present_name(name))).keys()
-}
-
-fn Reader.person_named(self, text: Str) -> Person {
-  name = spelling.with_plain_marks(text.trim())
-  Person.of(name) else fail @mistake("\"{name}\" isn't a name: a comment needs a line of its own")
+  var people = Set<Person>()
+  for name in text.split(',') { people.add(@read_name(name, :in_room)) }
+  people.into_list()
 }
 
 // Without a comma, the second part is empty.
