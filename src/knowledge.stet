@@ -1,4 +1,5 @@
 // Works out who could know what, and when.
+import ./arrival
 import ./earshot
 import ./rules {
   addresses, fact_at, informs, is_chain, is_event, is_first_source, is_grounded, is_in_future,
@@ -132,7 +133,7 @@ fn add_firsts(edit firsts: Firsts, world: World, point: Point, audience: [Person
   proved require has_firsts_before(world, firsts, point)
   claim has_firsts_before(world, firsts, Point { ..point, step: point.step + 1 })
 
-  if world.arrived_by(point) is none { return }
+  if arrival.latest_date(world, point) is none { return }
   fact = world.fact(point)
   for at, listener in audience {
     invariant every person: Person, other: Fact {
@@ -142,7 +143,7 @@ fn add_firsts(edit firsts: Firsts, world: World, point: Point, audience: [Person
     }
 
     edit first = firsts.get_or_insert((listener, fact), point)
-    if arrival_key(world, point) < arrival_key(world, first) { first = point }
+    if arrival.rank(world, point) < arrival.rank(world, first) { first = point }
   }
 }
 
@@ -151,7 +152,7 @@ fn add_heard(edit heard: Heard, world: World, point: Point, audience: [Person]) 
   proved require has_heard_before(world, heard, point)
   claim has_heard_before(world, heard, Point { ..point, step: point.step + 1 })
 
-  if world.event(point).act is :sent(_, _, _) { return }
+  if world.event(point).act.is_letter() { return }
   fact = world.fact(point)
   prove every person: Person {
     if heard.get((person, fact, point.scene)) is some(step) {
@@ -181,7 +182,7 @@ fn find_source(
   point: Point,
 ) -> Point? {
   first = try firsts.get((person, fact))
-  if world.arrives_by(first, point) { return first }
+  if arrival.is_in_time(world, first, point) { return first }
   step = try heard.get((person, fact, point.scene))
   if step < point.step { Point { ..point, step } } else { none }
 }
@@ -193,11 +194,6 @@ pub fn Knowledge.source(self, person: Person, fact: Fact, point: Point) -> Point
   claim (result is not none) == knows(@world, person, fact, point)
 
   find_source(@world, @firsts, @heard, person, fact, point)
-}
-
-fn arrival_key(world: World, link: Point) -> ((Int, Int, Int, Int), Bool, Size, Size) {
-  arrival = world.arrived_by(link) else panic("only news that arrives is ranked")
-  (arrival.latest(), world.event(link).act is :sent(_, _, _), link.scene, link.step)
 }
 
 // The source of each fact that the person knows by `point`, with the latest to arrive first.
@@ -233,7 +229,7 @@ pub fn Knowledge.sources_of(self, person: Person, point: Point) -> List<Point> {
     if listener == person and @source(person, fact, point) is some(link) { links.push(link) }
   }
 
-  links.sort_by(link => arrival_key(@world, link))
+  links.sort_by(link => arrival.rank(@world, link))
   links.reverse()
   links
 }

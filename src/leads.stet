@@ -1,4 +1,5 @@
 // Explains why a use has no source, by finding the events that nearly gave it one.
+import ./arrival
 import ./earshot
 import ./knowledge { Knowledge }
 import ./rules { addresses, is_event, is_listed_before, is_true_reason }
@@ -50,11 +51,7 @@ pub fn find(known: Knowledge, person: Person, fact: Fact, point: Point) -> List<
     }
   }
 
-  leads.sort_by(lead => {
-    date = known.world.arrived_by(lead.link) else known.world.scenes[lead.link.scene].date
-    (Int(lead.reason), date.latest(), known.world.event(lead.link).act is :sent(_, _, _))
-  })
-
+  leads.sort_by(lead => (Int(lead.reason), arrival.rank(known.world, lead.link)))
   leads.dedup_by(lead => if lead.reason is :unordered_hearsay {
     Reason.hearsay
   } else {
@@ -100,7 +97,7 @@ fn reason_for(known: Knowledge, link: Point, point: Point) -> Reason? {
   claim if is_near_miss(known.world, link, point) { result is not none }
 
   is_hearsay = known.unsourced.has(link)
-  if known.world.arrives_by(link, point) {
+  if arrival.is_in_time(known.world, link, point) {
     return if is_hearsay { :hearsay } else { none }
   }
 
@@ -111,21 +108,22 @@ fn reason_for(known: Knowledge, link: Point, point: Point) -> Reason? {
 
 // None for a letter that's lost, and isn't even sent until later.
 fn why_not_in_time(world: World, link: Point, point: Point) -> Reason? {
-  end = world.scenes[point.scene].over_by
-  is_still_to_happen = end.is_before(world.scenes[link.scene].date)
-  arrives = world.arrival(link) else return if is_still_to_happen { none } else { :lost_letter }
+  act = world.event(link).act
+  (happens, end) = (world.scenes[link.scene].date, world.scenes[point.scene].over_by)
+  is_still_to_happen = end.is_before(happens)
+  arrives = arrival.latest_date(world, link) else {
+    return if is_still_to_happen { none } else { :lost_letter }
+  }
+
   if is_still_to_happen { return :later }
-  if link.scene == point.scene and world.event(link).act is not :sent(_, _, _) {
-    return :later_in_scene
+  is_same_scene = link.scene == point.scene
+  if not act.is_letter() {
+    return if is_same_scene { :later_in_scene } else { :unordered }
   }
 
-  if world.event(link).act is :sent(_, _, :takes(_))
-      and not end.is_in_month_of(world.scenes[link.scene].date) {
-    return :uncounted
-  }
-
+  if act.days_taken() is not none and not end.is_in_month_of(happens) { return :uncounted }
   if end.is_before(arrives) { return :on_the_road }
-  if link.scene == point.scene { :sent_in_scene } else { :unordered }
+  if is_same_scene { :sent_in_scene } else { :unordered }
 }
 
 // The first line in the timeline that would have informed the person by `point`, had they heard it.
@@ -154,7 +152,7 @@ pub fn first_miss(known: Knowledge, person: Person, fact: Fact, point: Point) ->
       if earshot.misses(event.act, person, is_in_room)
           and event.fact == fact
           and not known.unsourced.has(link)
-          and known.world.arrives_by(link, point) {
+          and arrival.is_in_time(known.world, link, point) {
         return link
       }
 

@@ -156,7 +156,7 @@ fn count_journeys(scenes: [Scene]) -> Journeys {
   }
 
   var journeys: Journeys = Map()
-  if not scenes.any(scene => scene.events.any(event => event.act is :sent(_, _, :takes(_)))) {
+  if not scenes.any(scene => scene.events.any(event => event.act.days_taken() is not none)) {
     return journeys
   }
 
@@ -172,7 +172,7 @@ fn count_journeys(scenes: [Scene]) -> Journeys {
         }
       }
 
-      if event.act is :sent(_, _, :takes(days)) {
+      if event.act.days_taken() is some(days) {
         journeys[(scene.date, days)] = known.latest_after(scene.date, days)
       }
     }
@@ -223,29 +223,9 @@ pub fn Act.speaker(self) -> Person? {
   }
 }
 
-// When an event's news gets to its audience, if it ever does. For a letter that takes days, it's
-// the latest that it may.
-pub fn World.arrival(self, point: Point) -> Date? {
-  if @event(point).act is :sent(_, _, _) { @arrived_by(point) } else { @scenes[point.scene].date }
-}
+pub fn Act.is_letter(self) -> Bool { self is :sent(_, _, _) }
 
-// The same, but as closely as the dates show it. Use this one to compare.
-pub fn World.arrived_by(self, point: Point) -> Date? {
-  match @event(point).act {
-    :sent(_, _, :arrives(date)) => date
-    :sent(_, _, :takes(days)) => @journeys[(@scenes[point.scene].date, days)]
-    :sent(_, _, :lost) => none
-    else => @scenes[point.scene].over_by
-  }
-}
-
-// Whether the news of the event at `source` is certain to have arrived by `point`.
-pub fn World.arrives_by(self, source: Point, point: Point) -> Bool {
-  claim if point.scene < @scenes.size { result == rules.is_in_time(self, source, point) }
-
-  if source.scene == point.scene and @event(source).act is not :sent(_, _, _) {
-    return source.step < point.step
-  }
-
-  @arrived_by(source) is some(date) and date.is_before(@scenes[point.scene].date)
+// How long a letter is on the road, if its line gives that in place of a date.
+pub fn Act.days_taken(self) -> Days? {
+  if self is :sent(_, _, :takes(days)) { days } else { none }
 }

@@ -1,4 +1,5 @@
 // Puts scenes and events into the editor's words.
+import ./arrival
 import ./date { Date }
 import ./leads { Lead }
 import ./story { Act, Fact, Person, Place, Point, Scene, World }
@@ -50,21 +51,24 @@ fn witnessing(named: List<Person>?, scene: Scene) -> Text {
   doing(witnesses, "witnesses", "witness")
 }
 
-fn arrival(world: World, link: Point) -> Date {
-  world.arrival(link) else panic("a lost letter informs nobody")
+// The date that the editor is given for news. What's seen or heard has its scene's date as written,
+// even if a letter shows that the scene was over sooner.
+fn shown_date(world: World, link: Point) -> Date {
+  if not world.event(link).act.is_letter() { return world.scenes[link.scene].date }
+  arrival.latest_date(world, link) else panic("a lost letter informs nobody")
 }
 
-// An arrival such as "5 days after 412-03-28", for a letter whose month may end before it comes.
-fn undated_arrival(world: World, link: Point) -> Text? {
-  :sent(_, _, :takes(days)) = world.event(link).act else return none
+// Words such as "5 days after 412-03-28", for a letter whose month may end before it comes.
+fn days_after_sending(world: World, link: Point) -> Text? {
+  days = try world.event(link).act.days_taken()
   sent = Date { ..world.scenes[link.scene].date, time: none }
-  if arrival(world, link).is_in_month_of(sent) { return none }
+  if shown_date(world, link).is_in_month_of(sent) { return none }
   "{days.with_noun("day")} after {sent}"
 }
 
 // When an event's news arrives, as in "on 412-03-14".
 fn when(world: World, link: Point) -> Text {
-  undated_arrival(world, link) else "on {arrival(world, link)}"
+  days_after_sending(world, link) else "on {shown_date(world, link)}"
 }
 
 // How and when an event informed someone, as in "heard it from Oda on 412-03-14".
@@ -95,7 +99,7 @@ pub fn near_miss(world: World, person: Person, lead: Lead) -> Text {
     :unordered => "{person} {how_learned(world, lead.link)}, but the dates don't show that it came first. {how_to_order(world, lead.link)}"
     :uncounted => "The letter from {teller(world, lead)} to {person} arrives {when(world, lead.link)}, but the dates don't show how long the months are. Give its date with \"arrives\"."
     :on_the_road => {
-      then = undated_arrival(world, lead.link) else "{arrival(world, lead.link)}"
+      then = days_after_sending(world, lead.link) else "{shown_date(world, lead.link)}"
       "The letter from {teller(world, lead)} to {person} doesn't arrive until {then}."
     }
     :hearsay => "{person} {how_learned(world, lead.link)}, but {teller(world, lead)} had no source."
@@ -110,7 +114,7 @@ pub fn near_miss(world: World, person: Person, lead: Lead) -> Text {
 
 // A letter that takes days has no time of day, so it needs a date before it can be given one.
 fn how_to_order(world: World, link: Point) -> Str {
-  if world.event(link).act is :sent(_, _, :takes(_)) {
+  if world.event(link).act.days_taken() is not none {
     `Write "arrives" for this letter, and add times that do.`
   } else {
     "Add times that do."
