@@ -19,7 +19,7 @@ pub type App {
   pub scene_row: Size = 0,
   pub readonly unsourced: List<Point> = [],  // those that pass the filter, in story order
   pub readonly unsourced_row: Size = 0,
-  pub readonly diagnosis: FactPage? = none,  // of that row, kept since it searches the whole world
+  pub readonly selected_use: FactPage? = none,  // kept since it searches the whole world
   pub home: Home = :timeline,
   // The last is on the screen, and Esc goes back through them.
   pub readonly opened: List<Page> = [],
@@ -33,14 +33,14 @@ pub type App {
     if @shows_every_scene { none } else { @character },
   )
   claim rules.lists_unsourced(@known.world, @unsourced, @character)
-  claim is_diagnosis(@known.world, @diagnosis, @unsourced.get(@unsourced_row))
+  claim traces_use(@known.world, @selected_use, @unsourced.get(@unsourced_row))
 
   // Nor is any page, even one that she only sees on going back.
   claim every page in @opened { page.is_right(@known.world) }
 
 // Whether this page says why the selected use has no source, if one is selected.
-spec fn is_diagnosis(world: World, diagnosis: FactPage?, selected: Point?) -> Bool {
-  page = diagnosis else return selected is none
+spec fn traces_use(world: World, traced: FactPage?, selected: Point?) -> Bool {
+  page = traced else return selected is none
   selected == page.point
     and rules.relies_on(world, page.point, page.person, page.fact)
     and page.is_right(world)
@@ -55,8 +55,8 @@ pub fn App.new(take world: World) -> App {
 
   known = Frozen.of(Knowledge.new(world))
   unsourced = unsourced_by(known, none)
-  diagnosis = diagnose(known, unsourced.first())
-  App { scenes: scenes_with(known.world, none), unsourced, diagnosis, known }
+  selected_use = trace_use(known, unsourced.first())
+  App { scenes: scenes_with(known.world, none), unsourced, selected_use, known }
 }
 
 // Keeps the filter, and her position in each list, where another scene or use may now be. Open
@@ -91,7 +91,7 @@ fn App.relist(
   @scene_row = @scenes.find_where(index => index >= selected) else max(@scenes.size - 1, 0)
   @unsourced = unsourced_by(known, character)
   @unsourced_row = 0
-  @diagnosis = diagnose(known, @unsourced.first())
+  @selected_use = trace_use(known, @unsourced.first())
   (@known, @character, @shows_every_scene) = (known, character, shows_every_scene)
 }
 
@@ -132,9 +132,9 @@ fn unsourced_by(known: Knowledge, character: Person?) -> List<Point> {
   points
 }
 
-fn diagnose(known: Knowledge, selected: Point?) -> FactPage? {
+fn trace_use(known: Knowledge, selected: Point?) -> FactPage? {
   proved require if selected is some(point) { known.unsourced.has(point) }
-  claim is_diagnosis(known.world, result, selected)
+  claim traces_use(known.world, result, selected)
 
   FactPage.for_speaker(known, try selected)
 }
@@ -175,11 +175,11 @@ pub fn App.show_unsourced(edit self) {
 
 pub fn App.select_use(edit self, row: Size) {
   @unsourced_row = row
-  @diagnosis = diagnose(@known, @unsourced.get(row))
+  @selected_use = trace_use(@known, @unsourced.get(row))
 }
 
 pub fn App.open_selected_use(edit self) {
-  claim if @diagnosis is some(use) {
+  claim if @selected_use is some(use) {
     @opened.last() is some(:scene(page))
       and page.scene == use.point.scene
       and page.person == use.person

@@ -23,14 +23,14 @@ pub fn show(known: Knowledge, edit page: FactPage, edit next: Page?) {
 
 fn near_misses(known: Knowledge, edit page: FactPage, edit next: Page?) {
   ui.panel("{page.person} has no source", padding: (1, 0), border_style: alarm, children: () => {
-    var links = page.near_misses.map(lead => lead.link)
+    var links = page.near_misses.map(near_miss => near_miss.link)
     if page.first_miss is some(missed) { links.push(missed) }
-    if links.is_empty() { return nothing(wording.no_leads(page.person)) }
-    if page.near_misses.is_empty() { ui.text(wording.no_leads(page.person)) }
-    page.row = ui.list("leads", links.size, page.row, row => {
-      if page.near_misses.get(row) is some(lead) {
-        ui.text(wording.near_miss(known.world, page.person, lead))
-        cite(known.world, lead.link, "  ")
+    if links.is_empty() { return nothing(wording.never_learns(page.person)) }
+    if page.near_misses.is_empty() { ui.text(wording.never_learns(page.person)) }
+    page.row = ui.list("near_misses", links.size, page.row, row => {
+      if page.near_misses.get(row) is some(near_miss) {
+        ui.text(wording.why_no_source(known.world, page.person, near_miss))
+        cite(known.world, near_miss.link, "  ")
       } else {
         ui.text(wording.miss(known.world, page.person, links[row]))
       }

@@ -4,7 +4,7 @@
 import random
 import ./helpers { world_of }
 import ./knowledge { Knowledge }
-import ./leads { Reason }
+import ./explanations { Reason }
 import ./story { Fact, Person, Point, World }
 
 pub const names: List<Text> = ["Ann", "Bo #2", "Mar-Ell", "MarEll", "'Ka-Dun-T'al"]
@@ -443,7 +443,7 @@ fn Model.fits(self, reason: Reason, from: Spot, person: Str, to: Spot) -> Bool {
 
 // For each reason, the first news that it's true of. Hearsay that's in doubt gives way to any that
 // surely came in time.
-pub fn Model.leads(self, person: Str, fact: Str, to: Spot) -> List<(Reason, Spot)> {
+pub fn Model.near_misses(self, person: Str, fact: Str, to: Spot) -> List<(Reason, Spot)> {
   news = @spots().filter(spot => @line(spot).fact == fact).sorted_by(spot => @rank(spot))
   has_hearsay = news.any(spot => @fits(:hearsay, spot, person, to))
   Reason.all.filter_map(reason => {
@@ -496,15 +496,16 @@ fn check_person(model: Model, known: Knowledge, name: Str, point: Point) {
   for fact in facts { check_chain(model, known, name, fact, point) }
 }
 
-fn check_leads(model: Model, known: Knowledge, point: Point) {
+fn check_near_misses(model: Model, known: Knowledge, point: Point) {
   to = in_model(known, point)
   Line { who, fact, .. } = model.line(to)
-  found = leads.find(known, Person(who), Fact(fact), point)
-  expect found.map(lead => (lead.reason, in_model(known, lead.link))) == model.leads(who, fact, to)
-  missed = leads.first_miss(known, Person(who), Fact(fact), point)
+  found = explanations.near_misses(known, Person(who), Fact(fact), point)
+  expect found.map(near_miss => (near_miss.reason, in_model(known, near_miss.link)))
+    == model.near_misses(who, fact, to)
+  missed = explanations.first_miss(known, Person(who), Fact(fact), point)
   expect missed.map(link => in_model(known, link)) == model.first_miss(who, fact, to)
 
-  // With no leads, the editor is told that they never learn it.
+  // With no near misses, the editor is told that they never learn it.
   if found.is_empty() {
     expect not model.spots()
       .any(spot => model.line(spot).fact == fact and model.may_inform(spot, who, to))
@@ -530,7 +531,7 @@ fn check_world(seed: Int) {
       point = Point { scene, step }
       if step < size and not model.is_sound(in_model(known, point).0, step) {
         unsourced.push(point)
-        check_leads(model, known, point)
+        check_near_misses(model, known, point)
       }
 
       for name in names { check_person(model, known, name, point) }
@@ -563,7 +564,7 @@ test "the random worlds have long chains, news that overtakes other news, and ev
       if chain.size >= 3 { long_chains += 1 }
       if chain.first() != sent_first { overtaken += 1 }
       if not model.is_sound(to.0, to.1) {
-        reasons.extend(model.leads(who, fact, to).map(lead => lead.0))
+        reasons.extend(model.near_misses(who, fact, to).map(near_miss => near_miss.0))
       }
     }
   }

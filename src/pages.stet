@@ -1,7 +1,7 @@
 // The pages that the editor opens from a list. Each works out its rows once, when it's opened.
 import ./earshot
 import ./knowledge { Knowledge }
-import ./leads { Lead }
+import ./explanations { NearMiss }
 import ./rules
 import ./story { Fact, Person, Point, World }
 
@@ -87,8 +87,8 @@ pub type FactPage {
   pub readonly fact: Fact,
   pub readonly point: Point,
   pub readonly links: List<Point>,
-  pub readonly near_misses: List<Lead>,  // only if there are no links
-  pub readonly first_miss: Point?,       // the same
+  pub readonly near_misses: List<NearMiss>,  // only if there are no links
+  pub readonly first_miss: Point?,           // the same
   pub row: Size = 0,
 }
 
@@ -110,8 +110,18 @@ pub fn FactPage.new(
   claim result.person == old person and result.fact == old fact and result.point == point
 
   links = known.chain(person, fact, point)
-  near_misses = if links.is_empty() { leads.find(known, person, fact, point) } else { [] }
-  first_miss = if links.is_empty() { leads.first_miss(known, person, fact, point) } else { none }
+  near_misses = if links.is_empty() {
+    explanations.near_misses(known, person, fact, point)
+  } else {
+    []
+  }
+
+  first_miss = if links.is_empty() {
+    explanations.first_miss(known, person, fact, point)
+  } else {
+    none
+  }
+
   FactPage { person, fact, point, links, near_misses, first_miss }
 }
 

@@ -2,7 +2,7 @@
 // call none of it, so that one slip can't change both.
 import unicode
 import ./date { Date }
-import ./leads { Lead, Reason }
+import ./explanations { NearMiss, Reason }
 import ./story { Act, Event, Fact, Journeys, Person, Point, Scene, World }
 
 const last_minute = 23 * 60 + 59
@@ -508,24 +508,24 @@ spec fn is_true_of_dates(world: World, reason: Reason, link: Point, point: Point
   }
 }
 
-// Whether each lead is about this person and fact, and gives a true reason. If there are none, the
-// editor is told that the person never learns it, so then no news may belie that.
+// Whether each near miss is about this person and fact, and gives a true reason. If there are none,
+// the editor is told that the person never learns it, so then no news may belie that.
 pub spec fn explains(
   world: World,
-  leads: [Lead],
+  near_misses: [NearMiss],
   person: Person,
   fact: Fact,
   point: Point,
 ) -> Bool {
-  if leads.size == 0 {
+  if near_misses.size == 0 {
     return every link: Point {
       if addresses(world, link, person, fact) { not belies_never(world, link, point) }
     }
   }
 
-  every lead in leads {
-    addresses(world, lead.link, person, fact)
-      and is_true_reason(world, lead.reason, lead.link, point)
+  every near_miss in near_misses {
+    addresses(world, near_miss.link, person, fact)
+      and is_true_reason(world, near_miss.reason, near_miss.link, point)
   }
 }
 

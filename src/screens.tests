@@ -149,7 +149,7 @@ fn Tour.check_uses(edit self) {
   // Below them come two lines on where the selected use is, and then one for each reason and miss.
   spot = uses[@select(uses.size)]
   line = copy @model.line(spot)
-  reasons = @model.leads(line.who, line.fact, spot).size
+  reasons = @model.near_misses(line.who, line.fact, spot).size
   below = @panel(title)[uses.size..]
   expect below[0] == "{@date(spot.0)} {spot.0}"
   expect below[2 + max(reasons, 1)..] == @miss(line.who, line.fact, spot)
@@ -268,11 +268,11 @@ fn Tour.check_near_misses(self, name: Str, fact: Str, to: Spot) {
   var rows = @panel("{name} has no source")
   miss = @miss(name, fact, to)
   expect rows.split_off(rows.size - miss.size) == miss
-  cited = @model.leads(name, fact, to).map(((_, spot)) => "{@date(spot.0)} {spot.0}")
+  cited = @model.near_misses(name, fact, to).map(((_, spot)) => "{@date(spot.0)} {spot.0}")
   if cited.is_empty() {
     expect rows == ["{name} never learns it, in any of these files."]
   } else {
-    expect rows.chunks(3).map(lead => lead[1]) == cited
+    expect rows.chunks(3).map(near_miss => near_miss[1]) == cited
   }
 }
 

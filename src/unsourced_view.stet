@@ -18,7 +18,7 @@ pub fn show(edit app: App) {
     selected = ui.list("uses", app.unsourced.size, app.unsourced_row, row => use_row(app, row))
     if selected != app.unsourced_row { app.select_use(selected) }
     ui.separator()
-    if app.diagnosis is some(diagnosis) { explain(app.known.world, diagnosis) }
+    if app.selected_use is some(page) { explain(app.known.world, page) }
     if ui.is_pressed(:enter, help: "open its scene") { app.open_selected_use() }
   })
 }
@@ -31,9 +31,12 @@ fn use_row(app: App, row: Size) {
   })
 }
 
-fn explain(world: World, diagnosis: FactPage) {
-  cite(world, diagnosis.point, "")
-  if diagnosis.near_misses.is_empty() { ui.text(wording.no_leads(diagnosis.person)) }
-  for lead in diagnosis.near_misses { ui.text(wording.near_miss(world, diagnosis.person, lead)) }
-  if diagnosis.first_miss is some(link) { ui.text(wording.miss(world, diagnosis.person, link)) }
+fn explain(world: World, page: FactPage) {
+  cite(world, page.point, "")
+  if page.near_misses.is_empty() { ui.text(wording.never_learns(page.person)) }
+  for near_miss in page.near_misses {
+    ui.text(wording.why_no_source(world, page.person, near_miss))
+  }
+
+  if page.first_miss is some(link) { ui.text(wording.miss(world, page.person, link)) }
 }

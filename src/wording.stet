@@ -1,7 +1,7 @@
 // Puts scenes and events into the editor's words.
 import ./arrival
 import ./date { Date }
-import ./leads { Lead }
+import ./explanations { NearMiss }
 import ./story { Act, Fact, Person, Place, Point, Scene, World }
 
 pub fn statement(world: World, fact: Fact) -> Str {
@@ -94,21 +94,22 @@ fn place(world: World, point: Point) -> Place {
 }
 
 // Why an event doesn't count as this person's source.
-pub fn near_miss(world: World, person: Person, lead: Lead) -> Text {
-  match lead.reason {
-    :unordered => "{person} {how_learned(world, lead.link)}, but the dates don't show that it came first. {how_to_order(world, lead.link)}"
-    :uncounted => "The letter from {teller(world, lead)} to {person} arrives {when(world, lead.link)}, but the dates don't show how long the months are. Give its date with \"arrives\"."
+pub fn why_no_source(world: World, person: Person, near_miss: NearMiss) -> Text {
+  match near_miss.reason {
+    :unordered => "{person} {how_learned(world, near_miss.link)}, but the dates don't show that it came first. {how_to_order(world, near_miss.link)}"
+    :uncounted => "The letter from {teller(world, near_miss)} to {person} arrives {when(world, near_miss.link)}, but the dates don't show how long the months are. Give its date with \"arrives\"."
     :on_the_road => {
-      then = days_after_sending(world, lead.link) else "{shown_date(world, lead.link)}"
-      "The letter from {teller(world, lead)} to {person} doesn't arrive until {then}."
+      then = days_after_sending(world, near_miss.link) else "{shown_date(world, near_miss.link)}"
+      "The letter from {teller(world, near_miss)} to {person} doesn't arrive until {then}."
     }
-    :hearsay => "{person} {how_learned(world, lead.link)}, but {teller(world, lead)} had no source."
-    :unordered_hearsay => "{person} {how_learned(world, lead.link)}, but {teller(world, lead)} had no source, and the dates don't show that it came first."
-    :lost_letter => "The letter from {teller(world, lead)} to {person} never arrives."
+    :hearsay =>
+      "{person} {how_learned(world, near_miss.link)}, but {teller(world, near_miss)} had no source."
+    :unordered_hearsay => "{person} {how_learned(world, near_miss.link)}, but {teller(world, near_miss)} had no source, and the dates don't show that it came first."
+    :lost_letter => "The letter from {teller(world, near_miss)} to {person} never arrives."
     :later_in_scene => "{person} only learns it later in this scene."
     :sent_in_scene =>
-      "The letter from {teller(world, lead)} to {person} is only sent in this scene."
-    :later => "Later news reaches {person} {when(world, lead.link)}."
+      "The letter from {teller(world, near_miss)} to {person} is only sent in this scene."
+    :later => "Later news reaches {person} {when(world, near_miss.link)}."
   }
 }
 
@@ -121,11 +122,11 @@ fn how_to_order(world: World, link: Point) -> Str {
   }
 }
 
-fn teller(world: World, lead: Lead) -> Person {
-  world.event(lead.link).act.speaker() else panic("hearsay and letters come from someone")
+fn teller(world: World, near_miss: NearMiss) -> Person {
+  world.event(near_miss.link).act.speaker() else panic("hearsay and letters come from someone")
 }
 
-pub fn no_leads(person: Person) -> Text { "{person} never learns it, in any of these files." }
+pub fn never_learns(person: Person) -> Text { "{person} never learns it, in any of these files." }
 
 // Where and how this person missed a fact.
 pub fn miss(world: World, person: Person, link: Point) -> Text {

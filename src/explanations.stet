@@ -17,25 +17,25 @@ pub type Reason =
   | sent_in_scene  // No times could make this letter arrive first.
   | later
 
-pub data Lead { reason: Reason, link: Point }
+pub data NearMiss { reason: Reason, link: Point }
 
 // For each reason, the first event that would have informed the person by `point` but for that.
 // The two kinds of hearsay count as one reason, and news that surely came in time is preferred.
-pub fn find(known: Knowledge, person: Person, fact: Fact, point: Point) -> List<Lead> {
+pub fn near_misses(known: Knowledge, person: Person, fact: Fact, point: Point) -> List<NearMiss> {
   require point.scene < known.world.scenes.size
   claim if not rules.knows(known.world, person, fact, point) {
     rules.explains(known.world, result, person, fact, point)
   }
 
-  var leads = List<Lead>()
+  var found = List<NearMiss>()
   for index, scene in known.world.scenes {
-    invariant has_leads_before(known.world, leads, person, fact, point, Point.entering(index))
+    invariant has_near_misses_before(known.world, found, person, fact, point, Point.entering(index))
 
     if not scene.events.any(event => event.fact == fact) { continue }
     var is_in_room = scene.present.has(person)
     for step, event in scene.events {
       invariant is_in_room == rules.is_in_room(known.world, Point { scene: index, step }, person)
-      invariant has_leads_before(known.world, leads, person, fact, point, Point {
+      invariant has_near_misses_before(known.world, found, person, fact, point, Point {
         scene: index,
         step,
       })
@@ -44,33 +44,34 @@ pub fn find(known: Knowledge, person: Person, fact: Fact, point: Point) -> List<
       if event.fact == fact
           and earshot.reaches(event.act, person, is_in_room)
           and reason_for(known, link, point) is some(reason) {
-        leads.push(Lead { reason, link })
+        found.push(NearMiss { reason, link })
       }
 
       is_in_room = earshot.is_in_room_after(event.act, person, is_in_room)
     }
   }
 
-  leads.sort_by(lead => (Int(lead.reason), arrival.rank(known.world, lead.link)))
-  leads.dedup_by(lead => if lead.reason is :unordered_hearsay {
+  found.sort_by(near_miss => (Int(near_miss.reason), arrival.rank(known.world, near_miss.link)))
+  found.dedup_by(near_miss => if near_miss.reason is :unordered_hearsay {
     Reason.hearsay
   } else {
-    lead.reason
+    near_miss.reason
   })
 
-  leads
+  found
 }
 
-// Whether each lead is true, and there's at least one if any event before `end` is a near miss.
-spec fn has_leads_before(
+// Whether each near miss is true, and there's at least one if any event before `end` is a near
+// miss.
+spec fn has_near_misses_before(
   world: World,
-  leads: [Lead],
+  found: [NearMiss],
   person: Person,
   fact: Fact,
   point: Point,
   end: Point,
 ) -> Bool {
-  if leads.size == 0 {
+  if found.size == 0 {
     return every link: Point {
       if is_listed_before(link, end) and addresses(world, link, person, fact) {
         not is_near_miss(world, link, point)
@@ -78,7 +79,7 @@ spec fn has_leads_before(
     }
   }
 
-  rules.explains(world, leads, person, fact, point)
+  rules.explains(world, found, person, fact, point)
 }
 
 // Whether this news needs explaining, since it doesn't inform its audience by `point`.
