@@ -17,11 +17,22 @@ pub type Reason =
   | sent_in_scene  // No times could make this letter arrive first.
   | later
 
+// News that was meant for someone, and why it doesn't count as their source.
 pub data NearMiss { reason: Reason, link: Point }
+
+// Why someone has no source. With no near misses, they never learn the fact.
+pub data Explanation { near_misses: List<NearMiss>, first_miss: Point? }
+
+pub fn explain(known: Knowledge, person: Person, fact: Fact, point: Point) -> Explanation {
+  Explanation {
+    near_misses: near_misses(known, person, fact, point),
+    first_miss: first_miss(known, person, fact, point),
+  }
+}
 
 // For each reason, the first event that would have informed the person by `point` but for that.
 // The two kinds of hearsay count as one reason, and news that surely came in time is preferred.
-pub fn near_misses(known: Knowledge, person: Person, fact: Fact, point: Point) -> List<NearMiss> {
+fn near_misses(known: Knowledge, person: Person, fact: Fact, point: Point) -> List<NearMiss> {
   require point.scene < known.world.scenes.size
   claim if not rules.knows(known.world, person, fact, point) {
     rules.explains(known.world, result, person, fact, point)
@@ -128,7 +139,7 @@ fn why_not_in_time(world: World, link: Point, point: Point) -> Reason? {
 }
 
 // The first line in the timeline that would have informed the person by `point`, had they heard it.
-pub fn first_miss(known: Knowledge, person: Person, fact: Fact, point: Point) -> Point? {
+fn first_miss(known: Knowledge, person: Person, fact: Fact, point: Point) -> Point? {
   require point.scene < known.world.scenes.size
   claim rules.is_first_miss(known.world, result, person, fact, point)
 

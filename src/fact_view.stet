@@ -3,8 +3,9 @@ import extra/term_ui as ui
 import extra/tui { Style }
 import ./knowledge { Knowledge }
 import ./pages { FactPage, Page, ScenePage }
+import ./story { Point }
 import ./widgets { alarm, cite, muted, nothing, strong }
-import ./wording
+import ./wording { Sentence }
 
 // Sets `next` if the editor opens another page.
 pub fn show(known: Knowledge, edit page: FactPage, edit next: Page?) {
@@ -14,30 +15,35 @@ pub fn show(known: Knowledge, edit page: FactPage, edit next: Page?) {
     ui.label("As of {scene.date} {scene.title}", style: muted)
   })
 
-  if page.links.is_empty() {
-    near_misses(known, edit page, edit next)
+  if page.explanation is some(why) {
+    no_source(known, wording.explanation(known.world, page.person, why), edit page, edit next)
   } else {
     chain(known, edit page, edit next)
   }
 }
 
-fn near_misses(known: Knowledge, edit page: FactPage, edit next: Page?) {
+// The sentences that are about an event are a list, from which she can open that event's scene.
+fn no_source(known: Knowledge, sentences: [Sentence], edit page: FactPage, edit next: Page?) {
   ui.panel("{page.person} has no source", padding: (1, 0), border_style: alarm, children: () => {
-    var links = page.near_misses.map(near_miss => near_miss.link)
-    if page.first_miss is some(missed) { links.push(missed) }
-    if links.is_empty() { return nothing(wording.never_learns(page.person)) }
-    if page.near_misses.is_empty() { ui.text(wording.never_learns(page.person)) }
-    page.row = ui.list("near_misses", links.size, page.row, row => {
-      if page.near_misses.get(row) is some(near_miss) {
-        ui.text(wording.why_no_source(known.world, page.person, near_miss))
-        cite(known.world, near_miss.link, "  ")
+    var rows = List<(read Sentence, Point)>()
+    for sentence in sentences {
+      if sentence.link is some(point) {
+        rows.push((sentence, point))
+      } else if sentences.size == 1 {
+        return nothing(sentence.text)
       } else {
-        ui.text(wording.miss(known.world, page.person, links[row]))
+        ui.text(sentence.text)
       }
+    }
+
+    page.row = ui.list("sentences", rows.size, page.row, row => {
+      (sentence, point) = rows[row]
+      ui.text(sentence.text)
+      if sentence.needs_citation { cite(known.world, point, "  ") }
     })
 
     if ui.is_pressed(:enter, help: "open its scene") {
-      next = :scene(ScenePage.at_event(known, links[page.row], page.person))
+      next = :scene(ScenePage.at_event(known, rows[page.row].1, page.person))
     }
   })
 }

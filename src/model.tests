@@ -499,11 +499,12 @@ fn check_person(model: Model, known: Knowledge, name: Str, point: Point) {
 fn check_near_misses(model: Model, known: Knowledge, point: Point) {
   to = in_model(known, point)
   Line { who, fact, .. } = model.line(to)
-  found = explanations.near_misses(known, Person(who), Fact(fact), point)
+  explanation = explanations.explain(known, Person(who), Fact(fact), point)
+  found = explanation.near_misses
   expect found.map(near_miss => (near_miss.reason, in_model(known, near_miss.link)))
     == model.near_misses(who, fact, to)
-  missed = explanations.first_miss(known, Person(who), Fact(fact), point)
-  expect missed.map(link => in_model(known, link)) == model.first_miss(who, fact, to)
+  expect explanation.first_miss.map(link => in_model(known, link))
+    == model.first_miss(who, fact, to)
 
   // With no near misses, the editor is told that they never learn it.
   if found.is_empty() {

@@ -1,7 +1,7 @@
 // The pages that the editor opens from a list. Each works out its rows once, when it's opened.
 import ./earshot
 import ./knowledge { Knowledge }
-import ./explanations { NearMiss }
+import ./explanations { Explanation }
 import ./rules
 import ./story { Fact, Person, Point, World }
 
@@ -87,16 +87,16 @@ pub type FactPage {
   pub readonly fact: Fact,
   pub readonly point: Point,
   pub readonly links: List<Point>,
-  pub readonly near_misses: List<NearMiss>,  // only if there are no links
-  pub readonly first_miss: Point?,           // the same
+  pub readonly explanation: Explanation?,  // just if there are no links
   pub row: Size = 0,
 }
 
 pub spec fn FactPage.is_right(self, world: World) -> Bool {
   rules.is_trace(world, @links, @person, @fact, @point)
-    and if @links.size == 0 {
-      rules.explains(world, @near_misses, @person, @fact, @point)
-        and rules.is_first_miss(world, @first_miss, @person, @fact, @point)
+    and (@explanation is none) == (@links.size > 0)
+    and if @explanation is some(why) {
+      rules.explains(world, why.near_misses, @person, @fact, @point)
+        and rules.is_first_miss(world, why.first_miss, @person, @fact, @point)
     }
 }
 
@@ -110,19 +110,13 @@ pub fn FactPage.new(
   claim result.person == old person and result.fact == old fact and result.point == point
 
   links = known.chain(person, fact, point)
-  near_misses = if links.is_empty() {
-    explanations.near_misses(known, person, fact, point)
-  } else {
-    []
-  }
-
-  first_miss = if links.is_empty() {
-    explanations.first_miss(known, person, fact, point)
+  explanation = if links.is_empty() {
+    explanations.explain(known, person, fact, point)
   } else {
     none
   }
 
-  FactPage { person, fact, point, links, near_misses, first_miss }
+  FactPage { person, fact, point, links, explanation }
 }
 
 // Traces the source of whoever tells, sends or uses a fact in this event, if anyone does.

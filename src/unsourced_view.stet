@@ -33,10 +33,6 @@ fn use_row(app: App, row: Size) {
 
 fn explain(world: World, page: FactPage) {
   cite(world, page.point, "")
-  if page.near_misses.is_empty() { ui.text(wording.never_learns(page.person)) }
-  for near_miss in page.near_misses {
-    ui.text(wording.why_no_source(world, page.person, near_miss))
-  }
-
-  if page.first_miss is some(link) { ui.text(wording.miss(world, page.person, link)) }
+  why = page.explanation else panic("a listed use has no chain")
+  for sentence in wording.explanation(world, page.person, why) { ui.text(sentence.text) }
 }

@@ -1,7 +1,7 @@
 // Puts scenes and events into the editor's words.
 import ./arrival
 import ./date { Date }
-import ./explanations { NearMiss }
+import ./explanations { Explanation, Reason }
 import ./story { Act, Fact, Person, Place, Point, Scene, World }
 
 pub fn statement(world: World, fact: Fact) -> Str {
@@ -93,23 +93,45 @@ fn place(world: World, point: Point) -> Place {
   Place { ..world.scenes[point.scene].place, line: world.event(point).line }
 }
 
-// Why an event doesn't count as this person's source.
-pub fn why_no_source(world: World, person: Person, near_miss: NearMiss) -> Text {
-  match near_miss.reason {
-    :unordered => "{person} {how_learned(world, near_miss.link)}, but the dates don't show that it came first. {how_to_order(world, near_miss.link)}"
-    :uncounted => "The letter from {teller(world, near_miss)} to {person} arrives {when(world, near_miss.link)}, but the dates don't show how long the months are. Give its date with \"arrives\"."
+// Part of an explanation, and the event that it's about, if any. It needs a citation if it doesn't
+// say where that event is.
+pub data Sentence { text: Text, link: Point? = none, needs_citation: Bool = false }
+
+// All that the editor is told about a missing source, in order, on any screen.
+pub fn explanation(world: World, person: Person, why: Explanation) -> List<Sentence> {
+  var sentences = why.near_misses.map(found => Sentence {
+    text: near_miss(world, person, found.reason, found.link),
+    link: found.link,
+    needs_citation: true,
+  })
+
+  if sentences.is_empty() {
+    sentences.push(Sentence { text: "{person} never learns it, in any of these files." })
+  }
+
+  if why.first_miss is some(link) {
+    sentences.push(Sentence { text: missed_line(world, person, link), link })
+  }
+
+  sentences
+}
+
+// Why the news at `link` doesn't count as this person's source.
+fn near_miss(world: World, person: Person, reason: Reason, link: Point) -> Text {
+  match reason {
+    :unordered => "{person} {how_learned(world, link)}, but the dates don't show that it came first. {how_to_order(world, link)}"
+    :uncounted => "The letter from {teller(world, link)} to {person} arrives {when(world, link)}, but the dates don't show how long the months are. Give its date with \"arrives\"."
     :on_the_road => {
-      then = days_after_sending(world, near_miss.link) else "{shown_date(world, near_miss.link)}"
-      "The letter from {teller(world, near_miss)} to {person} doesn't arrive until {then}."
+      then = days_after_sending(world, link) else "{shown_date(world, link)}"
+      "The letter from {teller(world, link)} to {person} doesn't arrive until {then}."
     }
-    :hearsay =>
-      "{person} {how_learned(world, near_miss.link)}, but {teller(world, near_miss)} had no source."
-    :unordered_hearsay => "{person} {how_learned(world, near_miss.link)}, but {teller(world, near_miss)} had no source, and the dates don't show that it came first."
-    :lost_letter => "The letter from {teller(world, near_miss)} to {person} never arrives."
+    :hearsay => "{person} {how_learned(world, link)}, but {teller(world, link)} had no source."
+    :unordered_hearsay => "{person} {how_learned(world, link)}, but {teller(world, link)} had no source, and the dates don't show that it came first."
+    :lost_letter => "The letter from {teller(world, link)} to {person} never arrives."
     :later_in_scene => "{person} only learns it later in this scene."
     :sent_in_scene =>
-      "The letter from {teller(world, near_miss)} to {person} is only sent in this scene."
-    :later => "Later news reaches {person} {when(world, near_miss.link)}."
+      "The letter from {teller(world, link)} to {person} is only sent in this scene."
+    :later => "Later news reaches {person} {when(world, link)}."
   }
 }
 
@@ -122,14 +144,12 @@ fn how_to_order(world: World, link: Point) -> Str {
   }
 }
 
-fn teller(world: World, near_miss: NearMiss) -> Person {
-  world.event(near_miss.link).act.speaker() else panic("hearsay and letters come from someone")
+fn teller(world: World, link: Point) -> Person {
+  world.event(link).act.speaker() else panic("hearsay and letters come from someone")
 }
 
-pub fn never_learns(person: Person) -> Text { "{person} never learns it, in any of these files." }
-
 // Where and how this person missed a fact.
-pub fn miss(world: World, person: Person, link: Point) -> Text {
+fn missed_line(world: World, person: Person, link: Point) -> Text {
   how: Text = match world.event(link).act {
     :told(by, some(hearers)) => "{by} whispered it to {names(hearers)}"
     :told(by, none) => "{person} was out of the room when {by} said it"
