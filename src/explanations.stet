@@ -17,6 +17,11 @@ pub type Reason =
   | sent_in_scene  // No times could make this letter arrive first.
   | later
 
+// An explanation has at most one near miss of each kind. Both sorts of hearsay are one kind.
+fn Reason.kind(self) -> Reason {
+  if self is :unordered_hearsay { :hearsay } else { self }
+}
+
 // News that was meant for someone, and why it doesn't count as their source.
 pub data NearMiss { reason: Reason, link: Point }
 
@@ -30,8 +35,8 @@ pub fn explain(known: Knowledge, person: Person, fact: Fact, point: Point) -> Ex
   }
 }
 
-// For each reason, the first event that would have informed the person by `point` but for that.
-// The two kinds of hearsay count as one reason, and news that surely came in time is preferred.
+// For each kind of reason, the first event that would have informed the person by `point` but for
+// that.
 fn near_misses(known: Knowledge, person: Person, fact: Fact, point: Point) -> List<NearMiss> {
   require point.scene < known.world.scenes.size
   claim if not rules.knows(known.world, person, fact, point) {
@@ -62,13 +67,13 @@ fn near_misses(known: Knowledge, person: Person, fact: Fact, point: Point) -> Li
     }
   }
 
-  found.sort_by(near_miss => (Int(near_miss.reason), arrival.rank(known.world, near_miss.link)))
-  found.dedup_by(near_miss => if near_miss.reason is :unordered_hearsay {
-    Reason.hearsay
-  } else {
-    near_miss.reason
+  // Hearsay that's in doubt gives way to any that surely came in time.
+  found.sort_by(near_miss => {
+    is_in_doubt = near_miss.reason is :unordered_hearsay
+    (Int(near_miss.reason.kind()), is_in_doubt, arrival.rank(known.world, near_miss.link))
   })
 
+  found.dedup_by(near_miss => near_miss.reason.kind())
   found
 }
 
