@@ -152,14 +152,14 @@ fn first_miss(known: Knowledge, person: Person, fact: Fact, point: Point) -> Poi
     invariant has_no_miss_before(known.world, person, fact, point, Point.entering(index))
 
     prove every link: Point {
-      if link.scene == index and not scene.has_asides {
+      if link.scene == index and scene.is_all_in_the_open {
         not rules.misses(known.world, link, person)
       }
     } by {
       rules.nothing_open_is_missed(known.world, link, person)
     }
 
-    if not scene.has_asides or not scene.features(person) { continue }
+    if scene.is_all_in_the_open or not scene.features(person) { continue }
     var is_in_room = scene.present.has(person)
     for step, event in scene.events {
       invariant is_in_room == rules.is_in_room(known.world, Point { scene: index, step }, person)

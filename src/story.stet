@@ -42,14 +42,14 @@ pub type Scene {
   pub readonly present: List<Person>,     // in the room at the start
   pub readonly latecomers: List<Person>,  // everyone else who is ever in it, by first entrance
   pub readonly events: List<Event>,       // in the order that they happen
-  pub readonly has_asides: Bool,          // whether anyone enters, leaves or whispers
+  pub readonly is_all_in_the_open: Bool,  // nobody enters, leaves or whispers
 }
   where every event in events {
     if event.act is :sent(_, _, :arrives(arrives)) { not arrives.is_before(date) }
   }
   claim rules.is_end_of_scene(@over_by, @date, @events)
   claim rules.are_in_room_to_take_part(@present, @events)
-  claim @has_asides or rules.is_all_in_the_open(@events)
+  claim if @is_all_in_the_open { rules.is_all_in_the_open(@events) }
   claim every person: Person {
     @latecomers.has(person) == (rules.ever_enters(@events, person) and not @present.has(person))
   }
@@ -72,10 +72,11 @@ pub fn Scene.new(
   }
 
   latecomers = find_latecomers(present, events)
-  has_asides = events.any(event => event.act is :enters(_) | :leaves(_) | :told(_, some(_)))
+  is_all_in_the_open =
+    not events.any(event => event.act is :enters(_) | :leaves(_) | :told(_, some(_)))
 
   // allow(slow-guard): it looks at each event just once.
-  Scene { date, over_by, title, book, place, present, latecomers, events, has_asides }
+  Scene { date, over_by, title, book, place, present, latecomers, events, is_all_in_the_open }
 }
 
 fn find_latecomers(present: [Person], events: [Event]) -> List<Person> {

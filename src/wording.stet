@@ -42,9 +42,9 @@ fn doing(people: [Person], singular: Str, plural: Str) -> Text {
 
 // If people come or go, "everyone present" could be taken for all who are listed above the scene.
 fn witnessing(named: List<Person>?, scene: Scene) -> Text {
-  if scene.has_asides and named is none { return "Everyone in the room witnesses" }
+  if not scene.is_all_in_the_open and named is none { return "Everyone in the room witnesses" }
   witnesses = named else scene.present
-  if not scene.has_asides and witnesses.size == scene.present.size and witnesses.size > 1 {
+  if scene.is_all_in_the_open and witnesses.size == scene.present.size and witnesses.size > 1 {
     return "Everyone present witnesses"
   }
 
