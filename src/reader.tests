@@ -1,6 +1,6 @@
 import random
 import unicode
-import ./helpers { world_of }
+import ./helpers { file_name, world_of }
 import ./model { pick, retyped }
 
 fn mistake_in(texts: [Str]) -> Text {
@@ -33,7 +33,7 @@ test "a scene is refused just if it would seem to have a time that it doesn't" {
   title = word + each("", ",", " Night", ", Night", ",Night", " , Night", " 21:00")
   story = "scene 412-03-10{own_time}{each(",", ", ", " ,\u{a0}")}{title}"
   if own_time.is_empty() and times.has(word) {
-    expect mistake_in([story]).starts_with("1.story:1: ")
+    expect mistake_in([story]).starts_with("a.story:1: ")
     expect mistake_in([story]).ends_with("write: scene 412-03-10 {word}, TITLE")
   } else {
     expect world_of([story]).scenes[0].title == title
@@ -43,7 +43,7 @@ test "a scene is refused just if it would seem to have a time that it doesn't" {
 test "comments, blank lines, odd spaces, CR LF and a byte-order mark are allowed" {
   world = world_of(["\u{feff}# Draft\r\n\r\n\tscene  1-1-1 ,  The\u{a0}end \r\n"])
   expect world.scenes.map(scene => "{scene.book}, {scene.place}, {scene.title}")
-    == ["1.story, 1.story:3, The end"]
+    == ["a.story, a.story:3, The end"]
 }
 
 test "no kind of line break lets a comment swallow the next line" {
@@ -53,9 +53,9 @@ test "no kind of line break lets a comment swallow the next line" {
 }
 
 test "a mistake is reported with its file and line" {
-  expect mistake_in(["", "\nscene 1-1-1"]) == "2.story:2: write: scene DATE, TITLE"
-  expect mistake_in(["book"]) == "1.story:1: write: book TITLE"
-  expect mistake_in(["scene spring, Thaw"]).starts_with(`1.story:1: "spring" isn't a date`)
+  expect mistake_in(["", "\nscene 1-1-1"]) == "b.story:2: write: scene DATE, TITLE"
+  expect mistake_in(["book"]) == "a.story:1: write: book TITLE"
+  expect mistake_in(["scene spring, Thaw"]).starts_with(`a.story:1: "spring" isn't a date`)
   expect mistake_in(["chapter 1"]).ends_with(`not "chapter"`)
   expect read([StoryFile { name: "old", contents: ['\n', 0xe9] }]) fails Mistake {
     place: Place { line: 2, .. },
@@ -114,13 +114,13 @@ test "a fact may be stated in any file, and again in the same words" {
   expect mistake_in(["scene 1-1-1, A\npresent Oda\nused heir by Oda", opening, opening])
     == "no mistake"
   expect mistake_in([opening, "fact heir, Oda is"])
-    == `2.story:1: "heir" says something else at 1.story:1`
+    == `b.story:1: "heir" says something else at a.story:1`
 }
 
 test "a label that's stated again needs the very same words" {
   statement = each("pip's heir", "Pip’s heir", "Oda's heir")
   expect mistake_in(["fact heir, Pip's heir\nfact other, Oda's heir\nfact heir, {statement}"])
-    == `1.story:3: "heir" says something else at 1.story:1`
+    == `a.story:3: "heir" says something else at a.story:1`
 }
 
 // Each row is one secret, in different cases. The rows differ only by a mark or an accent.
@@ -156,7 +156,7 @@ test "facts load unless two clash, and then the first clash is named" (seed: u32
       statement = retyped(edit rng, pick(edit rng, secrets[secret]))
       fresh = Stated { label: "f{rng.below(8)}", secret, statement, place: "" }
       said = if rng.below(3) == 0 { rng.choice(lines) else fresh } else { fresh }
-      line = Stated { ..said, place: "{index + 1}.story:{number}" }
+      line = Stated { ..said, place: "{file_name(index)}:{number}" }
       file.add("fact {line.label}, {line.statement}\n")
       if expected is none and clash(line, lines) is some(message) {
         expected = "{line.place}: {message}"
@@ -210,7 +210,7 @@ test "no invisible character, anywhere in a name on any line, makes a second per
       story = "fact heir, H\nscene 1-1-1, A\npresent Bo, {name}\n{written}"
       world = world_of([story]) catch mistake {
         expect at > 0 and name[at - 1] != ' '
-        expect mistake.message.ends_with("at 1.story:3: an invisible character is the difference")
+        expect mistake.message.ends_with("at a.story:3: an invisible character is the difference")
         continue
       }
 
@@ -226,7 +226,7 @@ test "nor does one anywhere in a statement make a second secret" {
       var chars = statement.char_list()
       chars.insert(at, unseen)
       expect mistake_in(["fact a, {statement}\nfact b,{Text.from_chars(chars)}"])
-        == `1.story:2: "b" says the same as "a" at 1.story:1`
+        == `a.story:2: "b" says the same as "a" at a.story:1`
     }
   }
 }
@@ -266,7 +266,7 @@ test "each # in a name needs a digit straight after it" {
 
   for name in ["#", "Bo#", "Guard # 2", "Guard ##2", "Guard #2 # asleep", "Bo #é #2"] {
     expect mistake_in(["scene 1-1-1, A\npresent {name}"])
-      == "1.story:2: \"{name}\" isn't a name: a comment needs a line of its own"
+      == "a.story:2: \"{name}\" isn't a name: a comment needs a line of its own"
   }
 }
 
@@ -303,35 +303,35 @@ test "a line that can't be right is refused, and not skipped" {
     ("witnessed", "write: witnessed FACT, or witnessed FACT by NAME, NAME"),
     ("fact the heir, Pip", "write: fact LABEL, STATEMENT (a label is one word)"),
   )
-  expect mistake_in([opening + line]) == "1.story:4: {message}"
+  expect mistake_in([opening + line]) == "a.story:4: {message}"
 }
 
 test "an event needs a scene, and its cast first" {
-  expect mistake_in([opening, "told heir by Oda"]) == "2.story:1: this line isn't in a scene"
+  expect mistake_in([opening, "told heir by Oda"]) == "b.story:1: this line isn't in a scene"
   expect mistake_in([opening, each("enters Pip", "leaves Oda")])
-    == "2.story:1: this line isn't in a scene"
-  expect mistake_in([opening + "book Two\npresent Pip"]) == "1.story:5: this line isn't in a scene"
+    == "b.story:1: this line isn't in a scene"
+  expect mistake_in([opening + "book Two\npresent Pip"]) == "a.story:5: this line isn't in a scene"
   expect mistake_in(["scene 1-1-1, A\nwitnessed heir"])
-    == "1.story:2: nobody is present to witness this"
+    == "a.story:2: nobody is present to witness this"
   expect mistake_in(["scene 1-1-1, A\nenters Oda\npresent Pip"])
-    == `1.story:3: say who is present before anything happens, and use "enters" for a latecomer`
+    == `a.story:3: say who is present before anything happens, and use "enters" for a latecomer`
 }
 
 test "the names of those present are checked" {
   (line, message) = each(
-    ("present ODA", `"ODA" is spelled "Oda" at 1.story:3`),
+    ("present ODA", `"ODA" is spelled "Oda" at a.story:3`),
     ("present Pip,", "a name is missing"),
   )
-  expect mistake_in([opening + "scene 412-3-15, The shore\n" + line]) == "1.story:5: {message}"
+  expect mistake_in([opening + "scene 412-3-15, The shore\n" + line]) == "a.story:5: {message}"
 }
 
 test "someone who is out of the room is reported with the line where they last left that scene" {
   twice = opening + "leaves Oda\nenters Oda\nleaves Oda\n"
-  expect mistake_in([twice + "used heir by Oda"]) == `1.story:7: "Oda" left the room at 1.story:6`
+  expect mistake_in([twice + "used heir by Oda"]) == `a.story:7: "Oda" left the room at a.story:6`
   expect mistake_in([twice + "enters Oda\nenters Oda"])
-    == `1.story:8: "Oda" is already in the room, having come back since leaving at 1.story:6`
+    == `a.story:8: "Oda" is already in the room, having come back since leaving at a.story:6`
   expect mistake_in([twice + "scene 1-1-1, B\nused heir by Oda"])
-    == `1.story:8: "Oda" isn't present in this scene`
+    == `a.story:8: "Oda" isn't present in this scene`
 }
 
 test "a damaged line is read or refused, and never crashes the reader" (at: u8, damage: Text) {

@@ -3,13 +3,9 @@
 import random
 import extra/term_ui as ui
 import ./app { App }
+import ./helpers { file_name }
 import ./model { Model, Spot, When, random_model, retyped }
-import ./view
-
-const down = "\x1b[B"
-const right = "\x1b[C"
-const home = "\x1b[H"
-const escape = "\x1b"
+import ./screen_helpers { down, escape, home, render, right }
 
 type Tour {
   model: Model,
@@ -23,8 +19,7 @@ type Tour {
 
 fn Tour.press(edit self, keys: Str) {
   @session.send_keys(keys)
-  frame = @session.render((edit provider) => with ui.View = edit provider { view.show(edit @app) })
-  @screen = frame.text()
+  @screen = render(edit @session, edit @app).text()
 }
 
 // Selects a random row of a list that isn't empty.
@@ -89,7 +84,7 @@ fn Tour.miss(self, name: Str, fact: Str, to: Spot) -> List<Text> {
   start = @model.files()[sketch.file].lines().find_where(text => text.ends_with(", {spot.0}"))
     else panic("every scene is written")
   number = start + (if sketch.present.is_empty() { 2 } else { 3 }) + spot.1
-  ["{how} in {spot.0}, at {sketch.file + 1}.story:{number}."]
+  ["{how} in {spot.0}, at {file_name(sketch.file)}:{number}."]
 }
 
 // The uses with no source that pass the filter.

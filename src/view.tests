@@ -1,97 +1,47 @@
-// A Session runs the view with no terminal.
-import extra/tui { Frame }
-import ./helpers { world_of }
-import ./reader { StoryFile }
+import ./helpers { heir, world_of }
+import ./screen_helpers {
+  app_of, check_explanation, down, end, escape, left, low_water, picker_rows, render, right,
+  salt_crown, sample, screen, selection, type_into,
+}
 import ./story { Person }
 
-const salt_crown: Str = embed "../sample/salt-crown.story"
-const low_water: Str = embed "../sample/low-water.story"
-
-const down = "\x1b[B"
-const right = "\x1b[C"
-const left = "\x1b[D"
-const end = "\x1b[F"
-const escape = "\x1b"
-
-fn sample() -> App { App.new(world_of([salt_crown, low_water])) }
-
-fn render(edit session: ui.Session, edit app: App) -> Frame {
-  session.render((edit provider) => with ui.View = edit provider { show(edit app) })
-}
-
-fn type_into(take app: App, groups: [Str]) -> Frame {
-  var session = ui.Session.new((80, 24))
-  for keys in groups {
-    session.send_keys(keys)
-    _ = render(edit session, edit app)
-  }
-
-  render(edit session, edit app)
-}
-
-// Makes each run of spaces and borders one space, so that tests can ignore the layout.
-fn flatten(text: Str) -> Text { text.replace("│", " ").words().list().join(" ") }
-
-// The sample's screen, after each group of keys has been typed.
-fn screen(groups: [Str]) -> Text { flatten(type_into(sample(), groups).text()) }
-
-fn selection(groups: [Str]) -> Text { flatten(ui.highlighted_text(type_into(sample(), groups))) }
-
 test "the timeline lists both books in story order" {
-  expect selection([]) == "396-13-02 The night of the wreck Low Water"
-  expect selection([down]) == "412-03-14 21:00 The midwife's confession The Salt Crown"
-  expect screen([down]).contains("Present: Oda, Maren")
+  expect selection(sample(), []) == "396-13-02 The night of the wreck Low Water"
+  expect selection(sample(), [down]) == "412-03-14 21:00 The midwife's confession The Salt Crown"
+  expect screen(sample(), [down]).contains("Present: Oda, Maren")
 }
 
 test "a long date is shown whole in both lists" {
   app = App.new(world_of(["fact f, F\nscene -1200-03-14 21:05, A\npresent Bo\nused f by Bo"]))
   (keys, row) = each(("", "-1200-03-14 21:05 A"), ("u", "-1200-03-14 21:05 Bo uses"))
-  expect flatten(ui.highlighted_text(type_into(app, [keys]))).starts_with(row)
+  expect selection(app, [keys]).starts_with(row)
 }
 
 test "choosing a character lists only their scenes, until she asks for all" {
-  filtered = screen(["c", "tam\r"])
+  filtered = screen(sample(), ["c", "tam\r"])
   expect filtered.contains("Scenes with Old Tam") and filtered.contains("The smugglers' price")
   expect not filtered.contains("The crowning")
-  expect screen(["c", "tam\r", "a"]).contains("The crowning")
-  expect screen(["c", "tam\r", "c", "\r"]) == screen([])
+  expect screen(sample(), ["c", "tam\r", "a"]).contains("The crowning")
+  expect screen(sample(), ["c", "tam\r", "c", "\r"]) == screen(sample(), [])
 }
 
 test "the selection stays near its scene when the filter changes" {
-  expect selection([down, "c", "maren\r"]).contains("The midwife's confession")
-  expect selection([down, "c", "pip\r"]).contains("The regent's feast")
-  expect selection([end, "c", "oda\r"]).contains("The midwife's confession")
+  expect selection(sample(), [down, "c", "maren\r"]).contains("The midwife's confession")
+  expect selection(sample(), [down, "c", "pip\r"]).contains("The regent's feast")
+  expect selection(sample(), [end, "c", "oda\r"]).contains("The midwife's confession")
 }
 
 test "the picker takes arrows, a name in full, and Esc" {
-  expect screen(["c", down, down, "\r"]).contains("Scenes with Corvin")
-  expect screen(["c", "q\r"]).contains("Nobody has that name.")
-  expect screen(["c", "pip", escape]) == screen([])
+  expect screen(sample(), ["c", down, down, "\r"]).contains("Scenes with Corvin")
+  expect screen(sample(), ["c", "q\r"]).contains("Nobody has that name.")
+  expect screen(sample(), ["c", "pip", escape]) == screen(sample(), [])
   app = App.new(world_of(["scene 1-1-1, A\npresent Aunt Eve, Eve"]))
   expect type_into(app, ["c", "eve\r"]).text().contains("Scenes with Eve")
 }
 
 test "the picker finds a name that's typed as a file may write it" {
   typed = each("old  tam", "Old\u{a0}Tam", "Old T\u{ad}am")
-  expect screen(["c", "{typed}\r"]).contains("Scenes with Old Tam")
-}
-
-const heir = "fact heir, Pip is the queen's son\n"
-
-// The ticket's cases are in a.story, below the fact.
-fn app_of(story: Str) -> App {
-  App.new(reader.read([StoryFile { name: "a.story", contents: concat([heir, story]) }]))
-}
-
-fn screen_of(story: Str, groups: [Str]) -> Text { flatten(type_into(app_of(story), groups).text()) }
-
-// The rows of the picker, after these keys have been typed into it.
-fn picker_rows(app: App, typed: Str) -> List<Text> {
-  lines = type_into(app, ["c", typed]).text().lines().map(line => Text(line))
-  top = lines.find_where(line => line.contains("Choose a character")) else panic("no picker")
-  lines[top + 3..]
-    .filter_map(line => Text((try line.split_text("│").get(2)).trim()))
-    .filter(row => not row.is_empty())
+  expect screen(sample(), ["c", "{typed}\r"]).contains("Scenes with Old Tam")
 }
 
 test "the picker sorts without regard to case, and puts an accented initial after Z" {
@@ -113,8 +63,7 @@ test "a name is one character whether its apostrophe is curled or plain" {
   expect timeline.contains("Every use has a source") and timeline.contains("The queen’s feast")
   expect picker_rows(app, "") == ["(everyone)", "Oda", "T'Kal"]
   expect picker_rows(app, "t’k") == ["T'Kal"]
-  expect flatten(type_into(app, [end, "\r"]).text())
-    .contains("Pip is the queen's son heard it from Oda on 412-03-14")
+  expect screen(app, [end, "\r"]).contains("Pip is the queen's son heard it from Oda on 412-03-14")
   chain = type_into(app, [end, "\r", "\r"]).text()
   expect chain.contains("● T'Kal heard it from Oda") and chain.contains("◆ Oda witnessed it")
 }
@@ -134,7 +83,7 @@ test "a name is one character whichever hyphen it has, and another with none" {
     used heir by MarEll
     """
   app = App.new(world_of([story]))
-  uses = flatten(type_into(app, ["u"]).text())
+  uses = screen(app, ["u"])
   expect uses.contains("2 uses with no source")
   expect uses.contains("412-03-18 Mar-Ell uses: Pip is the queen's son 412-04-01 MarEll uses")
   expect uses.contains("The letter from Oda to Mar-Ell doesn't arrive until 412-03-20.")
@@ -154,7 +103,7 @@ test "an invisible character at the start of a word doesn't make a second person
     used heir by {unseen}Corvin
     used heir by Old Tam
     """
-  expect screen_of(story, []).contains("Every use has a source")
+  expect screen(app_of(story), []).contains("Every use has a source")
   expect picker_rows(app_of(story), "") == ["(everyone)", "Corvin", "Old Tam"]
 }
 
@@ -171,7 +120,7 @@ test "a name with a joiner in it is kept, and the picker finds it with or withou
   app = app_of(story)
   expect app.known.world.cast == [Person(name)]
     and app.choices(each(name, "corvin")) == [Person(name)]
-  expect screen_of(story, []).contains("Every use has a source")
+  expect screen(app_of(story), []).contains("Every use has a source")
 }
 
 test "a numbered name, and a title or a statement with a #, are shown as written" {
@@ -188,7 +137,7 @@ test "a numbered name, and a title or a statement with a #, are shown as written
 }
 
 test "a scene shows what the character knows on entering it, with the latest news first" {
-  crowning = screen(["c", "corvin\r", end, "\r"])
+  crowning = screen(sample(), ["c", "corvin\r", end, "\r"])
   expect crowning.contains("What Corvin knows on entering")
     and not crowning.contains("tunnel runs under the sea gate heard")
   expect crowning.contains(
@@ -198,15 +147,15 @@ test "a scene shows what the character knows on entering it, with the latest new
 }
 
 test "a scene marks a use that comes before the letter" {
-  feast = screen(["c", "corvin\r", "\r"])
-  expect feast.contains("Nothing yet.") and feast.contains("The Salt Crown · 1.story:16")
+  feast = screen(sample(), ["c", "corvin\r", "\r"])
+  expect feast.contains("Nothing yet.") and feast.contains("The Salt Crown · a.story:16")
   expect feast.contains(
     "Ysolde witnesses: The regent's cup was poisoned NO SOURCE Corvin uses: Pip"
   )
 }
 
 test "witnesses are named, unless they're everyone in the scene" {
-  expect screen(["\r"])
+  expect screen(sample(), ["\r"])
     .contains("Oda witnesses: Pip is the drowned queen's son Everyone present witnesses: A tunnel")
   app = App.new(world_of(["fact f, F\nscene 1-1-1, A\npresent Al, Bo, Cy\nwitnessed f by Al, Cy"]))
   expect type_into(app, ["\r"]).text().contains("Al, Cy witness: F")
@@ -216,7 +165,7 @@ test "entrances and exits are shown in their places, and have nothing to trace" 
   story = "fact f, F\nscene 1-1-1, A\npresent Al, Bo\nleaves Bo\nenters Cy, Di\nwitnessed f\n"
   app = App.new(world_of([story + "witnessed f by Al, Cy\nleaves Al, Cy\nenters Bo"]))
   scene = type_into(app, ["\r"]).text()
-  expect flatten(scene).contains(
+  expect screen(app, ["\r"]).contains(
     "Bo leaves Cy, Di enter Everyone in the room witnesses: F Al, Cy witness: F Al, Cy leave Bo enters"
   )
   expect type_into(app, ["\r", "\r"]).text() == scene
@@ -241,16 +190,16 @@ const aside_at_feast = """
 
 test "a latecomer is in the scene, after the others, and is marked as entering later" {
   people = "Present: Corvin, Ysolde, Maren, Pip · Entering later: Oda"
-  timeline = screen_of(aside_at_feast, ["c", "oda\r"])
+  timeline = screen(app_of(aside_at_feast), ["c", "oda\r"])
   expect timeline.contains("The feast") and timeline.contains("Next week")
   expect timeline.contains("{people} ╰")
-    and screen_of(aside_at_feast, ["\r"]).contains("{people} ╭")
+    and screen(app_of(aside_at_feast), ["\r"]).contains("{people} ╭")
   for presses, name in ["Corvin", "Ysolde", "Maren", "Pip", "Oda", "Corvin"] {
-    scene = screen_of(aside_at_feast, ["\r", right.repeat(presses)])
+    scene = screen(app_of(aside_at_feast), ["\r", right.repeat(presses)])
     expect scene.contains("What {name} knows on entering") and scene.contains("Nothing yet.")
   }
 
-  expect screen_of(aside_at_feast, ["\r", left]).contains("What Oda knows on entering")
+  expect screen(app_of(aside_at_feast), ["\r", left]).contains("What Oda knows on entering")
 }
 
 test "what happens marks the lines that the chosen character missed" {
@@ -262,7 +211,7 @@ test "what happens marks the lines that the chosen character missed" {
     ("Oda", "MISSED ", ""),
   )
   secret = "Pip is the queen's son"
-  expect screen_of(aside_at_feast, ["\r", "c", "{name}\r"]).contains(
+  expect screen(app_of(aside_at_feast), ["\r", "c", "{name}\r"]).contains(
     "╮ Corvin witnesses: {secret} {whisper}Corvin whispers to Ysolde: {secret} Maren, Pip leave "
       + "Oda enters {aloud}Ysolde says aloud: {secret} Maren enters ╰"
   )
@@ -270,7 +219,7 @@ test "what happens marks the lines that the chosen character missed" {
 
 test "nothing is marked for someone who is never in the scene" {
   story = aside_at_feast + "\nenters Cy"
-  scene = screen_of(story, ["\r", left, "c", "cy\r"])
+  scene = screen(app_of(story), ["\r", left, "c", "cy\r"])
   expect scene.contains("What Cy knows by now (not present)") and not scene.contains("MISSED")
 }
 
@@ -288,16 +237,16 @@ const tower = """
   """
 
 test "a scene may begin empty, and a letter reaches someone who has left it" {
-  expect screen_of(tower, []).contains("Every use has a source")
+  expect screen(app_of(tower), []).contains("Every use has a source")
   expect picker_rows(app_of(tower), "") == ["(everyone)", "Bo", "Oda", "T'Kal"]
-  opened = screen_of(tower, ["\r"])
+  opened = screen(app_of(tower), ["\r"])
   expect opened.contains("a.story:2 Entering later: T'Kal, Oda ╭ What T'Kal knows on entering")
-  gate = screen_of(tower, [end, "\r", right])
+  gate = screen(app_of(tower), [end, "\r", right])
   expect gate.contains("What Oda knows on entering") and gate.contains("in a letter from T'Kal")
 }
 
 test "a letter, or what named witnesses see, isn't missed" {
-  scene = screen_of(tower, ["\r", right])
+  scene = screen(app_of(tower), ["\r", right])
   expect scene.contains("What Oda knows on entering") and not scene.contains("MISSED")
 }
 
@@ -310,82 +259,85 @@ test "a whisper is shown with its names, and a chain says that it was whispered"
 }
 
 test "what's heard in a scene isn't known on entering it" {
-  expect screen([down, "\r"]).contains("Pip is the drowned queen's son witnessed it on 396-13-02")
-  maren = screen([down, "\r", each(left, right)])
+  expect screen(sample(), [down, "\r"])
+    .contains("Pip is the drowned queen's son witnessed it on 396-13-02")
+  maren = screen(sample(), [down, "\r", each(left, right)])
   expect maren.contains("What Maren knows on entering") and maren.contains("Nothing yet.")
 }
 
 test "a scene can show someone who isn't in it, and Esc goes back to the same list" {
-  absent = screen([end, "\r", "c", "tam\r"])
+  absent = screen(sample(), [end, "\r", "c", "tam\r"])
   expect absent.contains("What Old Tam knows by now (not present)")
     and absent.contains("witnessed it")
-  expect screen([end, "\r", "c", "tam\r", escape]) == screen([end])
-  expect selection([end, "\r", escape]).contains("The crowning")
+  expect screen(sample(), [end, "\r", "c", "tam\r", escape]) == screen(sample(), [end])
+  expect selection(sample(), [end, "\r", escape]).contains("The crowning")
 }
 
 test "a fact is followed back from teller to teller, to its witness" {
-  chain = screen(["c", "ysolde\r", end, "\r", "\r"])
+  chain = screen(sample(), ["c", "ysolde\r", end, "\r", "\r"])
   expect chain.contains("How it reached Ysolde")
   expect chain.contains(
     "● Ysolde heard it from Corvin on 412-04-05 09:00 "
-      + "┊ 412-04-05 09:00 Council of the tides ┊ The Salt Crown · 1.story:24 "
+      + "┊ 412-04-05 09:00 Council of the tides ┊ The Salt Crown · a.story:24 "
       + "● Corvin read it in a letter from Maren that arrived on 412-04-02 "
-      + "┊ 412-03-20 A letter by candlelight ┊ The Salt Crown · 1.story:13 "
+      + "┊ 412-03-20 A letter by candlelight ┊ The Salt Crown · a.story:13 "
       + "● Maren heard it from Oda on 412-03-14 21:00 "
-      + "┊ 412-03-14 21:00 The midwife's confession ┊ The Salt Crown · 1.story:9 "
+      + "┊ 412-03-14 21:00 The midwife's confession ┊ The Salt Crown · a.story:9 "
       + "◆ Oda witnessed it on 396-13-02 "
-      + "396-13-02 The night of the wreck Low Water · 2.story:6"
+      + "396-13-02 The night of the wreck Low Water · b.story:6"
   )
 }
 
 test "a link opens its scene on the teller, and Esc retraces each step" {
   letter = ["c", "ysolde\r", end, "\r", "\r", down, "\r"]
-  expect screen(letter).contains("What Maren knows on entering")
-  expect selection(letter).starts_with("Maren writes to Corvin (arrives 412-04-02)")
-  expect selection(["c", "ysolde\r", end, "\r", "\r", down, "\r", escape])
+  expect screen(sample(), letter).contains("What Maren knows on entering")
+  expect selection(sample(), letter).starts_with("Maren writes to Corvin (arrives 412-04-02)")
+  expect selection(sample(), ["c", "ysolde\r", end, "\r", "\r", down, "\r", escape])
     .contains("Corvin read it")
-  expect screen(["c", "ysolde\r", end, "\r", "\r", end, "\r"])
+  expect screen(sample(), ["c", "ysolde\r", end, "\r", "\r", end, "\r"])
     .contains("What Oda knows on entering")
 }
 
 test "an event traces its speaker's source, and keeps the focus on the way back" {
-  expect screen([end, "\r", "\t", "\r"]).contains("How it reached Ysolde")
-  expect selection([end, "\r", "\t", down, "\r", escape]).starts_with("Pip uses")
-  expect screen(["c", "corvin\r", "\r", down, "\r"]).contains("Corvin has no source")
+  expect screen(sample(), [end, "\r", "\t", "\r"]).contains("How it reached Ysolde")
+  expect selection(sample(), [end, "\r", "\t", down, "\r", escape]).starts_with("Pip uses")
+  expect screen(sample(), ["c", "corvin\r", "\r", down, "\r"]).contains("Corvin has no source")
 }
 
 test "a separate list gathers the uses with no source, in story order" {
-  expect screen([]).contains("4 uses with no source")
-  expect screen(["u"]).contains(
+  expect screen(sample(), []).contains("4 uses with no source")
+  expect screen(sample(), ["u"]).contains(
     "412-03-28 Corvin uses: Pip is the drowned queen's son "
       + "412-04-05 Ysolde says aloud: Pip is the drowned queen's son "
       + "412-04-11 Old Tam uses: Pip is the drowned queen's son "
       + "412-04-11 Brannoch uses: Pip is the drowned queen's son"
   )
-  expect screen(["u", escape]) == screen([]) and screen([end, "\r", "\r", "u"]) == screen(["u"])
+  expect screen(sample(), ["u", escape]) == screen(sample(), [])
+    and screen(sample(), [end, "\r", "\r", "u"]) == screen(sample(), ["u"])
 }
 
 test "the list and the timeline's counts follow the filter" {
-  expect screen([]).contains("The smugglers' price Low Water 2")
-  expect screen(["c", "tam\r"]).contains("The smugglers' price Low Water 1")
-  tam = screen(["u", end, "c", "tam\r"])
+  expect screen(sample(), []).contains("The smugglers' price Low Water 2")
+  expect screen(sample(), ["c", "tam\r"]).contains("The smugglers' price Low Water 1")
+  tam = screen(sample(), ["u", end, "c", "tam\r"])
   expect tam.contains("Old Tam uses") and not tam.contains("Brannoch uses")
-  expect screen(["c", "oda\r", "u", "\r"]).contains("Oda has a source for every use.")
+  expect screen(sample(), ["c", "oda\r", "u", "\r"]).contains("Oda has a source for every use.")
 }
 
 test "a use opens its scene on the speaker" {
-  expect screen(["u", end, "\r"]).contains("What Brannoch knows on entering")
-  expect selection(["u", end, "\r"]).starts_with("NO SOURCE Brannoch uses")
-  expect screen(["u", end, "\r", escape]) == screen(["u", end])
+  expect screen(sample(), ["u", end, "\r"]).contains("What Brannoch knows on entering")
+  expect selection(sample(), ["u", end, "\r"]).starts_with("NO SOURCE Brannoch uses")
+  expect screen(sample(), ["u", end, "\r", escape]) == screen(sample(), ["u", end])
 }
 
 test "the list says why the selected use has no source" {
-  expect screen(["u"])
-    .contains("1.story:20 The letter from Maren to Corvin doesn't arrive until 412-04-02.")
-  expect screen(["u", down])
+  expect screen(sample(), ["u"])
+    .contains("a.story:20 The letter from Maren to Corvin doesn't arrive until 412-04-02.")
+  expect screen(sample(), ["u", down])
     .contains("Ysolde heard it from Corvin on 412-04-05 09:00, but the dates don't show")
-  expect screen(["u", down, down]).contains("The letter from Maren to Old Tam never arrives.")
-  expect screen(["u", end])
+  expect screen(sample(), ["u", down, down])
+    .contains("The letter from Maren to Old Tam never arrives.")
+  expect screen(sample(), ["u", end])
     .contains("Brannoch heard it from Ysolde on 412-04-05, but Ysolde had no source.")
   app = App.new(world_of(["fact f, F\nscene 1-1-1, A\npresent Bo\nused f by Bo"]))
   expect type_into(app, ["u"]).text().contains("Bo never learns it")
@@ -401,18 +353,8 @@ test "the list says so if the news only comes during the scene, or after it" {
   expect type_into(App.new(world_of([story])), ["u"]).text().contains(sentence)
 }
 
-// Checks that the list of uses and the page that traces one both explain it by just these
-// sentences.
-fn check_explanation(story: Str, row: Int, line: Int, sentences: [Str]) {
-  expect screen_of(story, ["u", down.repeat(row)])
-    .contains("a.story:{line} {sentences.join(" ")} ╰")
-  page = type_into(app_of(story), ["u", down.repeat(row), "\r", "\r"]).text().lines()
-  rows = page.filter(text => text.starts_with("│") and not text.starts_with("│  "))
-  expect flatten(rows.join(" ")) == sentences.join(" ")
-}
-
 test "a slip is explained by the whisper that was missed" {
-  expect screen_of(aside_at_feast, []).contains("2 uses with no source")
+  expect screen(app_of(aside_at_feast), []).contains("2 uses with no source")
   (row, line, name) = each((0, 12, "Pip"), (1, 13, "Maren"))
   check_explanation(aside_at_feast, row, line, [
     "{name} never learns it, in any of these files.",
@@ -423,7 +365,7 @@ test "a slip is explained by the whisper that was missed" {
 }
 
 test "someone who came in for the telling is traced through the whisper" {
-  expect screen_of(aside_at_feast, [end, "\r", end, "\r"]).contains(
+  expect screen(app_of(aside_at_feast), [end, "\r", end, "\r"]).contains(
     "╮ ● Oda heard it from Ysolde on 412-03-28 ┊ 412-03-28 The feast ┊ a.story · a.story:8 "
       + "● Ysolde heard it in a whisper from Corvin on 412-03-28 "
       + "┊ 412-03-28 The feast ┊ a.story · a.story:5 "
@@ -443,12 +385,12 @@ test "a slip is explained by what was seen while they were out of the room" {
     told heir by Oda
     used heir by Bo
     """
-  expect screen_of(cellar, []).contains(" 1 use with no source")
+  expect screen(app_of(cellar), []).contains(" 1 use with no source")
   check_explanation(cellar, 0, 8, [
     "Bo only learns it later in this scene.",
     "Bo was out of the room when it was witnessed in The cellar, at a.story:5.",
   ])
-  expect screen_of(cellar, ["\r", end, "\r"])
+  expect screen(app_of(cellar), ["\r", end, "\r"])
     .contains("a.story:9 ◆ Oda witnessed it on 412-03-14 412-03-14 The cellar a.story · a.story:5")
 }
 
@@ -460,13 +402,13 @@ test "a whisper with no source is marked as missed, but explains no slip" {
     used heir by Bo
     used heir by Cy
     """
-  expect screen_of(rumor, []).contains("3 uses with no source")
+  expect screen(app_of(rumor), []).contains("3 uses with no source")
   check_explanation(rumor, 0, 4, ["Oda never learns it, in any of these files."])
   check_explanation(rumor, 1, 5, [
     "Bo heard it in a whisper from Oda on 412-03-14, but Oda had no source.",
   ])
   check_explanation(rumor, 2, 6, ["Cy never learns it, in any of these files."])
-  expect screen_of(rumor, ["\r", left]).contains("NO SOURCE MISSED Oda whispers to Bo: Pip")
+  expect screen(app_of(rumor), ["\r", left]).contains("NO SOURCE MISSED Oda whispers to Bo: Pip")
 }
 
 test "a miss only explains a slip if the dates put it first" {
@@ -484,7 +426,7 @@ test "a miss only explains a slip if the dates put it first" {
     witnessed heir by Oda
     told heir by Oda, to Cy
     """
-  expect screen_of(story, []).contains(" 1 use with no source")
+  expect screen(app_of(story), []).contains(" 1 use with no source")
   never_learns: List<Str> = ["Bo never learns it, in any of these files."]
   check_explanation(story, 0, 4, never_learns + more)
 }
@@ -511,12 +453,12 @@ test "someone who may have been told in time isn't said never to learn it" {
     ("told heir by Oda, to Bo", "heard it in a whisper from Oda"),
   )
   story = three_scenes(["", "", ""], telling)
-  expect screen_of(story, []).contains("2 uses with no source")
+  expect screen(app_of(story), []).contains("2 uses with no source")
   check_explanation(story, 0, 7, [
     "Oda witnessed it on 412-03-10, but the dates don't show that it came first. Add times that do.",
   ])
   check_explanation(story, 1, 10, ["Bo {how} on 412-03-10, {in_doubt}"])
-  expect screen_of(three_scenes([" 09:00", " 10:00", " 11:00"], telling), [])
+  expect screen(app_of(three_scenes([" 09:00", " 10:00", " 11:00"], telling)), [])
     .contains("Every use has a source")
 }
 
@@ -538,7 +480,7 @@ test "nor is someone whose letter may have come in time, though its writer had n
     present Bo
     used heir by Bo
     """
-  expect screen_of(story, []).contains("2 uses with no source")
+  expect screen(app_of(story), []).contains("2 uses with no source")
   check_explanation(story, 0, 4, ["Oda never learns it, in any of these files."])
   check_explanation(story, 1, 7, [sentence])
 }
@@ -561,7 +503,7 @@ test "a letter with no source is in doubt at the very minute, or until its days 
     present Bo
     used heir by Bo
     """
-  expect screen_of(story, []).contains("2 uses with no source")
+  expect screen(app_of(story), []).contains("2 uses with no source")
   check_explanation(story, 0, 4, ["Oda never learns it, in any of these files."])
   check_explanation(story, 1, 7, [sentence])
 }
@@ -581,10 +523,10 @@ test "near misses come before the missed line, and only they are cited on the fa
   on_the_road = "The letter from Maren to Bo doesn't arrive until 412-03-20."
   lost = "The letter from Oda to Bo never arrives."
   missed = "Oda whispered it to Maren in The birth, at a.story:5."
-  expect screen_of(story, []).contains(" 1 use with no source")
+  expect screen(app_of(story), []).contains(" 1 use with no source")
   check_explanation(story, 0, 10, [on_the_road, lost, missed])
   birth = "412-03-01 The birth a.story ·"
-  page = screen_of(story, ["u", "\r", "\r"])
+  page = screen(app_of(story), ["u", "\r", "\r"])
   expect page.contains("Bo has no source")
   expect page.contains("╮ {on_the_road} {birth} a.story:7 {lost} {birth} a.story:6 {missed} ╰")
 }
@@ -616,7 +558,7 @@ fn ride_from(date: Str) -> Text {
 test "a letter arrives its days after its scene, and with no time of day" {
   date = each("412-03-10", "412-03-10 06:00")
   story = ride_from(date)
-  expect screen_of(story, []).contains("2 uses with no source")
+  expect screen(app_of(story), []).contains("2 uses with no source")
   check_explanation(story, 0, 8, [
     "The letter from Maren to Corvin doesn't arrive until 412-03-15.",
   ])
@@ -624,12 +566,12 @@ test "a letter arrives its days after its scene, and with no time of day" {
     "Corvin read it in a letter from Maren that arrived on 412-03-15,",
     `but the dates don't show that it came first. Write "arrives" for this letter, and add times that do.`,
   ])
-  expect screen_of(story, [end, "\r", "\r"]).contains(
+  expect screen(app_of(story), [end, "\r", "\r"]).contains(
     "╮ ● Corvin read it in a letter from Maren that arrived on 412-03-15 "
       + "┊ {date} The desk ┊ a.story · a.story:5 "
       + "◆ Maren witnessed it on {date} {date} The desk a.story · a.story:4 ╰"
   )
-  expect screen_of(story, ["\r"]).contains("Maren writes to Corvin (takes 5 days): Pip")
+  expect screen(app_of(story), ["\r"]).contains("Maren writes to Corvin (takes 5 days): Pip")
 }
 
 fn letter_to_gate(ending: Str) -> Text {
@@ -653,7 +595,8 @@ test "times alone aren't advised for a letter that takes days, since it can't be
     "Corvin read it in a letter from Maren that arrived on 412-03-15,",
     "but the dates don't show that it came first. {advice}",
   ])
-  expect screen_of(letter_to_gate("arrives 412-03-15 18:00"), []).contains("Every use has a source")
+  expect screen(app_of(letter_to_gate("arrives 412-03-15 18:00")), [])
+    .contains("Every use has a source")
 }
 
 // Does just what the explanation says, to a story whose news and use are both on 412-03-15.
@@ -697,8 +640,8 @@ test "whatever news the dates leave in doubt, following the advice gives the use
     present Corvin
     used heir by Corvin
     """
-  mended = follow_advice(story, screen_of(story, ["u"]))
-  expect screen_of(mended, []).contains("Every use has a source")
+  mended = follow_advice(story, screen(app_of(story), ["u"]))
+  expect screen(app_of(mended), []).contains("Every use has a source")
 }
 
 test "moving a scene moves its letter" {
@@ -723,16 +666,16 @@ test "a letter that takes days can overtake another, and be passed on" {
     present Oda
     used heir by Oda
     """
-  expect screen_of(story, []).contains("Every use has a source")
-  expect screen_of(story, [end, "\r", "\r"]).contains(
+  expect screen(app_of(story), []).contains("Every use has a source")
+  expect screen(app_of(story), [end, "\r", "\r"]).contains(
     "╮ ● Oda read it in a letter from Corvin that arrived on 412-03-14 "
       + "┊ 412-03-13 The road ┊ a.story · a.story:9 "
       + "● Corvin read it in a letter from Maren that arrived on 412-03-12 "
       + "┊ 412-03-10 The desk ┊ a.story · a.story:6 "
       + "◆ Maren witnessed it on 412-03-10 412-03-10 The desk a.story · a.story:4 ╰"
   )
-  expect screen_of(story, ["\r"]).contains("Maren writes to Corvin (takes 2 days)")
-  expect screen_of(story, [down, "\r"]).contains("Corvin writes to Oda (takes 1 day)")
+  expect screen(app_of(story), ["\r"]).contains("Maren writes to Corvin (takes 2 days)")
+  expect screen(app_of(story), [down, "\r"]).contains("Corvin writes to Oda (takes 1 day)")
 }
 
 test "a letter that takes days needs a source too" {
@@ -744,7 +687,7 @@ test "a letter that takes days needs a source too" {
     present Corvin
     used heir by Corvin
     """
-  uses = screen_of(story, ["u"])
+  uses = screen(app_of(story), ["u"])
   expect uses.contains("2 uses with no source")
     and uses.contains("412-03-10 Maren writes to Corvin (takes 2 days): Pip")
   check_explanation(story, 0, 4, ["Maren never learns it, in any of these files."])
@@ -773,7 +716,7 @@ test "a letter isn't given a date that its month may not have" {
   check_explanation(late_ride_to("412-03-01"), 0, 8, [
     "Later news reaches Corvin 5 days after 412-03-28.",
   ])
-  expect screen_of(late_ride_to("412-04-06"), [end, "\r", "\r"])
+  expect screen(app_of(late_ride_to("412-04-06")), [end, "\r", "\r"])
     .contains("● Corvin read it in a letter from Maren that arrived 5 days after 412-03-28 ┊")
 }
 
@@ -807,8 +750,9 @@ test "after a month's end, a letter is in time only if it would be in any calend
 }
 
 test "hearsay can be followed back to the scene where it began" {
-  expect screen(["u", end, "\r", "\r"]).contains("Brannoch has no source")
-  expect selection(["u", end, "\r", "\r", "\r"]).starts_with("NO SOURCE Ysolde says aloud")
+  expect screen(sample(), ["u", end, "\r", "\r"]).contains("Brannoch has no source")
+  expect selection(sample(), ["u", end, "\r", "\r", "\r"])
+    .starts_with("NO SOURCE Ysolde says aloud")
 }
 
 test "a new world keeps the filter, unless the character has gone" {

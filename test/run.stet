@@ -10,6 +10,9 @@ import extra/tui
 const tellers = 50_000
 const repeats = 100_000
 
+const end = "\x1b[F"
+const left = "\x1b[D"
+
 // Plays the program's output on `screen`, which is a terminal emulator, until that shows `text`.
 fn wait_for(terminal: net.Conn, edit screen: tui.Pane, text: Str) {
   while not screen.frame(0).text().contains(text) {
@@ -71,7 +74,6 @@ fn drive(files: Str, steps: [(Str, Str)]) {
 fn browse_long_story() {
   io.save("long.story", long_story())
   io.save("prequel.story", "scene 0-1-1, The wreck\npresent P0\nwitnessed heir\n")
-  end = "\x1b[F"
   drive("long.story prequel.story", [
     ("", "50,000 uses with no source"),
     (end, "The crowning"),
@@ -104,7 +106,7 @@ fn load_repeats() {
     io.save("repeats.story", opening + story)
     drive("repeats.story", [
       ("", "{repeats.with_commas()} uses with no source"),
-      ("u\x1b[F\r\r", "Bo has no source"),
+      ("u{end}\r\r", "Bo has no source"),
     ])
   }
 }
@@ -144,7 +146,7 @@ fn browse_busy_scenes() {
       ("", "1 use with no source"),
       ("u", "busy.story:{line}."),
       ("\r", "MISSED Queen"),
-      ("\x1b[D\x1b[D", "What P{repeats - 1} knows on entering"),
+      ("{left}{left}", "What P{repeats - 1} knows on entering"),
     ])
   }
 }
@@ -164,7 +166,6 @@ fn browse_long_rides() {
   }
 
   io.save("rides.story", story)
-  end = "\x1b[F"
   drive("rides.story", [
     ("", "1 use with no source"),
     ("{end}\r\r", "P99899 read it in a letter from P99799 that arrived 99 days after"),
