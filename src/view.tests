@@ -537,27 +537,24 @@ test "news with no source that surely came in time is given in place of any that
   check_explanation(story, 2, 11, ["Bo heard it from Cy on 412-03-10, but Cy had no source."])
 }
 
-fn ride_from(date: Str) -> Text {
-  """
-    scene {date}, The desk
+// Maren writes to Corvin on line 5. He uses the fact on each of the other dates, at lines 8, 11 and
+// so on.
+fn letter_story(sent: Str, ending: Str, used: [Str]) -> Text {
+  desk = """
+    scene {sent}, The desk
     present Maren
     witnessed heir
-    sent heir by Maren, to Corvin, takes 5 days
-    scene 412-03-14, The road
-    present Corvin
-    used heir by Corvin
-    scene 412-03-15 23:00, The inn
-    present Corvin
-    used heir by Corvin
-    scene 412-03-16, The gate
-    present Corvin
-    used heir by Corvin
+    sent heir by Maren, to Corvin, {ending}
     """
+  desk + used.map(date => "\nscene {date}, The gate\npresent Corvin\nused heir by Corvin").join("")
 }
+
+const mid_month: List<Str> = ["412-03-14", "412-03-15 23:00", "412-03-16"]
+const late_in_month = "412-03-28 06:00"
 
 test "a letter arrives its days after its scene, and with no time of day" {
   date = each("412-03-10", "412-03-10 06:00")
-  story = ride_from(date)
+  story = letter_story(date, "takes 5 days", mid_month)
   expect screen(app_of(story), []).contains("2 uses with no source")
   check_explanation(story, 0, 8, [
     "The letter from Maren to Corvin doesn't arrive until 412-03-15.",
@@ -574,29 +571,18 @@ test "a letter arrives its days after its scene, and with no time of day" {
   expect screen(app_of(story), ["\r"]).contains("Maren writes to Corvin (takes 5 days): Pip")
 }
 
-fn letter_to_gate(ending: Str) -> Text {
-  """
-    scene 412-03-10 09:00, The desk
-    present Maren
-    witnessed heir
-    sent heir by Maren, to Corvin, {ending}
-    scene 412-03-15 23:59, The gate
-    present Corvin
-    used heir by Corvin
-    """
-}
-
 test "times alone aren't advised for a letter that takes days, since it can't be given one" {
   (ending, advice) = each(
     ("takes 5 days", `Write "arrives" for this letter, and add times that do.`),
     ("arrives 412-03-15", "Add times that do."),
   )
-  check_explanation(letter_to_gate(ending), 0, 8, [
+  (sent, used) = ("412-03-10 09:00", "412-03-15 23:59")
+  check_explanation(letter_story(sent, ending, [used]), 0, 8, [
     "Corvin read it in a letter from Maren that arrived on 412-03-15,",
     "but the dates don't show that it came first. {advice}",
   ])
-  expect screen(app_of(letter_to_gate("arrives 412-03-15 18:00")), [])
-    .contains("Every use has a source")
+  mended = letter_story(sent, "arrives 412-03-15 18:00", [used])
+  expect screen(app_of(mended), []).contains("Every use has a source")
 }
 
 // Does just what the explanation says, to a story whose news and use are both on 412-03-15.
@@ -645,10 +631,10 @@ test "whatever news the dates leave in doubt, following the advice gives the use
 }
 
 test "moving a scene moves its letter" {
-  var app = app_of(ride_from("412-03-10"))
-  app.replace_world(world_of([heir + ride_from("412-03-08")]))
+  var app = app_of(letter_story("412-03-10", "takes 5 days", mid_month))
+  app.replace_world(world_of([heir + letter_story("412-03-08", "takes 5 days", mid_month)]))
   expect type_into(app, []).text().contains("Every use has a source")
-  app.replace_world(world_of([heir + ride_from("412-03-11")]))
+  app.replace_world(world_of([heir + letter_story("412-03-11", "takes 5 days", mid_month)]))
   expect type_into(app, []).text().contains("3 uses with no source")
 }
 
@@ -696,32 +682,23 @@ test "a letter that takes days needs a source too" {
   ])
 }
 
-// Maren's letter leaves on 412-03-28, and Corvin uses the fact on line 8.
-fn late_ride_to(date: Str) -> Text {
-  """
-    scene 412-03-28 06:00, The desk
-    present Maren
-    witnessed heir
-    sent heir by Maren, to Corvin, takes 5 days
-    scene {date}, The gate
-    present Corvin
-    used heir by Corvin
-    """
-}
-
 test "a letter isn't given a date that its month may not have" {
-  check_explanation(late_ride_to("412-03-30"), 0, 8, [
+  check_explanation(letter_story(late_in_month, "takes 5 days", ["412-03-30"]), 0, 8, [
     "The letter from Maren to Corvin doesn't arrive until 5 days after 412-03-28.",
   ])
-  check_explanation(late_ride_to("412-03-01"), 0, 8, [
+  check_explanation(letter_story(late_in_month, "takes 5 days", ["412-03-01"]), 0, 8, [
     "Later news reaches Corvin 5 days after 412-03-28.",
   ])
-  expect screen(app_of(late_ride_to("412-04-06")), [end, "\r", "\r"])
-    .contains("● Corvin read it in a letter from Maren that arrived 5 days after 412-03-28 ┊")
+  expect screen(app_of(letter_story(late_in_month, "takes 5 days", ["412-04-06"])), [
+    end,
+    "\r",
+    "\r",
+  ]).contains("● Corvin read it in a letter from Maren that arrived 5 days after 412-03-28 ┊")
 }
 
 test "a slip is explained by the months' unknown lengths" {
-  check_explanation(late_ride_to(each("412-04-01", "412-04-05 12:00", "413-01-01")), 0, 8, [
+  date = each("412-04-01", "412-04-05 12:00", "413-01-01")
+  check_explanation(letter_story(late_in_month, "takes 5 days", [date]), 0, 8, [
     "The letter from Maren to Corvin arrives 5 days after 412-03-28,",
     `but the dates don't show how long the months are. Give its date with "arrives".`,
   ])
@@ -743,7 +720,7 @@ test "after a month's end, a letter is in time only if it would be in any calend
       true,
     ),
   )
-  app = App.new(world_of([heir + late_ride_to(date), more]))
+  app = App.new(world_of([heir + letter_story(late_in_month, "takes 5 days", [date]), more]))
   expect type_into(app, [])
     .text()
     .contains(if is_in_time { "Every use has a source" } else { "1 use with no source" })
