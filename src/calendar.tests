@@ -15,7 +15,7 @@ test "days are counted within a month that's shown to be long enough" {
   expect after("412-3-1", 99, ["412-3-100"]) == "412-03-100"
 }
 
-test "otherwise the month may end with the last day that's given for it" {
+test "a month that isn't shown to be long enough may end with the last day that's given for it" {
   expect after("412-3-28", 5, ["412-4-20"]) == "412-04-05"
   expect after("412-3-28", 5, ["412-4-20", "412-3-30"]) == "412-04-03"
   expect after("412-3-28", 5, ["412-4-20", "411-3-40", "412-2-40"]) == "412-04-05"

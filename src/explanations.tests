@@ -62,7 +62,7 @@ test "what wouldn't have helped isn't a near miss" {
   expect near_misses_after(scene_on(date, line)).is_empty()
 }
 
-test "only the first news of each kind is given" {
+test "only the first near miss of each kind is given" {
   slow_letter = scene_on("1-1-6", "sent heir by Ann, to Bo, arrives 1-1-9")
   more = slow_letter + scene_on("1-1-7", "told heir by Ann") + scene_on("1-1-2", "told heir by Cy")
   expect near_misses_after(more) == [(:hearsay, 15), (:later, 12)]

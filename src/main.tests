@@ -41,7 +41,7 @@ test "the terminal is put back after SIGTERM" {
   expect Terminal.mode is :normal and Signals.exit_signal == :term
 }
 
-test "it says so if there's no terminal" {
+test "the program says so if there's no terminal" {
   Terminal.attached = false
   expect main() == 1 and Log.lines.any(line => line.contains("can't use the terminal"))
 }
@@ -71,7 +71,7 @@ test "names that differ only in case and in their marks are refused" {
   expect refusal() == `whoknows: a.story:5: "t'kal" is spelled "T'Kal" at a.story:3`
 }
 
-test "so are names that differ only in an invisible character" {
+test "names that differ only in an invisible character are refused" {
   run_as_written()
   name = each("Cor\u{200c}vin", "Corvin\u{200c}")
   write_story([
@@ -85,7 +85,7 @@ test "so are names that differ only in an invisible character" {
   )
 }
 
-test "so are statements that differ only in an invisible character" {
+test "statements that differ only in an invisible character are refused" {
   run_as_written()
   write_story(["fact son, {each("\u{200c}Pip", "Pip\u{200c}")} is the queen's son"])
   expect refusal() == `whoknows: a.story:2: "son" says the same as "heir" at a.story:1`
@@ -246,7 +246,7 @@ test "a room may be empty" {
   expect main() == 0 and Stdout.out.contains("Every use has a source")
 }
 
-test "but then nothing can be witnessed in it" {
+test "nothing can be witnessed in a room that everyone has left" {
   run_as_written()
   write_story(bo_leaves + ["leaves Oda", "witnessed heir"])
   expect refusal() == "whoknows: a.story:6: nobody is present to witness this"
@@ -304,7 +304,7 @@ test "a reload that fails says why, and keeps the old world" {
   expect screen.contains("1-01-01  The wreck")
 }
 
-test "so does one that finds a second label for a statement, or a note after a name" {
+test "a reload that finds a second label, or a note after a name, keeps the old world" {
   run_as_written()
   write_story(["scene 1-1-1, The wreck"])
   story = "fact heir, Pip is the queen's son\nfact nephew, Pip is the queen's sister's son\n"
@@ -321,7 +321,7 @@ test "so does one that finds a second label for a statement, or a note after a n
   expect screen.contains("1-01-01  The wreck") and not screen.contains("The wake")
 }
 
-test "so does one that finds a scene's first line lost" {
+test "a reload that finds a scene's first line lost keeps the old world" {
   run_as_written()
   story = "fact heir, Pip is the queen's son\n{cut_scene}"
   Fs.files["b.story"] = copy story.bytes

@@ -546,7 +546,9 @@ test "knowledge, chains, uses with no source and their reasons agree with the mo
   for seed in 0..1000 { check_world(seed) }
 }
 
-test "so do other random worlds" (seed: u32) { check_world(seed) }
+test "knowledge, chains, uses and reasons agree with the model, for any seed" (seed: u32) {
+  check_world(seed)
+}
 
 test "the random worlds have long chains, news that overtakes other news, and every reason" {
   var long_chains = 0, overtaken = 0, reasons = Set<Reason>()
@@ -573,7 +575,7 @@ test "the random worlds have long chains, news that overtakes other news, and ev
   expect long_chains >= 20 and overtaken >= 20 and reasons.size == Reason.all.size
 }
 
-test "they also have slips that come of missing a whisper, a telling and a witnessing" {
+test "the random worlds have slips that come of missing a whisper, a telling and a witnessing" {
   var missed = List<Deed>()
   for seed in 0..1000 {
     model = random_model(seed)
@@ -587,7 +589,7 @@ test "they also have slips that come of missing a whisper, a telling and a witne
   expect missed.count(deed => deed is :says) >= 20 and missed.count(deed => deed is :sees(_)) >= 20
 }
 
-test "and sources that are letters which take days, both within a month and past its end" {
+test "the random worlds have sources that take days, both within a month and past its end" {
   var dated = 0, undated = 0
   for seed in 0..1000 {
     model = random_model(seed)

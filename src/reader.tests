@@ -219,7 +219,7 @@ test "no invisible character, anywhere in a name on any line, makes a second per
   }
 }
 
-test "nor does one anywhere in a statement make a second secret" {
+test "no invisible character, anywhere in a statement, makes a second secret" {
   statement = "Zoe\u{308} lives,they say"
   for unseen in invisibles() {
     for at in 0..=statement.char_count() {
@@ -231,14 +231,14 @@ test "nor does one anywhere in a statement make a second secret" {
   }
 }
 
-test "one that stands alone between two words leaves just one space" {
+test "an invisible character that stands alone between two words leaves just one space" {
   for unseen in invisibles() {
     expect world_of(["scene 1-1-1, A\npresent Old {unseen} Tam {unseen}"]).cast
       == [Person("Old Tam")]
   }
 }
 
-test "one that follows a time doesn't let it pass for a title" {
+test "an invisible character after a time doesn't let it pass for a title" {
   for unseen in invisibles() {
     expect mistake_in(["scene 1-1-1, 21:00{unseen}, Night"]).ends_with("scene 1-1-1 21:00, TITLE")
   }
@@ -252,7 +252,7 @@ test "a mark that looks like an apostrophe or a hyphen doesn't make a second per
     == [Person("T'Kal-Ell")]
 }
 
-test "those marks stay as written in all but names" {
+test "curled apostrophes and look-alike hyphens stay as written in all but names" {
   text = "‘Mar\u{2011}Ell’\u{2013}T\u{2bc}Kal\u{2010}"
   world = world_of(["book {text}\nfact {text}, {text}\nscene 1-1-1, {text}"])
   expect world.scenes[0].book == text and world.scenes[0].title == text

@@ -326,4 +326,4 @@ test "the screens show the model's answers, through changes of filter and reload
   for seed in 0..40 { tour(seed) }
 }
 
-test "so they do on other tours" (seed: u32) { tour(seed) }
+test "the screens show the model's answers on a tour from any seed" (seed: u32) { tour(seed) }

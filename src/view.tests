@@ -316,7 +316,7 @@ test "a separate list gathers the uses with no source, in story order" {
     and screen(sample(), [end, "\r", "\r", "u"]) == screen(sample(), ["u"])
 }
 
-test "the list and the timeline's counts follow the filter" {
+test "the list of uses and the timeline's counts follow the filter" {
   expect screen(sample(), []).contains("The smugglers' price Low Water 2")
   expect screen(sample(), ["c", "tam\r"]).contains("The smugglers' price Low Water 1")
   tam = screen(sample(), ["u", end, "c", "tam\r"])
@@ -330,7 +330,7 @@ test "a use opens its scene on the speaker" {
   expect screen(sample(), ["u", end, "\r", escape]) == screen(sample(), ["u", end])
 }
 
-test "the list says why the selected use has no source" {
+test "the list of uses says why the selected one has no source" {
   expect screen(sample(), ["u"])
     .contains("a.story:20 The letter from Maren to Corvin doesn't arrive until 412-04-02.")
   expect screen(sample(), ["u", down])
@@ -343,7 +343,7 @@ test "the list says why the selected use has no source" {
   expect type_into(app, ["u"]).text().contains("Bo never learns it")
 }
 
-test "the list says so if the news only comes during the scene, or after it" {
+test "the list of uses says so if the news only comes during the scene, or after it" {
   (more, sentence) = each(
     ("told f by Al", "Bo only learns it later in this scene."),
     ("sent f by Al, to Bo, arrives 1-1-1", "The letter from Al to Bo is only sent in this scene."),
@@ -462,7 +462,7 @@ test "someone who may have been told in time isn't said never to learn it" {
     .contains("Every use has a source")
 }
 
-test "nor is someone whose letter may have come in time, though its writer had no source" {
+test "someone who may have had a letter with no source in time isn't said never to learn it" {
   letter = "Bo read it in a letter from Oda that arrived"
   (ending, date, sentence) = each(
     ("arrives 412-03-10", "412-03-10", "{letter} on 412-03-10, {in_doubt}"),
