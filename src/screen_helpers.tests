@@ -21,6 +21,24 @@ pub fn sample() -> App { App.new(world_of([salt_crown, low_water])) }
 // The story begins at line 2 of a.story, below the fact `heir`.
 pub fn app_of(story: Str) -> App { App.new(world_of([heir + story])) }
 
+// A whisper, and people who come and go. Pip and Maren slip on lines 12 and 13.
+pub const aside_at_feast = """
+  scene 412-03-28, The feast
+  present Corvin, Ysolde, Maren, Pip
+  witnessed heir by Corvin
+  told heir by Corvin, to Ysolde
+  leaves Maren, Pip
+  enters Oda
+  told heir by Ysolde
+  enters Maren
+  scene 412-04-01, Next week
+  present Pip, Maren, Ysolde, Oda
+  used heir by Pip
+  used heir by Maren
+  used heir by Ysolde
+  used heir by Oda
+  """
+
 pub fn render(edit session: ui.Session, edit app: App) -> Frame {
   session.render((edit provider) => with ui.View = edit provider { view.show(edit app) })
 }

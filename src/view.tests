@@ -1,7 +1,7 @@
 import ./helpers { heir, world_of }
 import ./screen_helpers {
-  app_of, check_explanation, down, end, escape, left, low_water, picker_rows, render, right,
-  salt_crown, sample, screen, selection, type_into,
+  app_of, aside_at_feast, check_explanation, down, end, escape, left, low_water, picker_rows,
+  render, salt_crown, sample, screen, selection, type_into,
 }
 import ./story { Person }
 
@@ -29,25 +29,6 @@ test "the selection stays near its scene when the filter changes" {
   expect selection(sample(), [down, "c", "maren\r"]).contains("The midwife's confession")
   expect selection(sample(), [down, "c", "pip\r"]).contains("The regent's feast")
   expect selection(sample(), [end, "c", "oda\r"]).contains("The midwife's confession")
-}
-
-test "the picker takes arrows, a name in full, and Esc" {
-  expect screen(sample(), ["c", down, down, "\r"]).contains("Scenes with Corvin")
-  expect screen(sample(), ["c", "q\r"]).contains("Nobody has that name.")
-  expect screen(sample(), ["c", "pip", escape]) == screen(sample(), [])
-  app = App.new(world_of(["scene 1-1-1, A\npresent Aunt Eve, Eve"]))
-  expect type_into(app, ["c", "eve\r"]).text().contains("Scenes with Eve")
-}
-
-test "the picker finds a name that's typed as a file may write it" {
-  typed = each("old  tam", "Old\u{a0}Tam", "Old T\u{ad}am")
-  expect screen(sample(), ["c", "{typed}\r"]).contains("Scenes with Old Tam")
-}
-
-test "the picker sorts without regard to case, and puts an accented initial after Z" {
-  app = app_of("scene 412-03-10, 24:00 and after\npresent Zed, Éowyn, Faramir, Eowyn, Işık, IŞIK")
-  expect app.known.world.scenes[0].title == "24:00 and after"
-  expect picker_rows(app, "") == ["(everyone)", "Eowyn", "Faramir", "IŞIK", "Işık", "Zed", "Éowyn"]
 }
 
 test "a name is one character whether its apostrophe is curled or plain" {
@@ -136,223 +117,6 @@ test "a numbered name, and a title or a statement with a #, are shown as written
   expect scene.contains("Guard #2 uses: Cell # 9 is empty")
 }
 
-test "a scene shows what the character knows on entering it, with the latest news first" {
-  crowning = screen(sample(), ["c", "corvin\r", end, "\r"])
-  expect crowning.contains("What Corvin knows on entering")
-    and not crowning.contains("tunnel runs under the sea gate heard")
-  expect crowning.contains(
-    "The regent's cup was poisoned heard it from Ysolde on 412-04-05 09:00 "
-      + "Pip is the drowned queen's son read it in a letter from Maren that arrived on 412-04-02"
-  )
-}
-
-test "a scene marks a use that comes before the letter" {
-  feast = screen(sample(), ["c", "corvin\r", "\r"])
-  expect feast.contains("Nothing yet.") and feast.contains("The Salt Crown · a.story:16")
-  expect feast.contains(
-    "Ysolde witnesses: The regent's cup was poisoned NO SOURCE Corvin uses: Pip"
-  )
-}
-
-test "witnesses are named, unless they're everyone in the scene" {
-  expect screen(sample(), ["\r"])
-    .contains("Oda witnesses: Pip is the drowned queen's son Everyone present witnesses: A tunnel")
-  app = App.new(world_of(["fact f, F\nscene 1-1-1, A\npresent Al, Bo, Cy\nwitnessed f by Al, Cy"]))
-  expect type_into(app, ["\r"]).text().contains("Al, Cy witness: F")
-}
-
-test "entrances and exits are shown in their places, and have nothing to trace" {
-  story = "fact f, F\nscene 1-1-1, A\npresent Al, Bo\nleaves Bo\nenters Cy, Di\nwitnessed f\n"
-  app = App.new(world_of([story + "witnessed f by Al, Cy\nleaves Al, Cy\nenters Bo"]))
-  scene = type_into(app, ["\r"]).text()
-  expect screen(app, ["\r"]).contains(
-    "Bo leaves Cy, Di enter Everyone in the room witnesses: F Al, Cy witness: F Al, Cy leave Bo enters"
-  )
-  expect type_into(app, ["\r", "\r"]).text() == scene
-}
-
-const aside_at_feast = """
-  scene 412-03-28, The feast
-  present Corvin, Ysolde, Maren, Pip
-  witnessed heir by Corvin
-  told heir by Corvin, to Ysolde
-  leaves Maren, Pip
-  enters Oda
-  told heir by Ysolde
-  enters Maren
-  scene 412-04-01, Next week
-  present Pip, Maren, Ysolde, Oda
-  used heir by Pip
-  used heir by Maren
-  used heir by Ysolde
-  used heir by Oda
-  """
-
-test "a latecomer is in the scene, after the others, and is marked as entering later" {
-  people = "Present: Corvin, Ysolde, Maren, Pip · Entering later: Oda"
-  timeline = screen(app_of(aside_at_feast), ["c", "oda\r"])
-  expect timeline.contains("The feast") and timeline.contains("Next week")
-  expect timeline.contains("{people} ╰")
-    and screen(app_of(aside_at_feast), ["\r"]).contains("{people} ╭")
-  for presses, name in ["Corvin", "Ysolde", "Maren", "Pip", "Oda", "Corvin"] {
-    scene = screen(app_of(aside_at_feast), ["\r", right.repeat(presses)])
-    expect scene.contains("What {name} knows on entering") and scene.contains("Nothing yet.")
-  }
-
-  expect screen(app_of(aside_at_feast), ["\r", left]).contains("What Oda knows on entering")
-}
-
-test "what happens marks the lines that the chosen character missed" {
-  (name, whisper, aloud) = each(
-    ("Corvin", "", ""),
-    ("Ysolde", "", ""),
-    ("Maren", "MISSED ", "MISSED "),
-    ("Pip", "MISSED ", "MISSED "),
-    ("Oda", "MISSED ", ""),
-  )
-  secret = "Pip is the queen's son"
-  expect screen(app_of(aside_at_feast), ["\r", "c", "{name}\r"]).contains(
-    "╮ Corvin witnesses: {secret} {whisper}Corvin whispers to Ysolde: {secret} Maren, Pip leave "
-      + "Oda enters {aloud}Ysolde says aloud: {secret} Maren enters ╰"
-  )
-}
-
-test "nothing is marked for someone who is never in the scene" {
-  story = aside_at_feast + "\nenters Cy"
-  scene = screen(app_of(story), ["\r", left, "c", "cy\r"])
-  expect scene.contains("What Cy knows by now (not present)") and not scene.contains("MISSED")
-}
-
-const tower = """
-  scene 412-03-14, The tower
-  enters T’Kal, Oda
-  witnessed heir by T'Kal
-  leaves Oda
-  sent heir by T'Kal, to Oda, arrives 412-03-20
-  leaves T'Kal
-  scene 412-03-21, The gate
-  present Bo
-  enters Oda
-  used heir by Oda
-  """
-
-test "a scene may begin empty, and a letter reaches someone who has left it" {
-  expect screen(app_of(tower), []).contains("Every use has a source")
-  expect picker_rows(app_of(tower), "") == ["(everyone)", "Bo", "Oda", "T'Kal"]
-  opened = screen(app_of(tower), ["\r"])
-  expect opened.contains("a.story:2 Entering later: T'Kal, Oda ╭ What T'Kal knows on entering")
-  gate = screen(app_of(tower), [end, "\r", right])
-  expect gate.contains("What Oda knows on entering") and gate.contains("in a letter from T'Kal")
-}
-
-test "a letter, or what named witnesses see, isn't missed" {
-  scene = screen(app_of(tower), ["\r", right])
-  expect scene.contains("What Oda knows on entering") and not scene.contains("MISSED")
-}
-
-test "a whisper is shown with its names, and a chain says that it was whispered" {
-  story =
-    "fact f, F\nscene 1-1-1, A\npresent Al, Bo, Cy\nwitnessed f by Al\ntold f by Al, to Cy, Bo"
-  app = App.new(world_of([story + "\nused f by Bo"]))
-  expect type_into(app, ["\r"]).text().contains("Al whispers to Cy, Bo: F")
-  expect type_into(app, ["\r", end, "\r"]).text().contains("● Bo heard it in a whisper from Al on")
-}
-
-test "what's heard in a scene isn't known on entering it" {
-  expect screen(sample(), [down, "\r"])
-    .contains("Pip is the drowned queen's son witnessed it on 396-13-02")
-  maren = screen(sample(), [down, "\r", each(left, right)])
-  expect maren.contains("What Maren knows on entering") and maren.contains("Nothing yet.")
-}
-
-test "a scene can show someone who isn't in it, and Esc goes back to the same list" {
-  absent = screen(sample(), [end, "\r", "c", "tam\r"])
-  expect absent.contains("What Old Tam knows by now (not present)")
-    and absent.contains("witnessed it")
-  expect screen(sample(), [end, "\r", "c", "tam\r", escape]) == screen(sample(), [end])
-  expect selection(sample(), [end, "\r", escape]).contains("The crowning")
-}
-
-test "a fact is followed back from teller to teller, to its witness" {
-  chain = screen(sample(), ["c", "ysolde\r", end, "\r", "\r"])
-  expect chain.contains("How it reached Ysolde")
-  expect chain.contains(
-    "● Ysolde heard it from Corvin on 412-04-05 09:00 "
-      + "┊ 412-04-05 09:00 Council of the tides ┊ The Salt Crown · a.story:24 "
-      + "● Corvin read it in a letter from Maren that arrived on 412-04-02 "
-      + "┊ 412-03-20 A letter by candlelight ┊ The Salt Crown · a.story:13 "
-      + "● Maren heard it from Oda on 412-03-14 21:00 "
-      + "┊ 412-03-14 21:00 The midwife's confession ┊ The Salt Crown · a.story:9 "
-      + "◆ Oda witnessed it on 396-13-02 "
-      + "396-13-02 The night of the wreck Low Water · b.story:6"
-  )
-}
-
-test "a link opens its scene on the teller, and Esc retraces each step" {
-  letter = ["c", "ysolde\r", end, "\r", "\r", down, "\r"]
-  expect screen(sample(), letter).contains("What Maren knows on entering")
-  expect selection(sample(), letter).starts_with("Maren writes to Corvin (arrives 412-04-02)")
-  expect selection(sample(), ["c", "ysolde\r", end, "\r", "\r", down, "\r", escape])
-    .contains("Corvin read it")
-  expect screen(sample(), ["c", "ysolde\r", end, "\r", "\r", end, "\r"])
-    .contains("What Oda knows on entering")
-}
-
-test "an event traces its speaker's source, and keeps the focus on the way back" {
-  expect screen(sample(), [end, "\r", "\t", "\r"]).contains("How it reached Ysolde")
-  expect selection(sample(), [end, "\r", "\t", down, "\r", escape]).starts_with("Pip uses")
-  expect screen(sample(), ["c", "corvin\r", "\r", down, "\r"]).contains("Corvin has no source")
-}
-
-test "a separate list gathers the uses with no source, in story order" {
-  expect screen(sample(), []).contains("4 uses with no source")
-  expect screen(sample(), ["u"]).contains(
-    "412-03-28 Corvin uses: Pip is the drowned queen's son "
-      + "412-04-05 Ysolde says aloud: Pip is the drowned queen's son "
-      + "412-04-11 Old Tam uses: Pip is the drowned queen's son "
-      + "412-04-11 Brannoch uses: Pip is the drowned queen's son"
-  )
-  expect screen(sample(), ["u", escape]) == screen(sample(), [])
-    and screen(sample(), [end, "\r", "\r", "u"]) == screen(sample(), ["u"])
-}
-
-test "the list of uses and the timeline's counts follow the filter" {
-  expect screen(sample(), []).contains("The smugglers' price Low Water 2")
-  expect screen(sample(), ["c", "tam\r"]).contains("The smugglers' price Low Water 1")
-  tam = screen(sample(), ["u", end, "c", "tam\r"])
-  expect tam.contains("Old Tam uses") and not tam.contains("Brannoch uses")
-  expect screen(sample(), ["c", "oda\r", "u", "\r"]).contains("Oda has a source for every use.")
-}
-
-test "a use opens its scene on the speaker" {
-  expect screen(sample(), ["u", end, "\r"]).contains("What Brannoch knows on entering")
-  expect selection(sample(), ["u", end, "\r"]).starts_with("NO SOURCE Brannoch uses")
-  expect screen(sample(), ["u", end, "\r", escape]) == screen(sample(), ["u", end])
-}
-
-test "the list of uses says why the selected one has no source" {
-  expect screen(sample(), ["u"])
-    .contains("a.story:20 The letter from Maren to Corvin doesn't arrive until 412-04-02.")
-  expect screen(sample(), ["u", down])
-    .contains("Ysolde heard it from Corvin on 412-04-05 09:00, but the dates don't show")
-  expect screen(sample(), ["u", down, down])
-    .contains("The letter from Maren to Old Tam never arrives.")
-  expect screen(sample(), ["u", end])
-    .contains("Brannoch heard it from Ysolde on 412-04-05, but Ysolde had no source.")
-  app = App.new(world_of(["fact f, F\nscene 1-1-1, A\npresent Bo\nused f by Bo"]))
-  expect type_into(app, ["u"]).text().contains("Bo never learns it")
-}
-
-test "the list of uses says so if the news only comes during the scene, or after it" {
-  (more, sentence) = each(
-    ("told f by Al", "Bo only learns it later in this scene."),
-    ("sent f by Al, to Bo, arrives 1-1-1", "The letter from Al to Bo is only sent in this scene."),
-    ("scene 1-1-2, B\npresent Al\nsent f by Al, to Bo, arrives 1-1-7", "reaches Bo on 1-01-07."),
-  )
-  story = "fact f, F\nscene 1-1-1, A\npresent Al, Bo\nwitnessed f by Al\nused f by Bo\n{more}"
-  expect type_into(App.new(world_of([story])), ["u"]).text().contains(sentence)
-}
-
 test "a slip is explained by the whisper that was missed" {
   expect screen(app_of(aside_at_feast), []).contains("2 uses with no source")
   (row, line, name) = each((0, 12, "Pip"), (1, 13, "Maren"))
@@ -362,15 +126,6 @@ test "a slip is explained by the whisper that was missed" {
   ])
   opened = type_into(app_of(aside_at_feast), ["u", "\r", "\r", "\r"])
   expect ui.highlighted_text(opened).contains("Corvin whispers to Ysolde")
-}
-
-test "someone who came in for the telling is traced through the whisper" {
-  expect screen(app_of(aside_at_feast), [end, "\r", end, "\r"]).contains(
-    "╮ ● Oda heard it from Ysolde on 412-03-28 ┊ 412-03-28 The feast ┊ a.story · a.story:8 "
-      + "● Ysolde heard it in a whisper from Corvin on 412-03-28 "
-      + "┊ 412-03-28 The feast ┊ a.story · a.story:5 "
-      + "◆ Corvin witnessed it on 412-03-28 412-03-28 The feast a.story · a.story:4 ╰"
-  )
 }
 
 test "a slip is explained by what was seen while they were out of the room" {
@@ -726,12 +481,6 @@ test "after a month's end, a letter is in time only if it would be in any calend
     .contains(if is_in_time { "Every use has a source" } else { "1 use with no source" })
 }
 
-test "hearsay can be followed back to the scene where it began" {
-  expect screen(sample(), ["u", end, "\r", "\r"]).contains("Brannoch has no source")
-  expect selection(sample(), ["u", end, "\r", "\r", "\r"])
-    .starts_with("NO SOURCE Ysolde says aloud")
-}
-
 test "a new world keeps the filter, unless the character has gone" {
   var app = sample()
   app.choose(Person("Ysolde"))
@@ -754,11 +503,6 @@ test "a reload keeps the selection's position, though a scene was added above it
   session.send_keys("\r")
   opened = render(edit session, edit app).text()
   expect opened.contains("412-03-10  One\n") and opened.contains("What Oda knows on entering")
-}
-
-test "a scene with nobody in it can be opened" {
-  app = App.new(world_of(["scene 1-1-1, A"]))
-  expect type_into(app, ["\r", right, "\r", "c", "\r"]).text().contains("Nobody is present.")
 }
 
 test "an empty world says so" {
