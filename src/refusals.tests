@@ -3,7 +3,8 @@
 import random
 import ./helpers { cut_scene, file_name, files_of, heir, opening, world_of }
 import ./main { run_on }
-import ./model { pick, retyped }
+import ./model/random_worlds { pick }
+import ./model/story_files { retyped }
 import ./reader { StoryFile }
 import ./spelling { invisibles }
 import ./story { Person }

@@ -2,10 +2,13 @@
 // session lasts through several filters and reloads, so anything left over from them would show.
 import random
 import extra/term_ui as ui
-import ./app { App }
-import ./helpers { file_name }
-import ./model { Model, Spot, When, random_model, retyped }
-import ./screen_helpers { down, escape, home, render, right }
+import ../app { App }
+import ../helpers { file_name }
+import ../screen_helpers { down, escape, home, render, right }
+import ./model { Model }
+import ./random_worlds { random_model }
+import ./sketches { Spot, When }
+import ./story_files { retyped, texts_of, world_of }
 
 type Tour {
   model: Model,
@@ -81,7 +84,7 @@ fn Tour.miss(self, name: Str, fact: Str, to: Spot) -> List<Text> {
 
   // The scene's line is found by its title, and its events come after any line of who is present.
   sketch = @model.sketches[spot.0]
-  start = @model.files()[sketch.file].lines().find_where(text => text.ends_with(", {spot.0}"))
+  start = texts_of(@model)[sketch.file].lines().find_where(text => text.ends_with(", {spot.0}"))
     else panic("every scene is written")
   number = start + (if sketch.present.is_empty() { 2 } else { 3 }) + spot.1
   ["{how} in {spot.0}, at {file_name(sketch.file)}:{number}."]
@@ -114,7 +117,7 @@ fn Tour.change_filter(edit self) {
 // This is what main does at the r key, which main.tests covers.
 fn Tour.reload(edit self) {
   @model = random_model(@rng.below(1_000_000))
-  @app.replace_world(@model.world())
+  @app.replace_world(world_of(@model))
   if @filter is some(name) and not @model.cast().has(name) { @filter = none }
   @press("")
 }
@@ -307,7 +310,7 @@ fn Tour.visit(edit self, scenes: [Int]) {
 
 fn tour(seed: Int) {
   model = random_model(seed)
-  var tour = Tour { model, app: App.new(model.world()), rng: random.new(seed + 1) }
+  var tour = Tour { model, app: App.new(world_of(model)), rng: random.new(seed + 1) }
   tour.press("")
   for _ in 0..4 {
     tour.check_uses()

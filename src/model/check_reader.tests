@@ -1,9 +1,11 @@
 // Checks that no line of a story is skipped in silence, on random worlds in random layouts.
 import random
-import ./date { Date }
-import ./model { Line, When, names, pick, random_model }
-import ./reader { Mistake, StoryFile }
-import ./story { Act, Fact, Person, Place, World }
+import ../date { Date }
+import ../reader { Mistake, StoryFile }
+import ../story { Act, Fact, Person, Place, World }
+import ./random_worlds { pick, random_model }
+import ./sketches { Line, When, names }
+import ./story_files { texts_of }
 
 const line_breaks: List<Text> = [
   "\n",
@@ -28,7 +30,7 @@ data Manuscript { name: Text, lines: List<List<u8>>, breaks: List<Text> }
 
 fn manuscripts(seed: Int) -> List<Manuscript> {
   var rng = random.new(seed), files = List<Manuscript>()
-  for index, text in random_model(seed).files() {
+  for index, text in texts_of(random_model(seed)) {
     var lines = List<Text>()
     for line in text.lines() {
       while rng.below(4) == 0 { lines.push(pick(edit rng, asides)) }
