@@ -111,6 +111,7 @@ fn reason_for(known: Knowledge, link: Point, point: Point) -> Reason? {
     (result == reason) == is_true_reason(known.world, reason, link, point)
   }
 
+  // Some reason is always true of a near miss, so none goes unexplained.
   claim if is_near_miss(known.world, link, point) { result is not none }
 
   is_hearsay = known.unsourced.has(link)

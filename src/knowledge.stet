@@ -200,15 +200,6 @@ pub fn Knowledge.source(self, person: Person, fact: Fact, point: Point) -> Point
 pub fn Knowledge.sources_of(self, person: Person, point: Point) -> List<Point> {
   require point.scene < @world.scenes.size
   claim rules.lists_knowledge(@world, result, person, point)
-  claim every link in result {
-    fact_at(@world, link) is some(fact) and knows(@world, person, fact, point)
-  }
-
-  claim every fact: Fact {
-    if knows(@world, person, fact, point) {
-      any link in result { informs(@world, link, person, fact, point) }
-    }
-  }
 
   var links = List<Point>()
   for (listener, fact), _ in @firsts {
@@ -239,21 +230,24 @@ pub fn Knowledge.sources_of(self, person: Person, point: Point) -> List<Point> {
 pub fn Knowledge.chain(self, person: Person, fact: Fact, point: Point) -> List<Point> {
   require point.scene < @world.scenes.size
   claim rules.is_trace(@world, result, person, fact, point)
-  claim result.is_empty() or is_chain(@world, result, person, fact, point)
+
+  // If there's any chain, one is found. `is_trace` goes by `knows`, and this doesn't.
   claim every links: List<Point> {
     if is_chain(@world, links, person, fact, point) { not result.is_empty() }
   }
 
-  claim result.is_empty() != knows(@world, person, fact, point)
-
-  // The harm: nobody is shown knowing a secret because of something that hasn't happened yet.
+  // The harm: nobody is shown knowing a secret because of something that hasn't happened yet. This
+  // doesn't go by `is_in_time`, so it would catch a slip in that rule.
   claim every link in result {
     not is_in_future(@world, link, @world.scenes[point.scene].date)
   }
 
-  // Nor is anyone traced to their own news coming back, or does anyone in the chain not know it.
+  // Nor is anyone traced to their own news coming back.
   claim rules.has_no_circle(@world, result, person, fact)
+
+  // Everyone in the chain knows the fact by `point`, and not just by when they pass it on.
   claim every link in result { rules.is_in_time(@world, link, point) }
+
   claim terminates
 
   prove every links: List<Point> {

@@ -116,8 +116,11 @@ pub type World {
   claim every j in 0..@scenes.size {
     every i in 0..j { @scenes[i].date.earliest() <= @scenes[j].date.earliest() }
   }
+  // No two statements have the same spelling.key, which also ignores case and the kind of marks.
   claim can_be_told_apart(@statements)
+  // This is only about invisible characters, but it would catch a slip in that key.
   claim rules.has_no_twin_names(@cast) and rules.has_no_twin_statements(@statements)
+  // Each letter that takes days has an arrival, which is counted by the dates in these scenes.
   claim rules.has_journeys(@scenes, @journeys)
   claim @journeys.is_empty() or any days: List<Date> {
     rules.lists_days(@scenes, days) and rules.are_counted(days, @journeys)
