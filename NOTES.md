@@ -60,7 +60,6 @@ These are the ones that neither SPEC.md nor README.md gives.
   the title bar is always for the whole world.
 - A reload closes any open pages. It keeps the filter, unless that character has gone. The selection
   keeps its position in the timeline, so it's on another scene if one was added or cut above it.
-- A story may come from a pipe, but then a reload is refused.
 
 ### Names and statements
 - A name can't have a comma, and one that's repeated in a line counts once.
@@ -83,8 +82,8 @@ These are the ones that neither SPEC.md nor README.md gives.
 - The first mistake in the files stops the load, with its file and line, and exit code 1. If that
   happens at a reload, the old world stays on the screen with the message. A fact that no file
   states is only reported once there's no other mistake.
-- If someone is on the wrong side of the door for a line, and has left in that scene, the message
-  gives the line where they last did. A letter's recipient may be anywhere.
+- If someone is refused for being out of the room, or already in it, and has left in that scene, the
+  message gives the line where they last did. A letter's recipient may be anywhere.
 - A title begins with a time if it's one up to its first space or comma. If its scene has no time,
   the message shows the line with that time in its place. What no date could have, such as `24:00`,
   isn't a time.
